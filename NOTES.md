@@ -1,0 +1,30 @@
+# Notes
+
+## Open questions
+- **May members who didn't contribute see the results?** The brief only says what contributors see. For now every member sees every published chart and can compare rounds, and only contributors get a dot.
+- **Is rounding to the nearest 1,000 coarse enough?** The median of an odd number of people is one person's pay, so rounding is all that blurs it. Nothing says whose it is, but four people who agree on what to enter can learn a fifth's pay to the nearest 1,000. So can an organizer who lets in four false accounts. The brief's rules can't stop that. To keep strangers from doing it, an organizer has to let each newcomer in.
+
+## Who may do what
+- **A visitor** can sign in, or ask to join.
+- **A newcomer** waits for an organizer to let them in, and until then sees no job type, round or result.
+- **A member** makes, changes and withdraws their own entry while a round is open. They see the published results, and their own entries.
+- **An organizer** is a member who also lets people in, lists the job types, and opens and closes rounds.
+
+## Rules that always hold
+1. Nobody sees anyone else's entry, not even an organizer.
+2. I have at most one entry in a round, and only I can make, change or withdraw it.
+3. Once a round has closed, or its deadline has passed, its entries are frozen.
+4. There are no results until the entries are frozen.
+5. A closed round never reopens, and its results never change.
+6. Every published band holds at least five people.
+7. Bands are built from the least experience upward. Each ends at the first year that brings it to five people, and a short final band joins the one before it.
+8. A job type with fewer than five entries stays unpublished, and every other one is published.
+9. The only pay that's published is each band's median, rounded.
+10. There's at most one round for a year, and at most one is open at a time.
+11. Only an organizer lists job types, opens a round, moves its deadline or closes it early.
+
+## Other rules that a user would notice
+- Experience is in whole years from 0 to 60. Pay is a whole amount from 1,000 to 10,000,000.
+- The median of an even number of people is halfway between the middle two. It's rounded once, to the nearest 1,000, and a tie goes up.
+- The first band starts at 0 years and the last has no upper end, so neither shows the least or the most experience that anyone entered. Years that nobody entered belong to the next band up.
+- People with the same years of experience are always in the same band.
