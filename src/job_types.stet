@@ -6,7 +6,7 @@ import ./state { Job, JobTitle, State }
 pub data JobType { key id: Text, title: JobTitle }
 
 export query list(user: User, db: State) -> List<JobType> {
-  access.jobs(db, user).map(((id, job)) => JobType { id, title: job.title })
+  access.member(user).jobs(db).map(((id, job)) => JobType { id, title: job.title })
 }
 
 export mutation add(_: Staff, edit db: State, edit tx: Tx, title: JobTitle) {

@@ -1,11 +1,11 @@
 import test_tabs { css }
 import server/scenarios
-import ./account { joined, signed_in }
 import ./main { play }
+import ./people { member, organizer }
 
-test "a job type that staff add is listed for members" with scenarios, test_tabs {
+test "a job type that an organizer adds is listed for members" with scenarios, test_tabs {
   play(() => {
-    signed_in("admin").send(Server.job_types.add("Translator"))
-    expect joined("ann").open_tab("/").texts(css("li")) == ["Translator"]
+    organizer().send(Server.job_types.add("Translator"))
+    expect member("ann").open_tab("/").texts(css("li")) == ["Translator"]
   })
 }

@@ -12,14 +12,14 @@ fn is_allowed(user_id: Str, role: Int = 0, make_edit: fn(edit State)) -> Bool {
   tx.broken_rule is none  // It's an Error, whose text() is the rule's message, or else its name.
 }
 
-test "only staff can set someone else's name" {
+test "only an organizer can set someone else's name" {
   expect is_allowed("ann", current => current.names.put("ann", "Ann"))
   expect not is_allowed("bo", current => current.names.put("ann", "Ann"))
-  expect is_allowed("bo", Role.staff.rank(), current => current.names.put("ann", "Ann"))
+  expect is_allowed("bo", Role.organizer.rank(), current => current.names.put("ann", "Ann"))
 }
 
-test "only staff list job types" {
+test "only an organizer lists job types" {
   editor = Job { title: "Editor" }
-  expect is_allowed("ann", Role.staff.rank(), current => current.jobs.put("2", editor))
+  expect is_allowed("ann", Role.organizer.rank(), current => current.jobs.put("2", editor))
   expect not is_allowed("ann", current => current.jobs.put(each("1", "2"), editor))
 }

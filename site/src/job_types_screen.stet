@@ -1,14 +1,11 @@
 // The list of job types.
 import ../../src/job_types
-import ./layout { Layout }
+import ./layout { Shell }
 
-view JobTypesScreen() at "/" in Layout {
+view JobTypesScreen() at "/" in Shell {
   live jobs = await Server.job_types.list()
 
-  <header>
-    <h1>"Job types"</h1>
-    <button on.click={Server.sign_out("/")}>"Sign out"</button>
-  </header>
+  <h1>"Job types"</h1>
   <ul class="list">
     for job in @jobs { <li>{job.title}</li> }
   </ul>

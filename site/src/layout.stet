@@ -1,18 +1,65 @@
 // What the screens share.
+import avatar { Avatar }
+import icons { Icon }
+import router
+import widgets/dialog
+import widgets/menus
+import widgets/toasts
+import ../../src/account
 import ./sign_in { SignInAgain }
 
-// Goes around every screen.
+// Goes around every screen, including those for visitors.
 pub view Layout(children: view()) {
   <title>"Pay Ranges Among Peers"</title>
   if Server.session_ended { <SignInAgain/> }
 
-  // Put any header in here too. An invisible screen keeps its typing and its scroll position.
-  <div class.signed-out={Server.session_ended}>
-    <main class="flow narrow">children()</main>
-  </div>
+  // An invisible screen keeps its typing and its scroll position.
+  <div class.signed-out={Server.session_ended}>children()</div>
+  <dialog.ConfirmDialog/>
+  <toasts.ToastList/>
 
   // The last title wins, and the screen's may be private.
   if Server.session_ended { <title>"Sign in again"</title> }
+}
+
+// For the screens that need no account.
+pub view VisitorLayout(children: view()) in Layout { <main class="flow narrow">children()</main> }
+
+// For the screens that need one.
+pub view Shell(children: view()) in Layout {
+  live me = await Server.account.me()
+
+  task live { await Server.follow_changes() }
+
+  <div class="shell">
+    <header>
+      <a class="brand" href="/"><Icon name={icons.chart_no_axes_column_increasing}/>"Pay Ranges"</a>
+      <nav>
+        <SectionLink section="" label="This round"><Icon name={icons.pen_line}/></SectionLink>
+        if @me.is_organizer {
+          <SectionLink section="organize" label="Organize">
+            <Icon name={icons.settings_2}/>
+          </SectionLink>
+        }
+      </nav>
+      <menus.Menu class="ghost" aria-label="Account menu">
+        view label() {
+          <Avatar name={@me.name}/> <span class="wide-only">{@me.name}</span>
+        }
+        <menus.MenuLink href="/account">"Your account"</menus.MenuLink>
+        <menus.MenuItem on.click={Server.sign_out("/")}>"Sign out"</menus.MenuItem>
+      </menus.Menu>
+    </header>
+    <main class="flow">children()</main>
+  </div>
+}
+
+view SectionLink(section: Str, label: Str, children: view()) {
+  live is_current = (router.segments().first() else "") == section
+
+  <a href="/{section}" aria-current={if @is_current { "page" }}>
+    children() {label}
+  </a>
 }
 
 // An input and its label. If what's typed is refused, Stet puts the reason after the label, inside

@@ -1,0 +1,26 @@
+// What people see before they're members.
+import icons { Icon }
+import ./sign_in { SignInForm }
+
+pub view Welcome() {
+  <main class="welcome">
+    <div class="stack">
+      <p class="eyebrow">"Pay Ranges Among Peers"</p>
+      <h1>"Know what your work pays. Keep your own pay private."</h1>
+      <p class="lead">
+        "Once a year, members pool their pay. Nobody sees your entry, not even the organizer, and every published figure stands for at least five people."
+      </p>
+    </div>
+    <SignInForm/>
+  </main>
+}
+
+pub view Waiting() {
+  <div class="empty">
+    <Icon name={icons.hourglass}/>
+    <h1>"You're on the list"</h1>
+    <p>
+      "An organizer checks each newcomer, so that only real colleagues are in the pool. Come back once they've let you in."
+    </p>
+  </div>
+}
