@@ -28,3 +28,4 @@
 - The median of an even number of people is halfway between the middle two. It's rounded once, to the nearest 1,000, and a tie goes up.
 - The first band starts at 0 years and the last has no upper end, so neither shows the least or the most experience that anyone entered. Years that nobody entered belong to the next band up.
 - People with the same years of experience are always in the same band.
+- No two job types share a title, whatever its case. One can be reworded or retired, but not deleted.

@@ -19,4 +19,7 @@ pub fn member(user: User) -> Member {
   Member { id: user.id }
 }
 
-pub fn Member.jobs(self, db: State) -> List<(Text, Job)> { db.jobs.all().to_list() }
+// Returns each job type and its id, in the order of their titles.
+pub fn Member.jobs(self, db: State) -> List<(Text, Job)> {
+  db.jobs.all_by(it => it.title).to_list()
+}

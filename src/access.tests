@@ -40,7 +40,7 @@ fn set_up_users(name: Str) -> Customer {
   Customer {
     people: [user],
     staff: [copy admin],
-    staff_only: ["/_calls/people/*", "/_calls/job_types/add"],
+    staff_only: only_for_organizers,
     refused: [(signed_out, "/_calls/account/me"), (newcomer, only_for_members)],
     leavers: [(leaver, admin.new_call(Server.people.set_disabled(leaver_id, true)))],
   }
@@ -49,3 +49,10 @@ fn set_up_users(name: Str) -> Customer {
 // This lists what a newcomer may use, so that a route that's added later is tested too.
 const only_for_members =
   "/_calls/* except /_calls/account/* /_calls/reset/* /_calls/session /_calls/sign_out"
+
+const only_for_organizers: List<Text> = [
+  "/_calls/people/*",
+  "/_calls/job_types/add",
+  "/_calls/job_types/reword",
+  "/_calls/job_types/set_retired",
+]

@@ -3,9 +3,49 @@ import server/scenarios
 import ./main { play }
 import ./people { member, organizer }
 
-test "a job type that an organizer adds is listed for members" with scenarios, test_tabs {
+// Returns the new job type's id.
+pub fn add_job(title: JobTitle) -> Text {
+  organizer().send(Server.job_types.add(Wording { title }))
+}
+
+test "an organizer adds, rewords, retires and restores a job type" with scenarios, test_tabs {
   play(() => {
-    organizer().send(Server.job_types.add("Translator"))
-    expect member("ann").open_tab("/").texts(css("li")) == ["Translator"]
+    tab = organizer().open_tab("/organize/jobs")
+    expect tab.has_text(css(".empty"), "No job types yet")
+    for title in ["Translater", "Editor"] {
+      tab.type("Title", title)
+      tab.click("Add job type")
+    }
+
+    tab.click("Edit Translater")
+    tab.type("New title", "Translator")
+    tab.click("Save")
+    expect tab.texts(css("li strong")) == ["Editor", "Translator"]
+
+    tab.click("Retire Editor")
+    expect tab.is_visible("Retired")
+    tab.click("Restore Editor")
+    expect not tab.is_visible("Retired")
+  })
+}
+
+test "two job types can't share a title, however it's typed" with scenarios {
+  play(() => {
+    (admin, _, id) = (organizer(), add_job("Editor"), add_job("Translator"))
+    (taken, refusal) = (Wording { title: " EDITOR" }, "There's already a job type with that title.")
+    expect admin.send(Server.job_types.add(taken)) fails e and e.message == refusal
+
+    change = Edit.of(Wording { title: "Translator" }, taken)
+    expect admin.send(Server.job_types.reword(id, change)) fails e and e.message == refusal
+  })
+}
+
+test "a member can't change the job types" with scenarios {
+  play(() => {
+    (ann, id, chief) = (member("ann"), add_job("Editor"), Wording { title: "Chief" })
+    change = Edit.of(Wording { title: "Editor" }, chief)
+    expect ann.send(Server.job_types.add(chief)) fails e and e.kind is :forbidden
+    expect ann.send(Server.job_types.reword(id, change)) fails e and e.kind is :forbidden
+    expect ann.send(Server.job_types.set_retired(id, true)) fails e and e.kind is :forbidden
   })
 }

@@ -41,9 +41,10 @@ test "a newcomer waits until an organizer lets them in" with scenarios, test_tab
 test "a newcomer who is turned away is signed out" with scenarios, test_tabs {
   play(() => {
     (stranger, office) = (joined("mal"), organizer().open_tab("/organize/people"))
+    expect office.is_visible("1 waiting")
     office.click("Turn away mal@example.com")
     expect stranger.send(Server.account.me()) fails e and e.kind is :signed_out
-    expect not office.is_visible("Waiting to be let in")
+    expect not office.is_visible("Waiting to be let in") and not office.is_visible("1 waiting")
     expect office.has_text(css("tbody"), "Turned away")
   })
 }

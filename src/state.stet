@@ -14,12 +14,20 @@ pub type JobTitle = Text
   where not unicode.trim(it).is_empty() and it.char_count() <= 60,
     "Enter a title of up to 60 characters."
 
-pub data Job { title: JobTitle }
+pub type JobNote = Text where it.char_count() <= 200, "Keep this to 200 characters."
+
+pub data Job { title: JobTitle, note: JobNote = "", is_retired: Bool = false }
+
+pub data JobIndexes { title: store.Index<Text> }
+
+pub JobIndexes is store.Indexes<Text, Job> {
+  fn add_keys(edit self, _id: Text, job: Job) { @title.add_unique(unicode.name_key(job.title)) }
+}
 
 pub type State {
   // By user id. Show these to others, and not email addresses.
   pub names: store.Table<Text, UserName> = store.Table(),
-  pub jobs: store.Table<Text, Job> = store.Table(),  // by id
+  pub jobs: store.Table<Text, Job, store.InMemory, JobIndexes> = store.Table(),  // by id
 }
 
 pub State is store.Tables

@@ -35,9 +35,9 @@ pub view Shell(children: view()) in Layout {
     <header>
       <a class="brand" href="/"><Icon name={icons.chart_no_axes_column_increasing}/>"Pay Ranges"</a>
       <nav>
-        <SectionLink section="" label="This round"><Icon name={icons.pen_line}/></SectionLink>
+        <SectionLink to="/" label="This round"><Icon name={icons.pen_line}/></SectionLink>
         if @me.is_organizer {
-          <SectionLink section="organize" label="Organize">
+          <SectionLink to="/organize/jobs" label="Organize">
             <Icon name={icons.settings_2}/>
           </SectionLink>
         }
@@ -54,10 +54,12 @@ pub view Shell(children: view()) in Layout {
   </div>
 }
 
-view SectionLink(section: Str, label: Str, children: view()) {
-  live is_current = (router.segments().first() else "") == section
+// A link is current on every screen whose path starts with the same segment.
+view SectionLink(to: Href, label: Str, children: view()) {
+  live section: Text = "{to}".split('/').list()[1]
+  live is_current = (router.segments().first() else "") == @section
 
-  <a href="/{section}" aria-current={if @is_current { "page" }}>
+  <a href={to} aria-current={if @is_current { "page" }}>
     children() {label}
   </a>
 }

@@ -5,9 +5,10 @@ import widgets/menus
 import widgets/toasts
 import ../../src/people { Person }
 import ../../src/roles { Role }
-import ./layout { Field, Shell }
+import ./layout { Field }
+import ./organizer_layout { OrganizerLayout }
 
-view PeopleScreen() at "/organize/people" in Shell {
+view PeopleScreen() at "/organize/people" in OrganizerLayout {
   live everyone = await Server.people.list()
   live newcomers = @everyone.filter(is_newcomer)
 
