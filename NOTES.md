@@ -29,3 +29,5 @@
 - The first band starts at 0 years and the last has no upper end, so neither shows the least or the most experience that anyone entered. Years that nobody entered belong to the next band up.
 - People with the same years of experience are always in the same band.
 - No two job types share a title, whatever its case. One can be reworded or retired, but not deleted.
+- A round can be for any year from 2000 to next year, in any order, so last year's pay can be collected in January.
+- The first round sets the currency, and every later one uses it too.

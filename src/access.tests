@@ -52,6 +52,7 @@ const only_for_members =
 
 const only_for_organizers: List<Text> = [
   "/_calls/people/*",
+  "/_calls/rounds/*",
   "/_calls/job_types/add",
   "/_calls/job_types/reword",
   "/_calls/job_types/set_retired",

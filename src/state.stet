@@ -4,7 +4,10 @@ import unicode
 import server/members
 import server/saved_state
 import server/store
+import ../share/bands { Band }
+import ../share/currency { Currency }
 import ./roles { Role }
+import ./rules
 
 // A form shows the message that follows each `where`.
 pub type UserName = Text
@@ -24,13 +27,46 @@ pub JobIndexes is store.Indexes<Text, Job> {
   fn add_keys(edit self, _id: Text, job: Job) { @title.add_unique(unicode.name_key(job.title)) }
 }
 
+pub type Year = Int where 2000 <= it <= 9999, "Enter a year, such as 2027."
+
+// A job type as it was titled when the round closed. It has no bands if it had too few entries.
+pub data JobResult { key job_id: Text, title: JobTitle, bands: List<Band> }
+
+// Closing a round early brings `closes_at` forward to that moment.
+pub data Round { closes_at: Moment, results: List<JobResult>? = none }
+
+pub fn Round.is_published(self) -> Bool { @results is not none }
+
+// A published round stays frozen even if the server's clock is set back.
+pub fn Round.takes_entries(self, now: Moment) -> Bool {
+  // The rules and the mutations both call this, so only this claim would notice a mistake in it.
+  claim result != (now >= @closes_at or @results is not none)
+
+  now < @closes_at and not @is_published()
+}
+
+pub data RoundIndexes { stage: store.Index<Text> }
+
+pub RoundIndexes is store.Indexes<Year, Round> {
+  fn add_keys(edit self, _year: Year, round: Round) {
+    if round.is_published() { return }
+    @stage.add(unpublished)
+  }
+}
+
+const unpublished = "unpublished"
+
 pub type State {
   // By user id. Show these to others, and not email addresses.
   pub names: store.Table<Text, UserName> = store.Table(),
   pub jobs: store.Table<Text, Job, store.InMemory, JobIndexes> = store.Table(),  // by id
+  pub rounds: store.Table<Year, Round, store.InMemory, RoundIndexes> = store.Table(),
+  pub currency: Currency = :usd,
 }
 
 pub State is store.Tables
+
+pub fn State.count_unpublished(self) -> Int { @rounds.count_by(it => it.stage, unpublished) }
 
 pub const database = saved_state.Database<State>.new()
 
@@ -49,21 +85,50 @@ pub State is saved_state.Stored {
   staff_role = Role.organizer.rank()  // The lowest rank for an export that takes `Staff`.
 
   // This runs after every change, whichever mutation, job or sign-up made it. If a rule is broken,
-  // nothing is saved. To add a rule, copy one of these, and test it in state.tests.
+  // nothing is saved. Each `proved require` shows that none of them can break it.
   fn rules(before: State, after: State, edit tx: saved_state.Tx) {
-    // A new table won't compile until it's listed here. Give it a rule, or write `name: _`.
-    State { names, jobs } = after
+    // A new table won't compile until it's listed here, as a reminder to give it a rule.
+    State { names: _, jobs: _, rounds: _, currency: _ } = after
 
-    only_own_name = names.all_changes(before.names, (member_id, _, _) => member_id == tx.user_id)
     tx.guard_rule(
-      "only an organizer can set someone else's name",
-      only_own_name or tx.role >= Role.organizer.rank(),
+      "only an organizer sets someone else's name",
+      rules.names_are_own(before, after, tx),
     )
 
-    jobs_are_unchanged = jobs.all_changes(before.jobs, (_, _, _) => false)
-    tx.guard_rule(
+    kept_jobs = tx.keeps_rule(
       "only an organizer lists job types",
-      jobs_are_unchanged or tx.role >= Role.organizer.rank(),
+      rules.organizer_lists_jobs(before, after, tx),
     )
+    proved require kept_jobs
+
+    kept_schedule = tx.keeps_rule(
+      "only an organizer decides when a round is open",
+      rules.organizer_runs_rounds(before, after, tx),
+    )
+    proved require kept_schedule
+
+    kept_one_open =
+      tx.keeps_rule("only one round is open at a time", rules.one_round_is_open(before, after))
+    proved require kept_one_open
+
+    kept_currency =
+      tx.keeps_rule("every round is in the same currency", rules.currency_is_fixed(before, after))
+    proved require kept_currency
+
+    kept_frozen = tx.keeps_rule(
+      "a round that has frozen never reopens",
+      rules.frozen_rounds_stay_frozen(before, after, tx),
+    )
+    proved require kept_frozen
+
+    kept_waiting = tx.keeps_rule(
+      "there are no results until the entries are frozen",
+      rules.results_wait_for_freeze(before, after, tx),
+    )
+    proved require kept_waiting
+
+    kept_final =
+      tx.keeps_rule("published results never change", rules.results_are_final(before, after))
+    proved require kept_final
   }
 }

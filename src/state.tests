@@ -1,25 +1,76 @@
 // These tests break each rule in `State.rules` on purpose. The mutations never do, so nothing else
-// would notice if a rule were weakened or removed. The same works for a rule that you add.
+// would notice if a rule were weakened or removed.
 
-// Returns whether the rules let `user_id` make this edit, starting from a State that has one job
-// type.
-fn is_allowed(user_id: Str, role: Int = 0, make_edit: fn(edit State)) -> Bool {
-  var before = State {}
-  before.jobs.insert("1", Job { title: "Translator" })
-  var after = copy before, tx = saved_state.fake_tx(user_id, Moment.epoch(), role)
-  make_edit(edit after)
-  saved_state.run_rules(before, after, edit tx)
-  tx.broken_rule is none  // It's an Error, whose text() is the rule's message, or else its name.
+const deadline = Moment.epoch() + 100h
+const in_time = deadline - 1ms
+const open = Round { closes_at: deadline }
+const published = Round { closes_at: deadline, results: some([]) }
+
+// The 2026 round has been published, and the 2027 round is open until the deadline.
+fn sample_state() -> State {
+  var sample = State {}
+  sample.jobs.insert("1", Job { title: "Translator" })
+  sample.rounds.insert(2026, Round { ..published, closes_at: Moment.epoch() })
+  sample.rounds.insert(2027, open)
+  sample
 }
 
-test "only an organizer can set someone else's name" {
-  expect is_allowed("ann", current => current.names.put("ann", "Ann"))
-  expect not is_allowed("bo", current => current.names.put("ann", "Ann"))
-  expect is_allowed("bo", Role.organizer.rank(), current => current.names.put("ann", "Ann"))
+table role_of(user_id: Str) -> Role {
+  "olga"        => :organizer
+  "ann" or "bo" => :member
+  else          => :waiting
+}
+
+fn is_allowed(user_id: Str, at: Moment = in_time, make_edit: fn(edit State)) -> Bool {
+  before = sample_state()
+  var after = copy before, tx = saved_state.fake_tx(user_id, at, role_of(user_id).rank())
+  make_edit(edit after)
+  saved_state.run_rules(before, after, edit tx)
+  tx.broken_rule is none
+}
+
+test "only an organizer sets someone else's name" {
+  expect is_allowed(each("ann", "olga"), db => db.names.put("ann", "Ann"))
+  expect not is_allowed("bo", db => db.names.put("ann", "Ann"))
 }
 
 test "only an organizer lists job types" {
   editor = Job { title: "Editor" }
-  expect is_allowed("ann", Role.organizer.rank(), current => current.jobs.put("2", editor))
-  expect not is_allowed("ann", current => current.jobs.put(each("1", "2"), editor))
+  expect is_allowed("olga", db => db.jobs.put("2", editor))
+  expect not is_allowed("ann", db => db.jobs.put(each("1", "2"), editor))
+}
+
+test "only an organizer decides when a round is open" {
+  extended = Round { closes_at: deadline + 1h }
+  expect is_allowed("olga", db => db.rounds.put(2027, extended))
+  expect not is_allowed(each("ann", ""), db => db.rounds.put(2027, extended))
+  expect not is_allowed("ann", db => db.rounds.remove(2027))
+}
+
+test "only one round is open at a time" {
+  expect not is_allowed("olga", db => db.rounds.put(2028, open))
+}
+
+test "every round is in the same currency" {
+  expect not is_allowed("olga", db => { db.currency = :eur })
+}
+
+test "a round that has frozen never reopens" {
+  expect not is_allowed("olga", deadline, db => db.rounds.put(2027, Round {
+    closes_at: deadline + 1h,
+  }))
+}
+
+test "there are no results until the entries are frozen" {
+  expect is_allowed("", deadline, db => db.rounds.put(2027, published))
+  expect not is_allowed(each("olga", ""), db => db.rounds.put(2027, published))
+}
+
+test "published results never change" {
+  expect not is_allowed("olga", db => db.rounds.remove(2026))
+  invented = JobResult { job_id: "1", title: "Translator", bands: [] }
+  expect not is_allowed("olga", db => db.rounds.put(2026, Round {
+    closes_at: Moment.epoch(),
+    results: some([invented]),
+  }))
 }

@@ -1,0 +1,80 @@
+// How organizers run the yearly rounds.
+import calls { Edit }
+import time
+import server/backend { Staff, Tx }
+import ../share/currency { Currency }
+import ./state { Round, State, Year }
+
+pub data RoundSummary { key year: Year, closes_at: Moment, is_published: Bool }
+
+// The newest round comes first.
+pub data Schedule { currency: Currency, rounds: List<RoundSummary> }
+
+export query schedule(_: Staff, db: State) -> Schedule {
+  Schedule {
+    currency: db.currency,
+    rounds: db.rounds.all().reversed().map(row => summarize(row.key(), row.value())),
+  }
+}
+
+export mutation open(
+  _: Staff,
+  edit db: State,
+  edit tx: Tx,
+  year: Year,
+  closes_at: Moment,
+  currency: Currency,
+) {
+  if db.count_unpublished() > 0 {
+    fail calls.invalid("Another round is still open. Close that one first.")
+  }
+
+  if db.rounds.has(year) {
+    fail calls.invalid("There has already been a round for {year}.", field: "year")
+  }
+
+  if year > time.date(tx.now).year + 1 {
+    fail calls.invalid("It's too early for a {year} round.", field: "year")
+  }
+
+  if currency != db.currency and db.rounds.size() > 0 {
+    fail calls.invalid("Earlier rounds were in {db.currency.code}, so this one has to be too.")
+  }
+
+  check_is_ahead(closes_at, tx.now)
+  db.currency = currency
+  db.rounds.insert(year, Round { closes_at })
+}
+
+export mutation move_deadline(
+  _: Staff,
+  edit db: State,
+  edit tx: Tx,
+  year: Year,
+  change: Edit<Moment>,
+) -> Moment {
+  closes_at = change.over(open_round(db, year, tx.now).closes_at)
+  check_is_ahead(closes_at, tx.now)
+  db.rounds.put(year, Round { closes_at })
+  closes_at
+}
+
+// Refuses the call unless this round is still taking entries.
+pub fn open_round(db: State, year: Year, now: Moment) -> Round {
+  round = db.rounds.get(year) else fail calls.not_found("There's no round for {year}.")
+  if not round.takes_entries(now) {
+    fail calls.invalid("The {year} round has closed, so its entries are frozen.")
+  }
+
+  round
+}
+
+fn summarize(year: Year, round: Round) -> RoundSummary {
+  RoundSummary { year, closes_at: round.closes_at, is_published: round.is_published() }
+}
+
+fn check_is_ahead(deadline: Moment, now: Moment) {
+  if deadline <= now {
+    fail calls.invalid("That time has already passed. Choose a later one.")
+  }
+}

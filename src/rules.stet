@@ -1,0 +1,52 @@
+// The rules that every change has to follow. `State.rules` names each one, and enforces it.
+import server/saved_state { Tx }
+import ./roles { Role }
+import ./state { State }
+
+fn is_organizer(tx: Tx) -> Bool { tx.role >= Role.organizer.rank() }
+
+pub fn names_are_own(before: State, after: State, tx: Tx) -> Bool {
+  is_organizer(tx) or after.names.all_changes(before.names, (id, _, _) => id == tx.user_id)
+}
+
+pub fn organizer_lists_jobs(before: State, after: State, tx: Tx) -> Bool {
+  is_organizer(tx) or after.jobs.all_changes(before.jobs, (_, _, _) => false)
+}
+
+pub fn organizer_runs_rounds(before: State, after: State, tx: Tx) -> Bool {
+  is_organizer(tx)
+    or after.rounds.all_changes(
+      before.rounds,
+      (_, old_round, new_round) => old_round?.closes_at == new_round?.closes_at,
+    )
+}
+
+pub fn one_round_is_open(before: State, after: State) -> Bool {
+  after.rounds.all_new_values(
+    before.rounds,
+    round => round.is_published(),
+    is_published => { is_published or after.count_unpublished() <= 1 },
+  )
+}
+
+pub fn currency_is_fixed(before: State, after: State) -> Bool {
+  after.currency == before.currency or before.rounds.size() == 0
+}
+
+pub fn frozen_rounds_stay_frozen(before: State, after: State, tx: Tx) -> Bool {
+  after.rounds.all_changes(before.rounds, (_, old_round, new_round) => {
+    round = old_round else return true
+    round.takes_entries(tx.now) or new_round?.closes_at == round.closes_at
+  })
+}
+
+pub fn results_wait_for_freeze(before: State, after: State, tx: Tx) -> Bool {
+  after.rounds.all_changes(before.rounds, (_, _, new_round) => {
+    round = new_round else return true
+    round.results is none or round.closes_at <= tx.now
+  })
+}
+
+pub fn results_are_final(before: State, after: State) -> Bool {
+  after.rounds.all_old_rows(before.rounds, round => round.results is none)
+}
