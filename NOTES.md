@@ -31,3 +31,6 @@
 - No two job types share a title, whatever its case. One can be reworded or retired, but not deleted.
 - A round can be for any year from 2000 to next year, in any order, so last year's pay can be collected in January.
 - The first round sets the currency, and every later one uses it too.
+- A retired job type takes no new entries. Those that it already has in the open round still count, and can be changed.
+- While a round is open, the only figure shown is its total of entries, rounded down to a multiple of five.
+- The entry of a member who is later disabled still counts.

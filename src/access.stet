@@ -2,11 +2,12 @@
 // user themselves.
 import calls
 import server/backend { User }
+import server/private_rows
 import ./roles { Role }
-import ./state { Job, State }
+import ./state { Entry, Job, Round, State, Year }
 
 // A caller who has been let in. Only `member` makes one, so no export can skip that check.
-pub check Member { id: Text }
+pub check Member { pub readonly id: Text }
 
 pub fn member(user: User) -> Member {
   claim succeeds == (user.role >= Role.member.rank())
@@ -22,4 +23,19 @@ pub fn member(user: User) -> Member {
 // Returns each job type and its id, in the order of their titles.
 pub fn Member.jobs(self, db: State) -> List<(Text, Job)> {
   db.jobs.all_by(it => it.title).to_list()
+}
+
+// Returns each round and its year, oldest first.
+pub fn Member.rounds(self, db: State) -> List<(Year, Round)> { db.rounds.all().to_list() }
+
+pub fn Member.open_round(self, db: State, now: Moment) -> (Year, Round)? {
+  @rounds(db).first_where(((_, round)) => round.takes_entries(now))
+}
+
+// This is the only way to see an entry, and an organizer has no other.
+pub fn Member.own_entry(self, db: State, year: Year) -> Entry? {
+  claim (result is not none) == (db.entries.row((year, @id))?.owner == @id)
+
+  stored = try db.entries.get((year, @id))
+  stored.read(private_rows.read_as(@id))
 }

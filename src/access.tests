@@ -1,18 +1,24 @@
+import calls { Edit, Seen }
 import server/access_test { Customer }
-import server/scenarios { anonymous }
+import server/scenarios { TestClient, anonymous }
 import server/two_worlds
 import ./account { joined, signed_in }
+import ./entries
+import ./job_types { add_job }
 import ./main { play }
 import ./people { invited }
+import ./rounds { start_round }
 
 // This fails if a user can see or change what's another's, or use what's only for organizers. It
 // finds each export by itself.
 test "each route keeps users apart" with scenarios {
   set_time_limit(5m)
-  access_test.run(play, set_up_users, [
+  access_test.run(play_with_open_round, set_up_users, [
     :shared("/_calls/account/join"),
     :shared("/_calls/reset/*"),
     :shared("/_calls/job_types/list"),
+    :shared("/_calls/entries/turnout"),
+    :shared_input("/_calls/entries/*", "job_id"),  // Everyone chooses from the same job types.
   ])
 }
 
@@ -20,7 +26,7 @@ test "each route keeps users apart" with scenarios {
 // something different.
 test "only organizers can tell what a member's email address is" with scenarios {
   set_time_limit(5m)
-  two_worlds.run(play, worlds => {
+  two_worlds.run(play_with_open_round, worlds => {
     (admin, (bo, _)) = (signed_in("admin"), invited("bo"))
     _ = worlds.secretly_either(
       owner: admin,
@@ -28,6 +34,42 @@ test "only organizers can tell what a member's email address is" with scenarios 
       () => admin.post_call(Server.people.invite("Ann", "ann@example.com", :member)),
       () => admin.post_call(Server.people.invite("Ann", "amy@example.com", :member)),
     )
+    probe([bo, anonymous()], entries.Entry { job_id: "", years: 4, pay: 61_250 })
+  })
+}
+
+test "nobody can tell what Ann entered, not even an organizer" with scenarios {
+  set_time_limit(5m)
+  two_worlds.run(play_with_open_round, worlds => {
+    (ann, outsiders) = (invited("ann").0, [invited("bo").0, anonymous(), signed_in("admin")])
+    junior = entries.Entry { job_id: add_job("Editor"), years: 4, pay: 61_250 }
+    senior = entries.Entry { job_id: add_job("Translator"), years: 31, pay: 148_000 }
+    _ = worlds.secretly_either(
+      owner: ann,
+      outsiders: outsiders,
+      () => ann.post_call(Server.entries.add(2027, junior)),
+      () => ann.post_call(Server.entries.add(2027, senior)),
+    )
+    probe(outsiders, junior)
+  })
+}
+
+// Sends the writes for which two_worlds can't make up arguments.
+fn probe(outsiders: [TestClient], guess: entries.Entry) {
+  closes_at = signed_in("admin").send(Server.rounds.schedule()).rounds[0].closes_at
+  for outsider in outsiders {
+    _ = outsider.post_call(Server.entries.add(2027, guess))
+    _ = outsider.post_call(Server.entries.change(2027, Edit.of(guess, guess)))
+    _ = outsider.post_call(Server.entries.withdraw(2027, Seen.of(guess)))
+    _ = outsider.post_call(Server.rounds.open(2028, closes_at, :usd))
+    _ = outsider.post_call(Server.rounds.move_deadline(2027, Edit.of(closes_at, closes_at)))
+  }
+}
+
+fn play_with_open_round(scene: fn()) {
+  play(() => {
+    start_round(2027)
+    scene()
   })
 }
 
@@ -37,6 +79,11 @@ fn set_up_users(name: Str) -> Customer {
   (user, signed_out, admin) = (invited(name).0, joined("old-{name}"), signed_in("admin"))
   expect signed_out.post("/_calls/sign_out", "").status() == 204
   (newcomer, (leaver, leaver_id)) = (joined("new-{name}"), invited("left-{name}", :organizer))
+  entry = entries.Entry { job_id: add_job("Job of {name}"), years: 4, pay: 61_250 }
+  user.send(Server.entries.add(2027, entry))
+  user.send(Server.entries.withdraw(2027, Seen.of(entry)))
+  user.send(Server.entries.add(2027, entry))
+  _ = user.send(Server.entries.change(2027, Edit.of(entry, entries.Entry { ..entry, years: 5 })))
   Customer {
     people: [user],
     staff: [copy admin],

@@ -1,7 +1,7 @@
 // The rules that every change has to follow. `State.rules` names each one, and enforces it.
 import server/saved_state { Tx }
 import ./roles { Role }
-import ./state { State }
+import ./state { State, Year }
 
 fn is_organizer(tx: Tx) -> Bool { tx.role >= Role.organizer.rank() }
 
@@ -49,4 +49,23 @@ pub fn results_wait_for_freeze(before: State, after: State, tx: Tx) -> Bool {
 
 pub fn results_are_final(before: State, after: State) -> Bool {
   after.rounds.all_old_rows(before.rounds, round => round.results is none)
+}
+
+pub fn entries_are_own(before: State, after: State, tx: Tx) -> Bool {
+  after.entries.all_changes(before.entries, ((_, user_id), _, new_entry) => {
+    user_id == tx.user_id
+      and tx.role >= Role.member.rank()
+      and (new_entry is none or new_entry?.owner == user_id)
+  })
+}
+
+pub fn entries_change_in_time(before: State, after: State, tx: Tx) -> Bool {
+  after.entries.all_changes(
+    before.entries,
+    ((year, _), _, _) => is_open(before, year, tx) and is_open(after, year, tx),
+  )
+}
+
+fn is_open(db: State, year: Year, tx: Tx) -> Bool {
+  db.rounds.get(year) is some(round) and round.takes_entries(tx.now)
 }

@@ -2,9 +2,10 @@
 // synced to a log on disk before the reply is sent.
 import unicode
 import server/members
+import server/private_rows { Private }
 import server/saved_state
 import server/store
-import ../share/bands { Band }
+import ../share/bands { Band, Figures }
 import ../share/currency { Currency }
 import ./roles { Role }
 import ./rules
@@ -56,12 +57,17 @@ pub RoundIndexes is store.Indexes<Year, Round> {
 
 const unpublished = "unpublished"
 
+pub data Entry { job_id: Text, figures: Figures }
+
 pub type State {
   // By user id. Show these to others, and not email addresses.
   pub names: store.Table<Text, UserName> = store.Table(),
   pub jobs: store.Table<Text, Job, store.InMemory, JobIndexes> = store.Table(),  // by id
   pub rounds: store.Table<Year, Round, store.InMemory, RoundIndexes> = store.Table(),
   pub currency: Currency = :usd,
+
+  // The key is the year and the user's id, so nobody has two entries in a round.
+  pub entries: store.Table<(Year, Text), Private<Entry>> = store.Table(),
 }
 
 pub State is store.Tables
@@ -88,7 +94,7 @@ pub State is saved_state.Stored {
   // nothing is saved. Each `proved require` shows that none of them can break it.
   fn rules(before: State, after: State, edit tx: saved_state.Tx) {
     // A new table won't compile until it's listed here, as a reminder to give it a rule.
-    State { names: _, jobs: _, rounds: _, currency: _ } = after
+    State { names: _, jobs: _, rounds: _, currency: _, entries: _ } = after
 
     tx.guard_rule(
       "only an organizer sets someone else's name",
@@ -130,5 +136,17 @@ pub State is saved_state.Stored {
     kept_final =
       tx.keeps_rule("published results never change", rules.results_are_final(before, after))
     proved require kept_final
+
+    kept_owners = tx.keeps_rule(
+      "only a member has an entry, and only they can change it",
+      rules.entries_are_own(before, after, tx),
+    )
+    proved require kept_owners
+
+    kept_deadline = tx.keeps_rule(
+      "entries only change while their round is open",
+      rules.entries_change_in_time(before, after, tx),
+    )
+    proved require kept_deadline
   }
 }

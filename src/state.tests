@@ -6,13 +6,19 @@ const in_time = deadline - 1ms
 const open = Round { closes_at: deadline }
 const published = Round { closes_at: deadline, results: some([]) }
 
-// The 2026 round has been published, and the 2027 round is open until the deadline.
+// The 2026 round has been published, and the 2027 round is open until the deadline. Ann is in both.
 fn sample_state() -> State {
   var sample = State {}
   sample.jobs.insert("1", Job { title: "Translator" })
   sample.rounds.insert(2026, Round { ..published, closes_at: Moment.epoch() })
   sample.rounds.insert(2027, open)
+  for year in 2026..=2027 { sample.entries.insert((year, "ann"), entry_of("ann", 3)) }
+
   sample
+}
+
+fn entry_of(owner: Str, years: Int = 4) -> Private<Entry> {
+  Private(owner, Entry { job_id: "1", figures: Figures { years, pay: 50_000 } })
 }
 
 table role_of(user_id: Str) -> Role {
@@ -73,4 +79,25 @@ test "published results never change" {
     closes_at: Moment.epoch(),
     results: some([invented]),
   }))
+}
+
+test "only a member has an entry, and only they can change it" {
+  expect is_allowed("ann", db => db.entries.put((2027, "ann"), entry_of("ann")))
+  expect is_allowed("ann", db => db.entries.remove((2027, "ann")))
+  expect not is_allowed("mal", db => db.entries.put((2027, "mal"), entry_of("mal")))
+  expect not is_allowed("ann", db => db.entries.put((2027, "second"), entry_of("ann")))
+
+  other = each("bo", "olga")
+  expect not is_allowed(other, db => db.entries.remove((2027, "ann")))
+  expect not is_allowed(other, db => db.entries.put((2027, "ann"), entry_of("ann")))
+  expect not is_allowed("ann", db => db.entries.put((2027, "ann"), entry_of(other)))
+}
+
+test "entries only change while their round is open" {
+  expect not is_allowed("ann", deadline, db => db.entries.remove((2027, "ann")))
+  expect not is_allowed("bo", deadline, db => db.entries.put((2027, "bo"), entry_of("bo")))
+  expect not is_allowed("ann", db => db.entries.put((each(2026, 2028), "ann"), entry_of("ann")))
+
+  // Setting the clock back doesn't thaw a published round.
+  expect not is_allowed("ann", Moment.epoch() - 1h, db => db.entries.remove((2026, "ann")))
 }

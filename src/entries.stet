@@ -1,0 +1,84 @@
+// A member's own entry in the round that's open.
+import calls { Edit, Seen }
+import server/backend { Now, Tx, User }
+import server/private_rows { Private }
+import ../share/bands { Figures, Years, min_people }
+import ../share/currency { Currency }
+import ../share/pay { Pay }
+import ./access
+import ./rounds
+import ./state { State, Year }
+
+pub data Entry { job_id: Text, years: Years, pay: Pay }
+
+fn Entry.from_saved(saved: state.Entry) -> Entry {
+  Entry { job_id: saved.job_id, years: saved.figures.years, pay: saved.figures.pay }
+}
+
+fn Entry.to_saved(self, owner: Str) -> Private<state.Entry> {
+  Private(owner, state.Entry { job_id: @job_id, figures: Figures { years: @years, pay: @pay } })
+}
+
+pub data OpenRound { year: Year, closes_at: Moment, currency: Currency, entry: Entry? }
+
+// Returns none between rounds.
+export query current(user: User, db: State, now: Now) -> OpenRound? {
+  member = access.member(user)
+  (year, round) = try member.open_round(db, now)
+  OpenRound {
+    year,
+    closes_at: round.closes_at,
+    currency: db.currency,
+    entry: member.own_entry(db, year).map(Entry.from_saved),
+  }
+}
+
+// How many entries the open round has. It's rounded down to a multiple of five, and isn't split by
+// job type, since whoever watched such a count could tell what a colleague had just chosen.
+export query turnout(user: User, db: State, now: Now) -> Int {
+  (year, _) = access.member(user).open_round(db, now) else return 0
+  db.entries.count_under(year) / min_people * min_people
+}
+
+export mutation add(user: User, edit db: State, edit tx: Tx, year: Year, entry: Entry) {
+  member = access.member(user)
+  _ = rounds.open_round(db, year, tx.now)
+  if db.entries.has((year, member.id)) {
+    fail calls.invalid("You already have an entry in this round. You can change that one.")
+  }
+
+  check_job_is_offered(db, entry.job_id)
+  db.entries.insert((year, member.id), entry.to_saved(member.id))
+}
+
+export mutation change(
+  user: User,
+  edit db: State,
+  edit tx: Tx,
+  year: Year,
+  edited: Edit<Entry>,
+) -> Entry {
+  saved = changeable_entry(user, db, year, tx.now)
+  entry = edited.over(saved)
+  if entry.job_id != saved.job_id { check_job_is_offered(db, entry.job_id) }
+  db.entries.put((year, user.id), entry.to_saved(user.id))
+  entry
+}
+
+export mutation withdraw(user: User, edit db: State, edit tx: Tx, year: Year, seen: Seen<Entry>) {
+  seen.check_unchanged(changeable_entry(user, db, year, tx.now))
+  db.entries.remove((year, user.id))
+}
+
+fn changeable_entry(user: User, db: State, year: Year, now: Moment) -> Entry {
+  member = access.member(user)
+  _ = rounds.open_round(db, year, now)
+  member.own_entry(db, year).map(Entry.from_saved)
+    else fail calls.not_found("You have no entry in this round.")
+}
+
+fn check_job_is_offered(db: State, id: Str) {
+  if db.jobs.get(id)?.is_retired != false {
+    fail calls.invalid("That job type isn't on the list any more. Choose another.")
+  }
+}

@@ -1,0 +1,100 @@
+import tasks
+import server/scenarios { TestClient, anonymous, wait }
+import ./account { joined }
+import ./job_types { add_job }
+import ./main { play }
+import ./people { member, organizer }
+import ./rounds { start_round }
+
+fn saved_entry(client: TestClient) -> Entry? { client.send(Server.entries.current())?.entry }
+
+// Opens the 2027 round, and returns an entry that it would take.
+fn set_up() -> Entry {
+  job_id = add_job("Editor")
+  start_round(2027)
+  Entry { job_id, years: 4, pay: 61_250 }
+}
+
+test "a visitor and a newcomer can't enter" with scenarios {
+  play(() => {
+    adding = Server.entries.add(2027, set_up())
+    expect anonymous().send(adding) fails e and e.kind is :signed_out
+    expect joined("mal").send(adding) fails e and e.message == "An organizer hasn't let you in yet."
+  })
+}
+
+test "a member who enters from three devices at once gets one entry" with scenarios {
+  play(() => {
+    simulate(only: [], () => {
+      (ann, entry) = (member("ann"), set_up())
+      replies = tasks.map_index(3, i => ann.post_call(Server.entries.add(2027, Entry {
+        ..entry,
+        years: i,
+      })))
+
+      expect replies.count(reply => reply.contains("You already have an entry")) == 2
+      winner = replies.find_where(reply => reply.status() == 200) else panic("none was saved")
+      expect saved_entry(ann) == Entry { ..entry, years: winner }
+    })
+  })
+}
+
+test "an entry is saved once, even if the server crashes or its disk fails" with scenarios {
+  play(() => {
+    (ann, entry) = (member("ann"), set_up())
+    same_call = ann.with_header("idempotency-key", "first-entry")
+    _ = simulate(() => same_call.post_call(Server.entries.add(2027, entry)))
+    same_call.send(Server.entries.add(2027, entry))
+    expect saved_entry(ann) == entry
+  })
+}
+
+test "an entry can't be changed or withdrawn from a screen that's out of date" with scenarios {
+  play(() => {
+    (ann, entry) = (member("ann"), set_up())
+    ann.send(Server.entries.add(2027, entry))
+    _ = ann.send(Server.entries.change(2027, Edit.of(entry, Entry { ..entry, pay: 70_000 })))
+    stale = Edit.of(entry, Entry { ..entry, years: 5 })
+    expect ann.send(Server.entries.change(2027, stale)) fails e and e.code == "changed_elsewhere"
+    expect ann.send(Server.entries.withdraw(2027, Seen.of(entry))) fails e
+      and e.code == "changed_elsewhere"
+  })
+}
+
+test "at the deadline, entries freeze and the round can't be extended" with scenarios {
+  play(() => {
+    (ann, bo, entry) = (member("ann"), member("bo"), set_up())
+    ann.send(Server.entries.add(2027, entry))
+    wait(1h)
+    later = Clock.now() + 1h
+    replies = [
+      bo.post_call(Server.entries.add(2027, entry)),
+      ann.post_call(Server.entries.change(2027, Edit.of(entry, Entry { ..entry, years: 5 }))),
+      ann.post_call(Server.entries.withdraw(2027, Seen.of(entry))),
+      organizer().post_call(Server.rounds.move_deadline(2027, Edit.of(later, later))),
+    ]
+    expect replies.all(reply => reply.contains("The 2027 round has closed"))
+  })
+}
+
+test "a retired job type takes no new entries, but its own can still be changed" with scenarios {
+  play(() => {
+    (ann, bo, entry) = (member("ann"), member("bo"), set_up())
+    ann.send(Server.entries.add(2027, entry))
+    organizer().send(Server.job_types.set_retired(entry.job_id, true))
+    expect bo.post_call(Server.entries.add(2027, entry)).contains("Choose another")
+    made_up = Edit.of(entry, Entry { ..entry, job_id: "made-up" })
+    expect ann.post_call(Server.entries.change(2027, made_up)).contains("Choose another")
+    _ = ann.send(Server.entries.change(2027, Edit.of(entry, Entry { ..entry, years: 5 })))
+  })
+}
+
+test "the turnout only moves in fives" with scenarios {
+  play(() => {
+    entry = set_up()
+    for i, shown in [0, 0, 0, 0, 5, 5] {
+      member("peer{i}").send(Server.entries.add(2027, entry))
+      expect organizer().send(Server.entries.turnout()) == shown
+    }
+  })
+}
