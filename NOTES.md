@@ -34,3 +34,5 @@
 - A retired job type takes no new entries. Those that it already has in the open round still count, and can be changed.
 - While a round is open, the only figure shown is its total of entries, rounded down to a multiple of five.
 - The entry of a member who is later disabled still counts.
+- A round closes and publishes itself at its deadline. An open round that has no entries can be called off, which frees its year.
+- Results keep each job type's title as it was when the round closed. An unpublished job type doesn't show how many entries it had, and isn't listed if it was retired.

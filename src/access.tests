@@ -7,7 +7,7 @@ import ./entries
 import ./job_types { add_job }
 import ./main { play }
 import ./people { invited }
-import ./rounds { start_round }
+import ./rounds { start_round, summary_of }
 
 // This fails if a user can see or change what's another's, or use what's only for organizers. It
 // finds each export by itself.
@@ -19,6 +19,10 @@ test "each route keeps users apart" with scenarios {
     :shared("/_calls/job_types/list"),
     :shared("/_calls/entries/turnout"),
     :shared_input("/_calls/entries/*", "job_id"),  // Everyone chooses from the same job types.
+
+    // These would end the round that both users are in, so rounds.tests covers them.
+    :untested("/_calls/rounds/close"),
+    :untested("/_calls/rounds/call_off"),
   ])
 }
 
@@ -56,11 +60,13 @@ test "nobody can tell what Ann entered, not even an organizer" with scenarios {
 
 // Sends the writes for which two_worlds can't make up arguments.
 fn probe(outsiders: [TestClient], guess: entries.Entry) {
-  closes_at = signed_in("admin").send(Server.rounds.schedule()).rounds[0].closes_at
+  round = summary_of(2027)
+  closes_at = round.closes_at
   for outsider in outsiders {
     _ = outsider.post_call(Server.entries.add(2027, guess))
     _ = outsider.post_call(Server.entries.change(2027, Edit.of(guess, guess)))
     _ = outsider.post_call(Server.entries.withdraw(2027, Seen.of(guess)))
+    _ = outsider.post_call(Server.rounds.call_off(Seen.of(round)))
     _ = outsider.post_call(Server.rounds.open(2028, closes_at, :usd))
     _ = outsider.post_call(Server.rounds.move_deadline(2027, Edit.of(closes_at, closes_at)))
   }
@@ -79,11 +85,9 @@ fn set_up_users(name: Str) -> Customer {
   (user, signed_out, admin) = (invited(name).0, joined("old-{name}"), signed_in("admin"))
   expect signed_out.post("/_calls/sign_out", "").status() == 204
   (newcomer, (leaver, leaver_id)) = (joined("new-{name}"), invited("left-{name}", :organizer))
-  entry = entries.Entry { job_id: add_job("Job of {name}"), years: 4, pay: 61_250 }
-  user.send(Server.entries.add(2027, entry))
-  user.send(Server.entries.withdraw(2027, Seen.of(entry)))
-  user.send(Server.entries.add(2027, entry))
-  _ = user.send(Server.entries.change(2027, Edit.of(entry, entries.Entry { ..entry, years: 5 })))
+  closes_at = summary_of(2027).closes_at
+  _ = admin.send(Server.rounds.move_deadline(2027, Edit.of(closes_at, closes_at + 1h)))
+  enter_by_every_route(user, add_job("Job of {name}"))
   Customer {
     people: [user],
     staff: [copy admin],
@@ -91,6 +95,14 @@ fn set_up_users(name: Str) -> Customer {
     refused: [(signed_out, "/_calls/account/me"), (newcomer, only_for_members)],
     leavers: [(leaver, admin.new_call(Server.people.set_disabled(leaver_id, true)))],
   }
+}
+
+fn enter_by_every_route(user: TestClient, job_id: Str) {
+  entry = entries.Entry { job_id, years: 4, pay: 61_250 }
+  user.send(Server.entries.add(2027, entry))
+  user.send(Server.entries.withdraw(2027, Seen.of(entry)))
+  user.send(Server.entries.add(2027, entry))
+  _ = user.send(Server.entries.change(2027, Edit.of(entry, entries.Entry { ..entry, years: 5 })))
 }
 
 // This lists what a newcomer may use, so that a route that's added later is tested too.

@@ -14,11 +14,12 @@ import server/private_rows
 import server/saved_state
 import ./access
 import ./people
+import ./publishing
 import ./routes
 import ./state { database }
 
 // Nothing else can look inside a saved entry.
-claim never uses private_rows.read_as except [access.Member.own_entry]
+claim never uses private_rows.read_as except [access.Member.own_entry, publishing.results_of]
 
 fn main() {
   system.private_file_modes()  // so that this machine's other users can't read what it saves

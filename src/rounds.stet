@@ -1,8 +1,9 @@
 // How organizers run the yearly rounds.
-import calls { Edit }
+import calls { Edit, Seen }
 import time
 import server/backend { Staff, Tx }
 import ../share/currency { Currency }
+import ./publishing
 import ./state { Round, State, Year }
 
 pub data RoundSummary { key year: Year, closes_at: Moment, is_published: Bool }
@@ -57,6 +58,24 @@ export mutation move_deadline(
   check_is_ahead(closes_at, tx.now)
   db.rounds.put(year, Round { closes_at })
   closes_at
+}
+
+export mutation close(_: Staff, edit db: State, edit tx: Tx, seen: Seen<RoundSummary>) {
+  year = seen.value.year
+  seen.check_unchanged(summarize(year, open_round(db, year, tx.now)))
+  db.rounds.put(year, Round { closes_at: tx.now })
+  publishing.publish(edit db, edit tx, year)
+}
+
+// Frees the year of a round that was opened by mistake.
+export mutation call_off(_: Staff, edit db: State, edit tx: Tx, seen: Seen<RoundSummary>) {
+  year = seen.value.year
+  seen.check_unchanged(summarize(year, open_round(db, year, tx.now)))
+  if db.entries.count_under(year) > 0 {
+    fail calls.invalid("Someone has already entered, so this round can't be called off.")
+  }
+
+  db.rounds.remove(year)
 }
 
 // Refuses the call unless this round is still taking entries.

@@ -1,11 +1,22 @@
 import tasks
-import server/scenarios
+import server/scenarios { kill, start, wait }
+import ./entries { Entry }
+import ./job_types { add_job }
 import ./main { play }
 import ./people { member, organizer }
 
 // Opens a round that closes in an hour.
 pub fn start_round(year: Year) {
   organizer().send(Server.rounds.open(year, Clock.now() + 1h, :usd))
+}
+
+pub fn summary_of(year: Year) -> RoundSummary {
+  rounds = organizer().send(Server.rounds.schedule()).rounds
+  copy (rounds.first_where(round => round.year == year) else panic("there's no such round"))
+}
+
+pub fn close_round(year: Year) {
+  organizer().send(Server.rounds.close(Seen.of(summary_of(year))))
 }
 
 test "a round needs a deadline that's ahead, and a year that isn't far off" with scenarios {
@@ -29,12 +40,61 @@ test "of three rounds that are opened at once, just one opens" with scenarios {
   })
 }
 
-test "a member can't open a round or move its deadline" with scenarios {
+test "a member can't open, extend, close or call off a round" with scenarios {
   play(() => {
     (ann, later) = (member("ann"), Clock.now() + 9h)
     expect ann.send(Server.rounds.open(2027, later, :usd)) fails e and e.kind is :forbidden
     start_round(2027)
+    seen = Seen.of(summary_of(2027))
+    expect ann.send(Server.rounds.close(seen)) fails e and e.kind is :forbidden
+    expect ann.send(Server.rounds.call_off(seen)) fails e and e.kind is :forbidden
     expect ann.send(Server.rounds.move_deadline(2027, Edit.of(later, later))) fails e
       and e.kind is :forbidden
+  })
+}
+
+test "a round is published at its deadline, even if the server was down then" with scenarios {
+  play(() => {
+    start_round(2027)
+    wait(59m)
+    expect not summary_of(2027).is_published
+    is_down = each(false, true)
+    if is_down { kill() }
+    wait(2m)
+    if is_down { start([]) }
+    wait(5s)
+    expect summary_of(2027).is_published
+  })
+}
+
+test "a closed round can't be closed again or rerun, and fixes the currency" with scenarios {
+  play(() => {
+    start_round(2027)
+    close_round(2027)
+    expect close_round(2027) fails e and e.message.contains("has closed")
+    expect start_round(2027) fails e and e.message == "There has already been a round for 2027."
+    expect organizer().send(Server.rounds.open(2028, Clock.now() + 1h, :eur)) fails e
+      and e.message.contains("Earlier rounds were in USD")
+  })
+}
+
+test "a round isn't closed by someone who hasn't seen that it was extended" with scenarios {
+  play(() => {
+    start_round(2027)
+    (admin, seen) = (organizer(), summary_of(2027))
+    _ = admin.send(Server.rounds.move_deadline(2027, Edit.of(seen.closes_at, seen.closes_at + 1h)))
+    expect admin.send(Server.rounds.close(Seen.of(seen))) fails e and e.code == "changed_elsewhere"
+  })
+}
+
+test "a round can be called off until someone enters" with scenarios {
+  play(() => {
+    start_round(2027)
+    organizer().send(Server.rounds.call_off(Seen.of(summary_of(2027))))
+    start_round(2027)
+    member("ann")
+      .send(Server.entries.add(2027, Entry { job_id: add_job("Editor"), years: 4, pay: 61_250 }))
+    expect organizer().send(Server.rounds.call_off(Seen.of(summary_of(2027)))) fails e
+      and e.message.contains("Someone has already entered")
   })
 }

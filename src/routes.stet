@@ -6,6 +6,7 @@ import ./account_mail
 import ./entries
 import ./job_types
 import ./people
+import ./publishing
 import ./reset
 import ./rounds
 import ./state { database }
@@ -26,6 +27,7 @@ pub fn add(edit router: backend.Router) {
   reset.add_routes(edit router)
   rounds.add_routes(edit router)
   backend.add_sign_out(edit router, database)
+  router.background(() => publishing.publish_when_due())
   router.background(() => account_mail.send_codes(database))
   router.background(() => account_mail.send_links(database))
 }

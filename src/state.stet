@@ -46,12 +46,13 @@ pub fn Round.takes_entries(self, now: Moment) -> Bool {
   now < @closes_at and not @is_published()
 }
 
-pub data RoundIndexes { stage: store.Index<Text> }
+pub data RoundIndexes { stage: store.Index<Text>, deadline: store.Due }
 
 pub RoundIndexes is store.Indexes<Year, Round> {
   fn add_keys(edit self, _year: Year, round: Round) {
     if round.is_published() { return }
     @stage.add(unpublished)
+    @deadline.add(round.closes_at)
   }
 }
 
