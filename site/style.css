@@ -9,6 +9,7 @@
 
 .eyebrow { color: var(--primary-text); font-size: .8rem; font-weight: 600; letter-spacing: .08em; text-transform: uppercase }
 .lead { color: var(--muted-foreground); font-size: 1.1rem; max-width: 42rem }
+.roomy { gap: 1.75rem }
 .spread { justify-content: space-between }
 .fields { display: grid; gap: 1rem; grid-template-columns: repeat(auto-fit, minmax(12rem, 1fr)); align-items: start }
 form:has(> .fields) { max-width: none }

@@ -1,4 +1,5 @@
 import tasks
+import test_tabs { css }
 import server/scenarios { kill, start, wait }
 import ./entries { Entry }
 import ./job_types { add_job }
@@ -96,5 +97,40 @@ test "a round can be called off until someone enters" with scenarios {
       .send(Server.entries.add(2027, Entry { job_id: add_job("Editor"), years: 4, pay: 61_250 }))
     expect organizer().send(Server.rounds.call_off(Seen.of(summary_of(2027)))) fails e
       and e.message.contains("Someone has already entered")
+  })
+}
+
+// ## Through the page
+
+test "an organizer opens a round, extends it and closes it" with scenarios, test_tabs {
+  play(() => {
+    tab = organizer().open_tab("/organize/rounds")
+    expect tab.is_visible("list a job type") and tab.value("Year") == "2027"
+    tab.type("Deadline", "2027-02-28T18:00")
+    tab.click("Open the round")
+    expect tab.is_visible("That time has already passed. Choose a later one.")
+    tab.type("Deadline", "2027-03-31T18:00")
+    tab.type("Currency", "Euros")
+    tab.click("Open the round")
+    expect tab.is_visible("Mar 31, 2027") and tab.is_visible("Fewer than 5")
+
+    tab.type("New deadline", "2027-04-15T18:00")
+    tab.click("Move the deadline")
+    expect tab.is_visible("Apr 15, 2027")
+
+    tab.click("Close now")
+    tab.click("Close and publish")
+    expect tab.is_visible("Closed Mar 1, 2027") and tab.value("Year") == "2028"
+    expect tab.value("Currency") == "eur"
+  })
+}
+
+test "an organizer calls off a round that they opened by mistake" with scenarios, test_tabs {
+  play(() => {
+    start_round(2028)
+    tab = organizer().open_tab("/organize/rounds")
+    tab.click("Call off")
+    tab.click("Call it off")
+    expect tab.is_visible("Open the round") and tab.is_visible("None yet.")
   })
 }

@@ -8,6 +8,7 @@ import ./home_screen
 import ./job_types_screen
 import ./people_screen
 import ./reset_screens
+import ./rounds_screen
 import ./welcome { Waiting, Welcome }
 
 // The page's settings, which an ordinary app leaves as they are.

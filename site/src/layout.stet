@@ -37,7 +37,7 @@ pub view Shell(children: view()) in Layout {
       <nav>
         <SectionLink to="/" label="This round"><Icon name={icons.pen_line}/></SectionLink>
         if @me.is_organizer {
-          <SectionLink to="/organize/jobs" label="Organize">
+          <SectionLink to="/organize/rounds" label="Organize">
             <Icon name={icons.settings_2}/>
           </SectionLink>
         }

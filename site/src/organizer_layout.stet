@@ -5,6 +5,7 @@ import ../../src/people
 import ./layout { Shell }
 
 table Section | label: Str {
+  rounds      | "Rounds"
   jobs        | "Job types"
   people      | "People"
 }
@@ -12,7 +13,7 @@ table Section | label: Str {
 pub view OrganizerLayout(children: view()) in Shell {
   // Anyone but an organizer is refused this, and so gets the error page.
   live newcomers = await Server.people.count_newcomers()
-  live current = Section.from_name(router.segments().get(1) else "") else Section.jobs
+  live current = Section.from_name(router.segments().get(1) else "") else Section.rounds
 
   <h1>"Organize"</h1>
   <tabs.Tabs
