@@ -14,6 +14,11 @@
 .fields { display: grid; gap: 1rem; grid-template-columns: repeat(auto-fit, minmax(12rem, 1fr)); align-items: start }
 form:has(> .fields) { max-width: none }
 
+.promises { display: grid; gap: 1.5rem; align-content: start; margin: 0; padding: .5rem 0; list-style: none }
+.promises li { display: grid; grid-template-columns: auto 1fr; gap: .2rem .9rem }
+.promises svg { grid-row: span 2; width: 1.4rem; height: 1.4rem; color: var(--primary-text) }
+.promises p { color: var(--muted-foreground) }
+
 /* Signing in */
 .welcome {
   display: grid; grid-template-columns: repeat(auto-fit, minmax(min(22rem, 100%), 1fr));

@@ -1,10 +1,11 @@
 import tasks
+import test_tabs { BrowserTab, css }
 import server/scenarios { TestClient, anonymous, wait }
 import ./account { joined }
 import ./job_types { add_job }
 import ./main { play }
 import ./people { member, organizer }
-import ./rounds { start_round }
+import ./rounds { close_round, start_round }
 
 fn saved_entry(client: TestClient) -> Entry? { client.send(Server.entries.current())?.entry }
 
@@ -96,5 +97,68 @@ test "the turnout only moves in fives" with scenarios {
       member("peer{i}").send(Server.entries.add(2027, entry))
       expect organizer().send(Server.entries.turnout()) == shown
     }
+  })
+}
+
+// ## Through the page
+
+fn fill_in(tab: BrowserTab, years: Str = "4", amount: Str = "61250") {
+  tab.type("Job type", "Editor")
+  tab.type("Years of experience", years)
+  tab.type("Annual pay", amount)
+}
+
+test "a member adds, changes and withdraws their entry" with scenarios, test_tabs {
+  play(() => {
+    (_, tab) = (set_up(), member("ann").open_tab("/"))
+    expect tab.is_visible("Fewer than 5 have entered so far.")
+    fill_in(tab)
+    tab.click("Add my entry")
+    expect tab.is_visible("Your entry: Editor") and tab.texts(css("dd")) == ["4 years", "$61,250"]
+
+    tab.click("Change")
+    tab.type("Annual pay", "64,000")
+    tab.click("Save")
+    expect tab.texts(css("dd")) == ["4 years", "$64,000"]
+
+    tab.click("Withdraw")
+    tab.click("Withdraw it")
+    expect tab.is_visible("Add my entry") and tab.value("Annual pay") == ""
+  })
+}
+
+test "a mistake is explained, and what's typed isn't kept on the device" with scenarios, test_tabs {
+  play(() => {
+    (_, tab) = (set_up(), member("ann").open_tab("/"))
+    fill_in(tab, years: "61", amount: "64")
+    tab.click("Add my entry")
+    expect tab.is_visible("Enter whole years, from 0 to 60.")
+    expect tab.is_visible("Enter a whole year's pay, from 1,000 to 10,000,000.")
+    tab.reload()
+    expect tab.value("Annual pay") == ""
+  })
+}
+
+test "an entry goes through whatever the network does" with scenarios, test_tabs {
+  play(() => {
+    (_, tab) = (set_up(), member("ann").open_tab("/"))
+    fill_in(tab)
+    tab.set_network(each(:lost_request(1), :lost_reply(1), :repeat(5s)))
+    tab.click("Add my entry")
+    wait(45s)
+    expect tab.is_visible("In the pool") and not tab.has_text(css("body"), "already have")
+  })
+}
+
+test "a member whose entry arrives just after the close is told so" with scenarios, test_tabs {
+  play(() => {
+    (_, tab) = (set_up(), member("ann").open_tab("/"))
+    fill_in(tab)
+    tab.set_network(:late_request(3s))
+    tab.click("Add my entry")
+    close_round(2027)
+    wait(8s)
+    expect tab.has_text(css("body"), "The 2027 round has closed, so its entries are frozen.")
+    expect tab.is_visible("No round is open")
   })
 }

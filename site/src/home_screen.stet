@@ -1,12 +1,76 @@
-// The first screen that a member sees.
+// The first screen that a member sees, with their entry in the round that's open.
+import icons { Icon }
+import locale
+import widgets/relative_time { RelativeTime }
+import ../../src/account
+import ../../src/entries { OpenRound }
 import ../../src/job_types
+import ./entry_card { EntryCard }
 import ./layout { Shell }
+import ./wording
 
 view HomeScreen() at "/" in Shell {
+  live me = await Server.account.me()
+  live current = await Server.entries.current()
+  live turnout = await Server.entries.turnout()
   live jobs = await Server.job_types.list()
 
-  <h1>"Job types"</h1>
-  <ul class="list">
-    for job in @jobs { <li>{job.wording.title}</li> }
+  <title>"This round"</title>
+  if @current is some(round) {
+    <RoundHeading round={round} turnout={@turnout}/>
+  } else {
+    <h1>"No round is open"</h1>
+  }
+  <div class="columns">
+    <div class="wide stack">
+      if @current is some(round) {
+        <EntryCard key={round.year} round={round} jobs={@jobs}/>
+      } else {
+        <BetweenRounds is_organizer={@me.is_organizer}/>
+      }
+    </div>
+    <Promises/>
+  </div>
+}
+
+view RoundHeading(round: OpenRound, turnout: Int) {
+  <hgroup>
+    <h1>"The {round.year} round is open"</h1>
+    <p>
+      "It closes " <RelativeTime at={round.closes_at}/> ", on {locale.date_time(round.closes_at)}. "
+      <span>"{wording.turnout(turnout)} have entered so far."</span>
+    </p>
+  </hgroup>
+}
+
+view BetweenRounds(is_organizer: Bool) {
+  <div class="empty">
+    <Icon name={icons.calendar_clock}/>
+    <p>"You can enter your pay here once the next yearly round opens."</p>
+    if is_organizer { <a class="button" href="/organize/rounds">"Open a round"</a> }
+  </div>
+}
+
+view Promises() {
+  <ul class="promises">
+    <li>
+      <Icon name={icons.lock}/>
+      <strong>"Only you see your entry"</strong>
+      <p>"No screen shows it to anyone else, not even an organizer."</p>
+    </li>
+    <li>
+      <Icon name={icons.snowflake}/>
+      <strong>"Nothing is published early"</strong>
+      <p>
+        "Results appear only after every entry is frozen, so nobody can watch yours move a figure."
+      </p>
+    </li>
+    <li>
+      <Icon name={icons.users}/>
+      <strong>"You're always one of five or more"</strong>
+      <p>
+        "Years of experience are merged until each band has five people. Only its rounded median is shown."
+      </p>
+    </li>
   </ul>
 }
