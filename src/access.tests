@@ -7,7 +7,8 @@ import ./entries
 import ./job_types { add_job }
 import ./main { play }
 import ./people { invited }
-import ./rounds { start_round, summary_of }
+import ./results { editors, enter_all, peers }
+import ./rounds { close_round, start_round, summary_of }
 
 // This fails if a user can see or change what's another's, or use what's only for organizers. It
 // finds each export by itself.
@@ -20,7 +21,8 @@ test "each route keeps users apart" with scenarios {
     :shared("/_calls/entries/turnout"),
     :shared_input("/_calls/entries/*", "job_id"),  // Everyone chooses from the same job types.
 
-    // These would end the round that both users are in, so rounds.tests covers them.
+    // These can't be used while both users are in one open round, so rounds.tests covers them.
+    :untested("/_calls/rounds/open"),
     :untested("/_calls/rounds/close"),
     :untested("/_calls/rounds/call_off"),
   ])
@@ -55,6 +57,32 @@ test "nobody can tell what Ann entered, not even an organizer" with scenarios {
       () => ann.post_call(Server.entries.add(2027, senior)),
     )
     probe(outsiders, junior)
+  })
+}
+
+// Ann's job type has too few entries to publish, or else she's the best paid in its only band.
+test "the results don't give away an entry that's unpublished, or an outlier" with scenarios {
+  set_time_limit(5m)
+  colleagues = each(3, 4)
+  two_worlds.run(play_with_open_round, worlds => {
+    (ann, others, editor) = (invited("ann").0, peers(colleagues), add_job("Editor"))
+    enter_all(others, 2027, editor, editors[..colleagues])
+    first = entries.Entry { job_id: editor, years: 9, pay: 90_000 }
+    second = entries.Entry {
+      job_id: if colleagues == 3 { add_job("Translator") } else { editor },
+      years: 44,
+      pay: 900_000,
+    }
+
+    outsiders = [copy others[0], signed_in("admin")]
+    _ = worlds.secretly_either(
+      owner: ann,
+      outsiders: outsiders,
+      () => ann.post_call(Server.entries.add(2027, first)),
+      () => ann.post_call(Server.entries.add(2027, second)),
+    )
+    close_round(2027)
+    probe(outsiders, first)
   })
 }
 

@@ -16,6 +16,7 @@ import ./access
 import ./people
 import ./publishing
 import ./routes
+import ./secrecy  // for its proofs
 import ./state { database }
 
 // Nothing else can look inside a saved entry.

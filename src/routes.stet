@@ -8,6 +8,7 @@ import ./job_types
 import ./people
 import ./publishing
 import ./reset
+import ./results
 import ./rounds
 import ./state { database }
 
@@ -25,6 +26,7 @@ pub fn add(edit router: backend.Router) {
   job_types.add_routes(edit router)
   people.add_routes(edit router)
   reset.add_routes(edit router)
+  results.add_routes(edit router)
   rounds.add_routes(edit router)
   backend.add_sign_out(edit router, database)
   router.background(() => publishing.publish_when_due())

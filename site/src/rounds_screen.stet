@@ -37,6 +37,7 @@ view NewRoundForm(schedule: Schedule) {
   live is_taken = schedule.rounds.any(round => round.year == @this_year)
   live currencies = Currency.all.filter(it => schedule.rounds.is_empty() or it == schedule.currency)
 
+  // allow(unchecked-edit): The server refuses a currency that differs from earlier rounds'.
   <form class="card" on.submit={await Server.rounds.open(form)}>
     <hgroup>
       <h2>"Open a round"</h2>

@@ -1,0 +1,101 @@
+import calls { Edit, Seen }
+import tasks
+import server/scenarios { TestClient, anonymous, kill, start }
+import ./account { joined }
+import ./entries { Entry }
+import ./job_types { Wording, add_job }
+import ./main { play }
+import ./people { member, organizer }
+import ./rounds { close_round, start_round, summary_of }
+
+// These are years of experience and pay. They make two bands:
+// - 0 to 3 years has five people, whose median of 44,400 rounds to 44,000.
+// - 4 to 9 years has five, and the three after them join it. Their median of 67,500 rounds to
+//   68,000.
+pub const editors: List<(Years, Pay)> = [
+  (6, 71_400), (0, 38_000), (1, 44_400), (1, 41_000), (3, 52_000), (3, 47_500), (5, 58_000),
+  (7, 61_000), (8, 66_000), (9, 64_000), (14, 69_000), (22, 88_000), (37, 240_000),
+]
+
+pub fn peers(count: Size) -> List<TestClient> { List.filled_by(count, i => member("peer{i}")) }
+
+pub fn enter_all(clients: [TestClient], year: Year, job_id: Str, figures: [(Years, Pay)]) {
+  for i, (years, amount) in figures {
+    clients[i].send(Server.entries.add(year, Entry { job_id, years, pay: amount }))
+  }
+}
+
+fn rounds_seen_by(client: TestClient) -> List<PublishedRound> {
+  client.send(Server.results.archive()).rounds
+}
+
+test "results appear at the close, and outlast a restart and a new title" with scenarios {
+  play(() => {
+    (everyone, editor, translator) = (peers(17), add_job("Editor"), add_job("Translator"))
+    start_round(2027)
+    enter_all(everyone, 2027, editor, editors)
+    enter_all(everyone[13..], 2027, translator, editors[..4])
+    expect rounds_seen_by(organizer()) == [] and rounds_seen_by(everyone[0]) == []
+
+    close_round(2027)
+    _ = organizer().send(
+      Server.job_types.reword(
+        editor,
+        Edit.of(Wording { title: "Editor" }, Wording { title: "Chief" }),
+      )
+    )
+    kill()
+    start([])
+    expected = [
+      Band { from: 0, to: 3, people: 5, median: 44_000 },
+      Band { from: 4, to: 60, people: 8, median: 68_000 },
+    ]
+    round = copy rounds_seen_by(organizer())[0]
+    expect round.own is none
+    expect round.jobs == [
+      JobResult { job_id: editor, title: "Editor", bands: expected },
+      JobResult { job_id: translator, title: "Translator", bands: [] },
+    ]
+    expect rounds_seen_by(everyone[0])[0].own
+      == OwnEntry { job_id: editor, title: "Editor", years: 6, pay: 71_400 }
+  })
+}
+
+test "a retired job type is listed only if it has five entries" with scenarios {
+  play(() => {
+    (everyone, editor, count) = (peers(5), add_job("Editor"), each(4, 5))
+    start_round(2027)
+    enter_all(everyone, 2027, editor, editors[..count])
+    organizer().send(Server.job_types.set_retired(editor, true))
+    close_round(2027)
+    round = copy rounds_seen_by(everyone[0])[0]
+    expect round.jobs.is_empty() == (count == 4) and round.own?.title == "Editor"
+  })
+}
+
+test "an entry that races with the close is either counted or refused" with scenarios {
+  play(() => {
+    (admin, everyone, job_id) = (organizer(), peers(8), add_job("Editor"))
+    start_round(2027)
+    enter_all(everyone[3..], 2027, job_id, editors[..5])
+    closing = Server.rounds.close(Seen.of(summary_of(2027)))
+    entering = Server.entries.add(2027, Entry { job_id, years: 2, pay: 50_000 })
+    simulate(only: [], () => {
+      replies = tasks.map_index(4, i => if i == 3 {
+        admin.post_call(closing)
+      } else {
+        everyone[i].post_call(entering)
+      })
+
+      refused = replies.count(reply => reply.contains("has closed"))
+      expect rounds_seen_by(admin)[0].jobs[0].bands[0].people == 8 - refused
+    })
+  })
+}
+
+test "a visitor and a newcomer get no results" with scenarios {
+  play(() => {
+    expect rounds_seen_by(anonymous()) fails e and e.kind is :signed_out
+    expect rounds_seen_by(joined("mal")) fails e and e.kind is :forbidden
+  })
+}
