@@ -5,11 +5,14 @@
 :root {
   --font-heading: "Iowan Old Style", "Palatino Linotype", Charter, Georgia, serif;
   --font-size: 15px;
+  --own: light-dark(#c8501a, #ff9a5c);  /* This color is kept for what only the member can see. */
 }
 
 .eyebrow { color: var(--primary-text); font-size: .8rem; font-weight: 600; letter-spacing: .08em; text-transform: uppercase }
 .lead { color: var(--muted-foreground); font-size: 1.1rem; max-width: 42rem }
 .roomy { gap: 1.75rem }
+.inline-field { display: flex; align-items: center; gap: .6rem; white-space: nowrap }
+.inline-field select { width: auto }
 .spread { justify-content: space-between }
 .fields { display: grid; gap: 1rem; grid-template-columns: repeat(auto-fit, minmax(12rem, 1fr)); align-items: start }
 form:has(> .fields) { max-width: none }
@@ -18,6 +21,27 @@ form:has(> .fields) { max-width: none }
 .promises li { display: grid; grid-template-columns: auto 1fr; gap: .2rem .9rem }
 .promises svg { grid-row: span 2; width: 1.4rem; height: 1.4rem; color: var(--primary-text) }
 .promises p { color: var(--muted-foreground) }
+
+/* Charts */
+.chart { padding: .75rem .5rem 0 3.4rem; direction: ltr }
+.chart svg { display: block; width: 100%; height: clamp(15rem, 38vw, 21rem); overflow: visible }
+.chart text { text-anchor: middle; pointer-events: none }
+.chart .tick { fill: var(--muted-foreground); font-size: .8rem }
+.chart .tick.pay { text-anchor: end }
+.chart .median { fill: var(--primary-text); font-size: .85rem; font-weight: 600 }
+.axis-title { margin-top: 1.75rem; color: var(--muted-foreground); font-size: .8rem; text-align: center; max-width: none }
+.grid-line { stroke: var(--border) }
+.band rect { fill: var(--primary-text); fill-opacity: .13; stroke: var(--card); stroke-width: 2 }
+.band.own rect, .chart .band:hover rect { fill-opacity: .26 }
+.band line { stroke: var(--primary-text); stroke-width: 3 }
+.dot { fill: var(--own); stroke: var(--card); stroke-width: 2.5 }
+.thumbnail { display: block; width: 100%; height: 7.5rem; overflow: visible }
+
+.legend { display: flex; flex-wrap: wrap; gap: .4rem 1.5rem; margin: 0; padding: 0; color: var(--muted-foreground); font-size: .85rem }
+.legend li { display: flex; align-items: center; gap: .4rem }
+.legend li::before { content: "" }
+.median-key::before { width: 1.25rem; border-top: 3px solid var(--primary-text) }
+.own-key::before { width: .75rem; height: .75rem; border-radius: 50%; background: var(--own) }
 
 /* Signing in */
 .welcome {

@@ -1,13 +1,39 @@
 // How the page words its figures.
 import locale
+import ../../share/bands { Band, max_years }
 import ../../share/currency { Currency }
 
 pub fn money(amount: Int, currency: Currency) -> Text {
   locale.money(amount, currency.code, decimals: 0)
 }
 
+pub fn short_money(amount: Int, currency: Currency) -> Text {
+  locale.money(amount, currency.code, compact: true)
+}
+
 pub fn years(count: Int) -> Text { count.with_noun("year", "years") }
 
 pub fn turnout(in_fives: Int) -> Text {
   if in_fives == 0 { "Fewer than 5" } else { "{in_fives} or more" }
+}
+
+pub fn experience(band: Band) -> Text {
+  if band.to == max_years { return "{band.from}+ years" }
+  if band.from == band.to { years(band.from) } else { "{band.from}–{band.to} years" }
+}
+
+pub fn band_summary(band: Band, currency: Currency) -> Text {
+  "{experience(band)}: {money(band.median, currency)}, from {band.people} people"
+}
+
+// How far `amount` is from `base`, as in "+4.5%".
+pub fn change(base: Int, amount: Int) -> Text {
+  size = locale.percent(F64((amount - base).abs()) / F64(base), decimals: 1)
+  if amount > base { "+{size}" } else if amount < base { "−{size}" } else { size }
+}
+
+pub fn gap(over_median: Int, currency: Currency) -> Text {
+  if over_median == 0 { return "Right at the median" }
+  side = if over_median > 0 { "above" } else { "below" }
+  "{money(over_median.abs(), currency)} {side} the median"
 }

@@ -1,0 +1,76 @@
+// The chart of a job type's bands. Each is as wide as its years, and as tall as its median.
+import ../../share/bands { Band, Figures }
+import ../../share/currency { Currency }
+import ./scale { PayAxis, Scale }
+import ./wording
+
+pub view BandChart(shown: List<Band>, own: Figures?, scale: Scale, currency: Currency) {
+  <div class="chart">
+    <svg role="img" aria-label="Median pay by years of experience. The table has the same figures.">
+      <PayGrid axis={scale.pay} currency={currency}/>
+      for band in shown key band.from {
+        <Bar band={band} own={own} scale={scale} data-tip={wording.band_summary(band, currency)}/>
+      }
+      for band in shown key band.from {
+        <MedianLabel band={band} scale={scale} currency={currency}/>
+      }
+      for years in scale.ticks() key years {
+        <text class="tick years" x="{scale.x(years)}%" y="100%" dy="20">"{years}"</text>
+      }
+      if own is some(figures) {
+        <Dot
+          figures={figures}
+          scale={scale}
+          r="8"
+          data-tip="You: {wording.money(figures.pay, currency)}"
+        />
+      }
+    </svg>
+    <p class="axis-title">"Years of experience"</p>
+  </div>
+}
+
+// The same shape without any words, for a card.
+pub view Thumbnail(shown: List<Band>, own: Figures?, scale: Scale) {
+  <svg class="thumbnail" aria-hidden="true">
+    for band in shown key band.from { <Bar band={band} own={own} scale={scale}/> }
+    if own is some(figures) { <Dot figures={figures} scale={scale} r="6"/> }
+  </svg>
+}
+
+pub view PayGrid(axis: PayAxis, currency: Currency) {
+  for amount in axis.ticks() key amount {
+    y = axis.y(amount)
+    <line class="grid-line" x1="0" x2="100%" y1="{y}%" y2="{y}%"/>
+    <text class="tick pay" x="-10" y="{y}%" dy="4">{wording.short_money(amount, currency)}</text>
+  }
+}
+
+view Bar(band: Band, own: Figures?, scale: Scale, ...g) {
+  (left, right, top) = (scale.left(band), scale.right(band), scale.pay.y(band.median))
+  <g class="band" class.own={own is some(figures) and band.covers(figures.years)} ...>
+    <rect x="{left}%" y="{top}%" width="{right - left}%" height="{100.0 - top}%"/>
+    <line x1="{left}%" x2="{right}%" y1="{top}%" y2="{top}%"/>
+  </g>
+}
+
+// A band that's too narrow for its label leaves that to its tooltip and the table.
+view MedianLabel(band: Band, scale: Scale, currency: Currency) {
+  (left, right) = (scale.left(band), scale.right(band))
+
+  if right - left >= 4.0 {
+    <text
+      class="median"
+      class.wide-only={right - left < 14.0}
+      x="{(left + right) / 2.0}%"
+      y="100%"
+      dy="-12"
+    >
+      {wording.short_money(band.median, currency)}
+    </text>
+  }
+}
+
+view Dot(figures: Figures, scale: Scale, ...circle) {
+  <circle class="dot" cx="{scale.x(figures.years)}%" cy="{scale.pay.y(figures.pay)}%" .../>
+}

@@ -1,0 +1,41 @@
+// A chart's figures, as a table.
+import fields
+import extra/data_table
+import ../../share/bands { Band }
+import ../../share/currency { Currency }
+import ./job_round { JobRound }
+import ./wording
+
+data Line { band: Band }
+
+Line is fields.Fields
+
+pub view BandTable(round: JobRound, currency: Currency) {
+  live columns = [
+    data_table.column("experience", "Experience", has_data: false),
+    data_table.column("band.people", "People", sortable: false),
+    data_table.column("band.median", "Median pay", sortable: false),
+  ]
+  live table = data_table.table(
+    round.bands.map(band => Line { band }),
+    line => "{line.band.from}",
+    @columns,
+    is_paged: false,
+  )
+
+  <div class="stack">
+    <h2>"The bands in {round.year}"</h2>
+    <data_table.Table table={@table} label="The bands in {round.year}" cards={false}>
+      view cell(line, field) {
+        match field {
+          "experience" => {
+            "{wording.experience(line.band)} "
+            if round.own_band() == line.band { <span class="badge primary">"You"</span> }
+          }
+          "band.people" => "{line.band.people}"
+          else => "{wording.money(line.band.median, currency)}"
+        }
+      }
+    </data_table.Table>
+  </div>
+}

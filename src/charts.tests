@@ -1,0 +1,82 @@
+// These scenes read back what the screens of results show, and compare it with figures that were
+// worked out by hand.
+import test_tabs { BrowserTab, css }
+import server/scenarios { TestClient }
+import ./job_types { add_job }
+import ./main { play }
+import ./people { organizer }
+import ./results { editors, enter_all, peers }
+import ./rounds { close_round, start_round }
+
+data Association { members: List<TestClient>, editor: Text, translator: Text }
+
+// The first thirteen members are the editors, and the last is the only translator.
+fn publish_2027() -> Association {
+  (members, editor, translator) = (peers(14), add_job("Editor"), add_job("Translator"))
+  start_round(2027)
+  enter_all(members, 2027, editor, editors)
+  enter_all(members[13..], 2027, translator, [(2, 33_300)])
+  close_round(2027)
+  Association { members, editor, translator }
+}
+
+// Returns some of a shape's attributes, which are percentages, to one decimal place.
+fn place(tab: BrowserTab, selector: Str, names: [Str]) -> List<Text> {
+  names.map(name => {
+    percent = tab.attribute(css(selector), name) else panic("it has no {name}")
+    (percent.replace("%", "").to_float() else panic("that's no number")).to_fixed(1)
+  })
+}
+
+test "a contributor sees the bands, their own dot and how they compare" with scenarios, test_tabs {
+  play(() => {
+    association = publish_2027()
+    tab = association.members[0].open_tab("/results/{association.editor}")
+    expect tab.texts(css("td")) == ["0–3 years", "5", "$44,000", "4+ years You", "8", "$68,000"]
+    expect tab.texts(css(".standing dd")) == [
+      "$71,400",
+      "With 6 years of experience",
+      "$68,000",
+      "8 people, 4+ years",
+      "+5.0%",
+      "$3,400 above the median",
+    ]
+    expect tab.is_visible("Rounded median, from 13 people")
+
+    // The chart is 15 years wide and $80,000 high.
+    expect tab.texts(css(".tick.pay")) == ["$0", "$20K", "$40K", "$60K", "$80K"]
+    expect tab.texts(css(".median")) == ["$44K", "$68K"]
+    expect place(tab, ".band:not(.own) rect", ["x", "width", "y"]) == ["0.0", "26.7", "45.0"]
+    expect place(tab, ".band.own rect", ["x", "width", "y"]) == ["26.7", "73.3", "15.0"]
+    expect place(tab, ".dot", ["cx", "cy"]) == ["43.3", "10.8"]
+  })
+}
+
+test "pay that's under the median is shown as that" with scenarios, test_tabs {
+  play(() => {
+    association = publish_2027()
+    tab = association.members[1].open_tab("/results/{association.editor}")
+    expect tab.is_visible("−13.6%") and tab.is_visible("$6,000 below the median")
+  })
+}
+
+test "an organizer and a member with another job type get no dot" with scenarios, test_tabs {
+  play(() => {
+    association = publish_2027()
+    for viewer in [organizer(), copy association.members[13]] {
+      tab = viewer.open_tab("/results/{association.editor}")
+      expect tab.count(css(".band")) == 2 and tab.count(css(".dot, .standing, .own")) == 0
+    }
+  })
+}
+
+test "a job type with too few entries has no chart, even for its contributor"
+    with scenarios, test_tabs {
+  play(() => {
+    association = publish_2027()
+    tab = association.members[13].open_tab("/results/{association.translator}")
+    expect tab.is_visible("Not published") and tab.count(css(".chart")) == 0
+    tab.visit("/results/{association.editor}?year=2020")
+    expect tab.is_visible("There are no results for that job type and year.")
+  })
+}
