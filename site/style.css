@@ -22,6 +22,13 @@ form:has(> .fields) { max-width: none }
 .promises svg { grid-row: span 2; width: 1.4rem; height: 1.4rem; color: var(--primary-text) }
 .promises p { color: var(--muted-foreground) }
 
+/* Results */
+.back { display: inline-flex; align-items: center; gap: .3rem; margin-bottom: .4rem; font-size: .9rem; text-decoration: none }
+.job-cards { display: grid; gap: 1rem; grid-template-columns: repeat(auto-fill, minmax(min(19rem, 100%), 1fr)) }
+.job-card { display: grid; gap: .5rem; color: inherit; text-decoration: none }
+.job-card:hover { border-color: var(--primary-text) }
+.job-card .range { color: var(--primary-text); font-size: 1.35rem; font-weight: 600 }
+
 /* Charts */
 .chart { padding: .75rem .5rem 0 3.4rem; direction: ltr }
 .chart svg { display: block; width: 100%; height: clamp(15rem, 38vw, 21rem); overflow: visible }

@@ -80,3 +80,17 @@ test "a job type with too few entries has no chart, even for its contributor"
     expect tab.is_visible("There are no results for that job type and year.")
   })
 }
+
+test "the overview has a card for each published job type, and names the rest"
+    with scenarios, test_tabs {
+  play(() => {
+    expect organizer().open_tab("/results").has_text(css(".empty"), "once a round has closed")
+    tab = publish_2027().members[0].open_tab("/")
+    tab.click("Results")
+    expect tab.texts(css(".job-card h2")) == ["Editor"] and tab.is_visible("Yours")
+    expect tab.is_visible("$44,000 – $68,000") and tab.is_visible("13 people in 2 bands")
+    expect tab.texts(css(".unpublished a")) == ["Translator"]
+    tab.click(css(".job-card"))
+    expect tab.is_visible("Editor pay in 2027")
+  })
+}

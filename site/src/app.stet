@@ -9,6 +9,7 @@ import ./job_screen
 import ./job_types_screen
 import ./people_screen
 import ./reset_screens
+import ./results_screen
 import ./rounds_screen
 import ./welcome { Waiting, Welcome }
 

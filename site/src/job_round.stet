@@ -23,6 +23,8 @@ pub fn all_for(job_id: Str, rounds: [PublishedRound]) -> List<JobRound> {
 
 pub fn JobRound.is_published(self) -> Bool { not @bands.is_empty() }
 
+pub fn JobRound.people(self) -> Int { @bands.sum(band => band.people) }
+
 pub fn JobRound.band_at(self, years: Int) -> Band? {
   @bands.first_where(band => band.covers(years))
 }

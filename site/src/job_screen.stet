@@ -11,12 +11,15 @@ import ./result_parts { Standing, Unpublished, YearPicker }
 view JobScreen(job_id: Text, edit year: Int? = none) at "/results/{job_id}" in Shell {
   live archive = await Server.results.archive()
   live rounds = job_round.all_for(job_id, @archive.rounds)
+  live chosen = @rounds.last_where(round => @year is none or round.year == @year)
 
-  if (if @year is none { @rounds.last() } else { @rounds.first_where(it => it.year == @year) })
-      is some(round) {
+  if @chosen is some(round) {
     <title>"{round.title}, {round.year}"</title>
     <header>
-      <h1>"{round.title} pay in {round.year}"</h1>
+      <div>
+        <a class="back" href="/results?year={round.year}"><Icon name={icons.arrow_left}/>"All job types"</a>
+        <h1>"{round.title} pay in {round.year}"</h1>
+      </div>
       <YearPicker years={@rounds.map(it => it.year)} chosen={round.year} on.pick={@year = value}/>
     </header>
     if round.is_published() {
@@ -37,7 +40,7 @@ view ChartCard(round: JobRound, currency: Currency) {
     }
     <ul class="legend">
       <li class="median-key">
-        "Rounded median, from {round.bands.sum(band => band.people)} people"
+        "Rounded median, from {round.people()} people"
       </li>
       if round.own is not none {
         <li class="own-key">"You" <Icon name={icons.lock}/> "Nobody else sees this dot"</li>

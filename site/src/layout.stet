@@ -5,6 +5,7 @@ import router
 import widgets/dialog
 import widgets/menus
 import widgets/toasts
+import widgets/tooltips
 import ../../src/account
 import ./sign_in { SignInAgain }
 
@@ -17,6 +18,7 @@ pub view Layout(children: view()) {
   <div class.signed-out={Server.session_ended}>children()</div>
   <dialog.ConfirmDialog/>
   <toasts.ToastList/>
+  <tooltips.Tooltips/>
 
   // The last title wins, and the screen's may be private.
   if Server.session_ended { <title>"Sign in again"</title> }
@@ -36,6 +38,7 @@ pub view Shell(children: view()) in Layout {
       <a class="brand" href="/"><Icon name={icons.chart_no_axes_column_increasing}/>"Pay Ranges"</a>
       <nav>
         <SectionLink to="/" label="This round"><Icon name={icons.pen_line}/></SectionLink>
+        <SectionLink to="/results" label="Results"><Icon name={icons.chart_column}/></SectionLink>
         if @me.is_organizer {
           <SectionLink to="/organize/rounds" label="Organize">
             <Icon name={icons.settings_2}/>

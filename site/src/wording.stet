@@ -26,6 +26,12 @@ pub fn band_summary(band: Band, currency: Currency) -> Text {
   "{experience(band)}: {money(band.median, currency)}, from {band.people} people"
 }
 
+pub fn median_range(shown: [Band], currency: Currency) -> Text {
+  medians = shown.map(band => Int(band.median))
+  (some(lowest), some(highest)) = (medians.min(), medians.max()) else return ""
+  if lowest == highest { money(lowest, currency) } else { "{money(lowest, currency)} – {money(highest, currency)}" }
+}
+
 // How far `amount` is from `base`, as in "+4.5%".
 pub fn change(base: Int, amount: Int) -> Text {
   size = locale.percent(F64((amount - base).abs()) / F64(base), decimals: 1)
