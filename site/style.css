@@ -10,6 +10,9 @@
 
 .eyebrow { color: var(--primary-text); font-size: .8rem; font-weight: 600; letter-spacing: .08em; text-transform: uppercase }
 .lead { color: var(--muted-foreground); font-size: 1.1rem; max-width: 42rem }
+.columns { gap: 2.25rem; --column-width: 20rem }
+.deadline-form { align-items: end }
+td .badge { margin-inline-start: .4rem }
 .roomy { gap: 1.75rem }
 .inline-field { display: flex; align-items: center; gap: .6rem; white-space: nowrap }
 .inline-field select { width: auto }
@@ -30,7 +33,8 @@ form:has(> .fields) { max-width: none }
 .job-card .range { color: var(--primary-text); font-size: 1.35rem; font-weight: 600 }
 
 /* Charts */
-.chart { padding: .75rem .5rem 0 3.4rem; direction: ltr }
+.chart { padding: .75rem .5rem 0 3.4rem; direction: ltr; container-type: inline-size }
+@container (width < 50rem) { .cramped { display: none } }
 .chart svg { display: block; width: 100%; height: clamp(15rem, 38vw, 21rem); overflow: visible }
 .chart text { text-anchor: middle; pointer-events: none }
 .chart .tick { fill: var(--muted-foreground); font-size: .8rem }

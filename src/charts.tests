@@ -88,7 +88,7 @@ test "the overview has a card for each published job type, and names the rest"
     tab = publish_2027().members[0].open_tab("/")
     tab.click("Results")
     expect tab.texts(css(".job-card h2")) == ["Editor"] and tab.is_visible("Yours")
-    expect tab.is_visible("$44,000 – $68,000") and tab.is_visible("13 people in 2 bands")
+    expect tab.is_visible("$44,000 – $68,000") and tab.is_visible("Medians of 13 people in 2 bands")
     expect tab.texts(css(".unpublished a")) == ["Translator"]
     tab.click(css(".job-card"))
     expect tab.is_visible("Editor pay in 2027")

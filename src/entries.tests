@@ -111,7 +111,7 @@ fn fill_in(tab: BrowserTab, years: Str = "4", amount: Str = "61250") {
 test "a member adds, changes and withdraws their entry" with scenarios, test_tabs {
   play(() => {
     (_, tab) = (set_up(), member("ann").open_tab("/"))
-    expect tab.is_visible("Fewer than 5 have entered so far.")
+    expect tab.is_visible("Fewer than 5 entries so far")
     fill_in(tab)
     tab.click("Add my entry")
     expect tab.is_visible("Your entry: Editor") and tab.texts(css("dd")) == ["4 years", "$61,250"]

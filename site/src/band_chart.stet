@@ -12,7 +12,7 @@ pub view BandChart(shown: List<Band>, own: Figures?, scale: Scale, currency: Cur
         <Bar band={band} own={own} scale={scale} data-tip={wording.band_summary(band, currency)}/>
       }
       for band in shown key band.from {
-        <MedianLabel band={band} scale={scale} currency={currency}/>
+        <BandLabel band={band} scale={scale} currency={currency}/>
       }
       for years in scale.ticks() key years {
         <text class="tick years" x="{scale.x(years)}%" y="100%" dy="20">"{years}"</text>
@@ -55,19 +55,14 @@ view Bar(band: Band, own: Figures?, scale: Scale, ...g) {
 }
 
 // A band that's too narrow for its label leaves that to its tooltip and the table.
-view MedianLabel(band: Band, scale: Scale, currency: Currency) {
-  (left, right) = (scale.left(band), scale.right(band))
-
-  if right - left >= 4.0 {
-    <text
-      class="median"
-      class.wide-only={right - left < 14.0}
-      x="{(left + right) / 2.0}%"
-      y="100%"
-      dy="-12"
-    >
-      {wording.short_money(band.median, currency)}
-    </text>
+view BandLabel(band: Band, scale: Scale, currency: Currency) {
+  width = scale.right(band) - scale.left(band)
+  center = scale.left(band) + width / 2.0
+  if width >= 4.0 {
+    <g class.cramped={width < 14.0}>
+      <text class="median" x="{center}%" y="100%" dy="-26">{wording.short_money(band.median, currency)}</text>
+      <text class="tick" x="{center}%" y="100%" dy="-10">{wording.year_range(band)}</text>
+    </g>
   }
 }
 

@@ -34,13 +34,15 @@ view HomeScreen() at "/" in Shell {
 }
 
 view RoundHeading(round: OpenRound, turnout: Int) {
-  <hgroup>
-    <h1>"The {round.year} round is open"</h1>
-    <p>
-      "It closes " <RelativeTime at={round.closes_at}/> ", on {locale.date_time(round.closes_at)}. "
-      <span>"{wording.turnout(turnout)} have entered so far."</span>
-    </p>
-  </hgroup>
+  <header>
+    <hgroup>
+      <h1>"The {round.year} round is open"</h1>
+      <p>
+        "It closes " <RelativeTime at={round.closes_at}/> ", on {locale.date_time(round.closes_at)}."
+      </p>
+    </hgroup>
+    <span class="badge primary">"{wording.turnout(turnout)} entries so far"</span>
+  </header>
 }
 
 view BetweenRounds(is_organizer: Bool) {

@@ -16,10 +16,10 @@ view JobScreen(job_id: Text, edit year: Int? = none) at "/results/{job_id}" in S
   if @chosen is some(round) {
     <title>"{round.title}, {round.year}"</title>
     <header>
-      <div>
+      <hgroup>
         <a class="back" href="/results?year={round.year}"><Icon name={icons.arrow_left}/>"All job types"</a>
         <h1>"{round.title} pay in {round.year}"</h1>
-      </div>
+      </hgroup>
       <YearPicker years={@rounds.map(it => it.year)} chosen={round.year} on.pick={@year = value}/>
     </header>
     if round.is_published() {

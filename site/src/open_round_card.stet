@@ -33,7 +33,7 @@ view DeadlineForm(round: RoundSummary) {
   var draft = Draft.of(round.closes_at)
 
   <form
-    class="row"
+    class="row deadline-form"
     edits={edit @draft}
     key={round.year}
     on.submit={

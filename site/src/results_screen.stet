@@ -66,6 +66,6 @@ view JobCard(job: JobRound, scale: Scale, currency: Currency) {
     </div>
     <p class="range">{wording.median_range(job.bands, currency)}</p>
     <Thumbnail shown={job.bands} own={job.own} scale={scale}/>
-    <small class="muted">"{job.people()} people in {job.bands.size.with_noun("band", "bands")}"</small>
+    <small class="muted">"Medians of {job.people()} people in {job.bands.size.with_noun("band", "bands")}"</small>
   </a>
 }

@@ -72,7 +72,7 @@ view ClosedRounds(closed: List<RoundSummary>) {
     <ul class="list">
       for round in closed {
         <li>
-          <div><strong>"{round.year}"</strong></div>
+          <div><a href="/results?year={round.year}">"{round.year} results"</a></div>
           <span class="muted">"Closed {locale.moment_date(round.closes_at)}"</span>
         </li>
       }

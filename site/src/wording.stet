@@ -17,9 +17,13 @@ pub fn turnout(in_fives: Int) -> Text {
   if in_fives == 0 { "Fewer than 5" } else { "{in_fives} or more" }
 }
 
+pub fn year_range(band: Band) -> Text {
+  if band.to == max_years { return "{band.from}+" }
+  if band.from == band.to { "{band.from}" } else { "{band.from}–{band.to}" }
+}
+
 pub fn experience(band: Band) -> Text {
-  if band.to == max_years { return "{band.from}+ years" }
-  if band.from == band.to { years(band.from) } else { "{band.from}–{band.to} years" }
+  if band.from == band.to { years(band.from) } else { "{year_range(band)} years" }
 }
 
 pub fn band_summary(band: Band, currency: Currency) -> Text {
