@@ -46,6 +46,8 @@ form:has(> .fields) { max-width: none }
 .band.own rect, .chart .band:hover rect { fill-opacity: .26 }
 .band line { stroke: var(--primary-text); stroke-width: 3 }
 .dot { fill: var(--own); stroke: var(--card); stroke-width: 2.5 }
+.other line { stroke: var(--muted-foreground); stroke-width: 2; stroke-dasharray: 6 4 }
+.other .dot { fill: var(--card); stroke: var(--own) }
 .thumbnail { display: block; width: 100%; height: 7.5rem; overflow: visible }
 
 .legend { display: flex; flex-wrap: wrap; gap: .4rem 1.5rem; margin: 0; padding: 0; color: var(--muted-foreground); font-size: .85rem }
@@ -53,6 +55,8 @@ form:has(> .fields) { max-width: none }
 .legend li::before { content: "" }
 .median-key::before { width: 1.25rem; border-top: 3px solid var(--primary-text) }
 .own-key::before { width: .75rem; height: .75rem; border-radius: 50%; background: var(--own) }
+.median-key.other::before { border-top: 2px dashed var(--muted-foreground) }
+.own-key.other::before { border: 2px solid var(--own); background: none }
 
 /* Signing in */
 .welcome {

@@ -2,6 +2,8 @@
 // worked out by hand.
 import test_tabs { BrowserTab, css }
 import server/scenarios { TestClient }
+import ../share/bands { Years }
+import ../share/pay { Pay }
 import ./job_types { add_job }
 import ./main { play }
 import ./people { organizer }
@@ -18,6 +20,14 @@ fn publish_2027() -> Association {
   enter_all(members[13..], 2027, translator, [(2, 33_300)])
   close_round(2027)
   Association { members, editor, translator }
+}
+
+// Five editors make one band, whose median is 50,000.
+fn publish_2026(association: Association) {
+  start_round(2026)
+  figures: List<(Years, Pay)> = [(5, 60_000), (0, 36_000), (1, 42_000), (2, 50_200), (3, 51_000)]
+  enter_all(association.members, 2026, association.editor, figures)
+  close_round(2026)
 }
 
 // Returns some of a shape's attributes, which are percentages, to one decimal place.
@@ -92,5 +102,24 @@ test "the overview has a card for each published job type, and names the rest"
     expect tab.texts(css(".unpublished a")) == ["Translator"]
     tab.click(css(".job-card"))
     expect tab.is_visible("Editor pay in 2027")
+  })
+}
+
+test "a contributor lays an earlier round over the latest, and then switches to it"
+    with scenarios, test_tabs {
+  play(() => {
+    association = publish_2027()
+    publish_2026(association)
+    tab = association.members[0].open_tab("/results/{association.editor}")
+    expect tab.is_visible("Editor pay in 2027") and tab.count(css(".other")) == 0
+    tab.type("Compare with", "2026")
+    tab.reload()
+    expect place(tab, ".other line", ["x1", "x2", "y1"]) == ["0.0", "100.0", "37.5"]
+    expect place(tab, ".other .dot", ["cx", "cy"]) == ["36.7", "25.0"]
+    expect tab.texts(css("td"))[6..] == ["0+ years You", "5", "$50,000"]
+
+    tab.type("Round", "2026")
+    expect tab.is_visible("Editor pay in 2026") and tab.is_visible("$10,000 above the median")
+    expect tab.count(css(".other")) == 0 and tab.value("Compare with") == ""
   })
 }

@@ -1,33 +1,43 @@
 // The chart of a job type's bands. Each is as wide as its years, and as tall as its median.
 import ../../share/bands { Band, Figures }
 import ../../share/currency { Currency }
+import ./job_round { JobRound }
 import ./scale { PayAxis, Scale }
 import ./wording
 
-pub view BandChart(shown: List<Band>, own: Figures?, scale: Scale, currency: Currency) {
+pub view BandChart(round: JobRound, compared: JobRound? = none, currency: Currency) {
+  live scale = job_round.scale_for([round, compared else round])
+
   <div class="chart">
-    <svg role="img" aria-label="Median pay by years of experience. The table has the same figures.">
-      <PayGrid axis={scale.pay} currency={currency}/>
-      for band in shown key band.from {
-        <Bar band={band} own={own} scale={scale} data-tip={wording.band_summary(band, currency)}/>
+    <svg role="img" aria-label="Median pay by years of experience">
+      <PayGrid axis={@scale.pay} currency={currency}/>
+      for years in @scale.ticks() key years {
+        <text class="tick" x="{@scale.x(years)}%" y="100%" dy="20">"{years}"</text>
       }
-      for band in shown key band.from {
-        <BandLabel band={band} scale={scale} currency={currency}/>
+      for band in round.bands key band.from {
+        <Bar band={band} own={round.own} scale={@scale} data-tip={wording.band_summary(band, currency)}/>
+        <BandLabel band={band} scale={@scale} currency={currency}/>
       }
-      for years in scale.ticks() key years {
-        <text class="tick years" x="{scale.x(years)}%" y="100%" dy="20">"{years}"</text>
-      }
-      if own is some(figures) {
-        <Dot
-          figures={figures}
-          scale={scale}
-          r="8"
-          data-tip="You: {wording.money(figures.pay, currency)}"
-        />
+      if compared is some(other) { <Outline round={other} scale={@scale} currency={currency}/> }
+      if round.own is some(own) {
+        <Dot figures={own} scale={@scale} r="8" data-tip="You: {wording.money(own.pay, currency)}"/>
       }
     </svg>
     <p class="axis-title">"Years of experience"</p>
   </div>
+}
+
+// Each round has its own bands, so another round is drawn over the bars, and not beside them.
+view Outline(round: JobRound, scale: Scale, currency: Currency) {
+  <g class="other">
+    for band in round.bands key band.from {
+      y = scale.pay.y(band.median)
+      <line x1="{scale.left(band)}%" x2="{scale.right(band)}%" y1="{y}%" y2="{y}%"/>
+    }
+    if round.own is some(own) {
+      <Dot figures={own} scale={scale} r="6" data-tip="You in {round.year}: {wording.money(own.pay, currency)}"/>
+    }
+  </g>
 }
 
 // The same shape without any words, for a card.

@@ -1,4 +1,4 @@
-// One job type's results.
+// One job type's results, by themselves or beside those of another round.
 import icons { Icon }
 import ../../share/currency { Currency }
 import ../../src/results
@@ -8,10 +8,11 @@ import ./job_round { JobRound }
 import ./layout { Shell }
 import ./result_parts { Standing, Unpublished, YearPicker }
 
-view JobScreen(job_id: Text, edit year: Int? = none) at "/results/{job_id}" in Shell {
+view JobScreen(job_id: Text, edit year: Int? = none, edit against: Int? = none) at "/results/{job_id}" in Shell {
   live archive = await Server.results.archive()
   live rounds = job_round.all_for(job_id, @archive.rounds)
   live chosen = @rounds.last_where(round => @year is none or round.year == @year)
+  live others = @rounds.filter(round => round.is_published() and round.year != @chosen?.year)
 
   if @chosen is some(round) {
     <title>"{round.title}, {round.year}"</title>
@@ -23,8 +24,7 @@ view JobScreen(job_id: Text, edit year: Int? = none) at "/results/{job_id}" in S
       <YearPicker years={@rounds.map(it => it.year)} chosen={round.year} on.pick={@year = value}/>
     </header>
     if round.is_published() {
-      <ChartCard round={round} currency={@archive.currency}/>
-      <BandTable round={round} currency={@archive.currency}/>
+      <Published round={round} others={@others} against={edit @against} currency={@archive.currency}/>
     } else {
       <Unpublished/>
     }
@@ -33,24 +33,42 @@ view JobScreen(job_id: Text, edit year: Int? = none) at "/results/{job_id}" in S
   }
 }
 
-view ChartCard(round: JobRound, currency: Currency) {
-  <div class="card stack">
-    if round.own is some(own) and round.own_band() is some(band) {
-      <Standing own={own} band={band} currency={currency}/>
-    }
-    <ul class="legend">
-      <li class="median-key">
-        "Rounded median, from {round.people()} people"
-      </li>
-      if round.own is not none {
-        <li class="own-key">"You" <Icon name={icons.lock}/> "Nobody else sees this dot"</li>
-      }
-    </ul>
-    <BandChart
-      shown={round.bands}
-      own={round.own}
-      scale={job_round.scale_for([round])}
-      currency={currency}
-    />
+view Published(round: JobRound, others: List<JobRound>, edit against: Int?, currency: Currency) {
+  live compared = others.first_where(other => other.year == @against)
+
+  <div class="stack roomy">
+    if round.own is some(own) and round.own_band() is some(band) { <Standing own={own} band={band} currency={currency}/> }
+    <div class="card stack">
+      <div class="row spread">
+        <Legend round={round} compared={@compared}/>
+        if not others.is_empty() { <ComparisonPicker others={others} chosen={@compared?.year} on.pick={@against = value}/> }
+      </div>
+      <BandChart round={round} compared={@compared} currency={currency}/>
+    </div>
+    <div class="columns">
+      <BandTable round={round} currency={currency}/>
+      if @compared is some(other) { <BandTable round={other} currency={currency}/> }
+    </div>
   </div>
+}
+
+view ComparisonPicker(others: List<JobRound>, chosen: Int?, on.pick: Int?) {
+  <label class="inline-field">
+    "Compare with"
+    <select value={chosen} on.change={on.pick(value)}>
+      <option value="">"No other round"</option>
+      for other in others.reversed() key other.year { <option value="{other.year}">"{other.year}"</option> }
+    </select>
+  </label>
+}
+
+view Legend(round: JobRound, compared: JobRound?) {
+  <ul class="legend">
+    <li class="median-key">"Rounded median, from {round.people()} people"</li>
+    if round.own is not none { <li class="own-key">"You (nobody else sees this)"</li> }
+    if compared is some(other) {
+      <li class="median-key other">"Median in {other.year}"</li>
+      if other.own is not none { <li class="own-key other">"You in {other.year}"</li> }
+    }
+  </ul>
 }
