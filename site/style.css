@@ -30,7 +30,9 @@ form:has(> .fields) { max-width: none }
 .job-cards { display: grid; gap: 1rem; grid-template-columns: repeat(auto-fill, minmax(min(19rem, 100%), 1fr)) }
 .job-card { display: grid; gap: .5rem; color: inherit; text-decoration: none }
 .job-card:hover { border-color: var(--primary-text) }
-.job-card .range { color: var(--primary-text); font-size: 1.35rem; font-weight: 600 }
+.latest { display: grid; gap: 1rem 2rem; grid-template-columns: repeat(auto-fit, minmax(15rem, 1fr)); align-items: center }
+.latest > div { display: grid; gap: .5rem; justify-items: start }
+.figure { color: var(--primary-text); font-size: 1.35rem; font-weight: 600 }
 
 /* Charts */
 .chart { padding: .75rem .5rem 0 3.4rem; direction: ltr; container-type: inline-size }
@@ -46,6 +48,8 @@ form:has(> .fields) { max-width: none }
 .band.own rect, .chart .band:hover rect { fill-opacity: .26 }
 .band line { stroke: var(--primary-text); stroke-width: 3 }
 .dot { fill: var(--own); stroke: var(--card); stroke-width: 2.5 }
+.own-line { stroke: var(--own); stroke-width: 2 }
+.history { padding-bottom: 1.75rem }
 .other line { stroke: var(--muted-foreground); stroke-width: 2; stroke-dasharray: 6 4 }
 .other .dot { fill: var(--card); stroke: var(--own) }
 .thumbnail { display: block; width: 100%; height: 7.5rem; overflow: visible }

@@ -123,3 +123,33 @@ test "a contributor lays an earlier round over the latest, and then switches to 
     expect tab.count(css(".other")) == 0 and tab.value("Compare with") == ""
   })
 }
+
+test "a member follows their own pay from round to round" with scenarios, test_tabs {
+  play(() => {
+    association = publish_2027()
+    publish_2026(association)
+    tab = association.members[0].open_tab("/")
+    expect tab.is_visible("Where you stood in 2027") and tab.is_visible("$3,400 above the median")
+    tab.click("My pay")
+    cells = tab.texts(css("td"))
+    expect cells[..6] == ["2027", "Editor", "6 years", "$71,400", "$68,000", "+5.0%"]
+    expect cells[6..] == ["2026", "Editor", "5 years", "$60,000", "$50,000", "+20.0%"]
+    expect place(tab, ".own-line", ["x1", "y1", "x2", "y2"]) == ["25.0", "25.0", "75.0", "10.8"]
+    expect place(tab, ".dot:first-of-type", ["cx", "cy"]) == ["25.0", "25.0"]
+    expect place(tab, ".band:first-of-type rect", ["x", "y"]) == ["17.0", "37.5"]
+  })
+}
+
+test "a member's history has their unpublished entry, and nobody else's" with scenarios, test_tabs {
+  play(() => {
+    tab = publish_2027().members[13].open_tab("/my-pay")
+    expect tab.texts(css("td"))
+      == ["2027", "Translator", "2 years", "$33,300", "Not published", "–"]
+    expect tab.count(css(".band")) == 0
+
+    office = organizer().open_tab("/")
+    expect office.is_visible("The 2027 results are in")
+    office.click("My pay")
+    expect office.has_text(css(".empty"), "Once a round that you've entered has closed")
+  })
+}

@@ -15,10 +15,17 @@ pub view BandChart(round: JobRound, compared: JobRound? = none, currency: Curren
         <text class="tick" x="{@scale.x(years)}%" y="100%" dy="20">"{years}"</text>
       }
       for band in round.bands key band.from {
-        <Bar band={band} own={round.own} scale={@scale} data-tip={wording.band_summary(band, currency)}/>
+        <Bar
+          band={band}
+          own={round.own}
+          scale={@scale}
+          data-tip={wording.band_summary(band, currency)}
+        />
         <BandLabel band={band} scale={@scale} currency={currency}/>
       }
-      if compared is some(other) { <Outline round={other} scale={@scale} currency={currency}/> }
+      if compared is some(other) {
+        <Outline round={other} scale={@scale} currency={currency}/>
+      }
       if round.own is some(own) {
         <Dot figures={own} scale={@scale} r="8" data-tip="You: {wording.money(own.pay, currency)}"/>
       }
@@ -35,7 +42,12 @@ view Outline(round: JobRound, scale: Scale, currency: Currency) {
       <line x1="{scale.left(band)}%" x2="{scale.right(band)}%" y1="{y}%" y2="{y}%"/>
     }
     if round.own is some(own) {
-      <Dot figures={own} scale={scale} r="6" data-tip="You in {round.year}: {wording.money(own.pay, currency)}"/>
+      <Dot
+        figures={own}
+        scale={scale}
+        r="6"
+        data-tip="You in {round.year}: {wording.money(own.pay, currency)}"
+      />
     }
   </g>
 }
@@ -56,21 +68,33 @@ pub view PayGrid(axis: PayAxis, currency: Currency) {
   }
 }
 
-view Bar(band: Band, own: Figures?, scale: Scale, ...g) {
-  (left, right, top) = (scale.left(band), scale.right(band), scale.pay.y(band.median))
-  <g class="band" class.own={own is some(figures) and band.covers(figures.years)} ...>
+pub view Column(left: F64, right: F64, top: F64, is_own: Bool = false, ...g) {
+  <g class="band" class.own={is_own} ...>
     <rect x="{left}%" y="{top}%" width="{right - left}%" height="{100.0 - top}%"/>
     <line x1="{left}%" x2="{right}%" y1="{top}%" y2="{top}%"/>
   </g>
+}
+
+view Bar(band: Band, own: Figures?, scale: Scale, ...Column) {
+  <Column
+    left={scale.left(band)}
+    right={scale.right(band)}
+    top={scale.pay.y(band.median)}
+    is_own={own is some(figures) and band.covers(figures.years)}
+    ...
+  />
 }
 
 // A band that's too narrow for its label leaves that to its tooltip and the table.
 view BandLabel(band: Band, scale: Scale, currency: Currency) {
   width = scale.right(band) - scale.left(band)
   center = scale.left(band) + width / 2.0
+
   if width >= 4.0 {
     <g class.cramped={width < 14.0}>
-      <text class="median" x="{center}%" y="100%" dy="-26">{wording.short_money(band.median, currency)}</text>
+      <text class="median" x="{center}%" y="100%" dy="-26">
+        {wording.short_money(band.median, currency)}
+      </text>
       <text class="tick" x="{center}%" y="100%" dy="-10">{wording.year_range(band)}</text>
     </g>
   }

@@ -5,7 +5,9 @@ import widgets/relative_time { RelativeTime }
 import ../../src/account
 import ../../src/entries { OpenRound }
 import ../../src/job_types
+import ../../src/results
 import ./entry_card { EntryCard }
+import ./latest_results { LatestResults }
 import ./layout { Shell }
 import ./wording
 
@@ -14,6 +16,7 @@ view HomeScreen() at "/" in Shell {
   live current = await Server.entries.current()
   live turnout = await Server.entries.turnout()
   live jobs = await Server.job_types.list()
+  live archive = await Server.results.archive()
 
   <title>"This round"</title>
   if @current is some(round) {
@@ -28,6 +31,9 @@ view HomeScreen() at "/" in Shell {
       } else {
         <BetweenRounds is_organizer={@me.is_organizer}/>
       }
+      if @archive.rounds.last() is some(latest) {
+        <LatestResults round={latest} currency={@archive.currency}/>
+      }
     </div>
     <Promises/>
   </div>
@@ -38,7 +44,9 @@ view RoundHeading(round: OpenRound, turnout: Int) {
     <hgroup>
       <h1>"The {round.year} round is open"</h1>
       <p>
-        "It closes " <RelativeTime at={round.closes_at}/> ", on {locale.date_time(round.closes_at)}."
+        "It closes "
+        <RelativeTime at={round.closes_at}/>
+        ", on {locale.date_time(round.closes_at)}."
       </p>
     </hgroup>
     <span class="badge primary">"{wording.turnout(turnout)} entries so far"</span>

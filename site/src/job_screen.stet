@@ -8,7 +8,11 @@ import ./job_round { JobRound }
 import ./layout { Shell }
 import ./result_parts { Standing, Unpublished, YearPicker }
 
-view JobScreen(job_id: Text, edit year: Int? = none, edit against: Int? = none) at "/results/{job_id}" in Shell {
+view JobScreen(
+  job_id: Text,
+  edit year: Int? = none,
+  edit against: Int? = none,
+) at "/results/{job_id}" in Shell {
   live archive = await Server.results.archive()
   live rounds = job_round.all_for(job_id, @archive.rounds)
   live chosen = @rounds.last_where(round => @year is none or round.year == @year)
@@ -18,13 +22,20 @@ view JobScreen(job_id: Text, edit year: Int? = none, edit against: Int? = none) 
     <title>"{round.title}, {round.year}"</title>
     <header>
       <hgroup>
-        <a class="back" href="/results?year={round.year}"><Icon name={icons.arrow_left}/>"All job types"</a>
+        <a class="back" href="/results?year={round.year}">
+          <Icon name={icons.arrow_left}/>"All job types"
+        </a>
         <h1>"{round.title} pay in {round.year}"</h1>
       </hgroup>
       <YearPicker years={@rounds.map(it => it.year)} chosen={round.year} on.pick={@year = value}/>
     </header>
     if round.is_published() {
-      <Published round={round} others={@others} against={edit @against} currency={@archive.currency}/>
+      <Published
+        round={round}
+        others={@others}
+        against={edit @against}
+        currency={@archive.currency}
+      />
     } else {
       <Unpublished/>
     }
@@ -37,11 +48,15 @@ view Published(round: JobRound, others: List<JobRound>, edit against: Int?, curr
   live compared = others.first_where(other => other.year == @against)
 
   <div class="stack roomy">
-    if round.own is some(own) and round.own_band() is some(band) { <Standing own={own} band={band} currency={currency}/> }
+    if round.own is some(own) and round.own_band() is some(band) {
+      <Standing own={own} band={band} currency={currency}/>
+    }
     <div class="card stack">
       <div class="row spread">
         <Legend round={round} compared={@compared}/>
-        if not others.is_empty() { <ComparisonPicker others={others} chosen={@compared?.year} on.pick={@against = value}/> }
+        if not others.is_empty() {
+          <ComparisonPicker others={others} chosen={@compared?.year} on.pick={@against = value}/>
+        }
       </div>
       <BandChart round={round} compared={@compared} currency={currency}/>
     </div>
@@ -57,7 +72,9 @@ view ComparisonPicker(others: List<JobRound>, chosen: Int?, on.pick: Int?) {
     "Compare with"
     <select value={chosen} on.change={on.pick(value)}>
       <option value="">"No other round"</option>
-      for other in others.reversed() key other.year { <option value="{other.year}">"{other.year}"</option> }
+      for other in others.reversed() key other.year {
+        <option value="{other.year}">"{other.year}"</option>
+      }
     </select>
   </label>
 }

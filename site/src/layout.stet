@@ -39,6 +39,7 @@ pub view Shell(children: view()) in Layout {
       <nav>
         <SectionLink to="/" label="This round"><Icon name={icons.pen_line}/></SectionLink>
         <SectionLink to="/results" label="Results"><Icon name={icons.chart_column}/></SectionLink>
+        <SectionLink to="/my-pay" label="My pay"><Icon name={icons.trending_up}/></SectionLink>
         if @me.is_organizer {
           <SectionLink to="/organize/rounds" label="Organize">
             <Icon name={icons.settings_2}/>

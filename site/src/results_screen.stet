@@ -19,9 +19,15 @@ view ResultsScreen(edit year: Int? = none) at "/results" in Shell {
     <header>
       <hgroup>
         <h1>"Results for {round.year}"</h1>
-        <p>"Entries were frozen on {locale.moment_date(round.closed_at)}. Each bar is the rounded median of at least five people."</p>
+        <p>
+          "Entries were frozen on {locale.moment_date(round.closed_at)}. Each bar is the rounded median of at least five people."
+        </p>
       </hgroup>
-      <YearPicker years={@archive.rounds.map(it => Int(it.year))} chosen={round.year} on.pick={@year = value}/>
+      <YearPicker
+        years={@archive.rounds.map(it => Int(it.year))}
+        chosen={round.year}
+        on.pick={@year = value}
+      />
     </header>
     <JobCards round={round} currency={@archive.currency}/>
   } else {
@@ -41,7 +47,9 @@ view JobCards(round: PublishedRound, currency: Currency) {
   live scale = job_round.scale_for(@published)
 
   <div class="job-cards">
-    for job in @published key job.job_id { <JobCard job={job} scale={@scale} currency={currency}/> }
+    for job in @published key job.job_id {
+      <JobCard job={job} scale={@scale} currency={currency}/>
+    }
   </div>
   if not @unpublished.is_empty() {
     <section class="stack">
@@ -51,7 +59,9 @@ view JobCards(round: PublishedRound, currency: Currency) {
       </hgroup>
       <div class="row unpublished">
         for job in @unpublished {
-          <a class="button" href="/results/{job.job_id}?year={round.year}"><Icon name={icons.lock}/>{job.title}</a>
+          <a class="button" href="/results/{job.job_id}?year={round.year}">
+            <Icon name={icons.lock}/>{job.title}
+          </a>
         }
       </div>
     </section>
@@ -64,8 +74,10 @@ view JobCard(job: JobRound, scale: Scale, currency: Currency) {
       <h2>{job.title}</h2>
       if job.own is not none { <span class="badge primary">"Yours"</span> }
     </div>
-    <p class="range">{wording.median_range(job.bands, currency)}</p>
+    <p class="figure">{wording.median_range(job.bands, currency)}</p>
     <Thumbnail shown={job.bands} own={job.own} scale={scale}/>
-    <small class="muted">"Medians of {job.people()} people in {job.bands.size.with_noun("band", "bands")}"</small>
+    <small class="muted">
+      "Medians of {job.people()} people in {job.bands.size.with_noun("band", "bands")}"
+    </small>
   </a>
 }

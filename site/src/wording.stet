@@ -33,7 +33,11 @@ pub fn band_summary(band: Band, currency: Currency) -> Text {
 pub fn median_range(shown: [Band], currency: Currency) -> Text {
   medians = shown.map(band => Int(band.median))
   (some(lowest), some(highest)) = (medians.min(), medians.max()) else return ""
-  if lowest == highest { money(lowest, currency) } else { "{money(lowest, currency)} – {money(highest, currency)}" }
+  if lowest == highest {
+    money(lowest, currency)
+  } else {
+    "{money(lowest, currency)} – {money(highest, currency)}"
+  }
 }
 
 // How far `amount` is from `base`, as in "+4.5%".
