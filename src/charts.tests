@@ -153,3 +153,21 @@ test "a member's history has their unpublished entry, and nobody else's" with sc
     expect office.has_text(css(".empty"), "Once a round that you've entered has closed")
   })
 }
+
+test "a member hides their pay on every screen, until they show it again"
+    with scenarios, test_tabs {
+  play(() => {
+    association = publish_2027()
+    start_round(2028)
+    enter_all(association.members, 2028, association.editor, [(7, 75_400)])
+    tab = association.members[0].open_tab("/")
+    tab.click("Hide my pay")
+    for address in ["/", "/my-pay", "/results", "/results/{association.editor}"] {
+      tab.visit(address)
+      expect not tab.screen().contains(",400") and tab.count(css(".dot, .own")) == 0
+    }
+
+    tab.click("Show my pay")
+    expect tab.is_visible("$71,400") and tab.count(css(".dot")) == 1
+  })
+}

@@ -5,6 +5,7 @@ import editing { Draft }
 import widgets/dialog
 import ../../src/entries { Entry, OpenRound }
 import ../../src/job_types { JobType }
+import ./discretion
 import ./wording
 
 pub view EntryCard(round: OpenRound, jobs: List<JobType>) {
@@ -36,6 +37,12 @@ view NewEntryForm(round: OpenRound, jobs: List<JobType>) {
 view SavedEntry(round: OpenRound, entry: Entry, jobs: List<JobType>) {
   live decision = calls.deciding_on(entry)
   live title = jobs.first_where(job => job.id == entry.job_id)?.wording.title else ""
+  live amount: Text = if discretion.is_pay_hidden {
+    "Hidden"
+  } else {
+    wording.money(entry.pay, round.currency)
+  }
+
   var is_editing = false
 
   fn withdraw() {
@@ -58,7 +65,7 @@ view SavedEntry(round: OpenRound, entry: Entry, jobs: List<JobType>) {
       </div>
       <dl class="stats">
         <div><dt>"Experience"</dt><dd>{wording.years(entry.years)}</dd></div>
-        <div><dt>"Annual pay"</dt><dd>{wording.money(entry.pay, round.currency)}</dd></div>
+        <div><dt>"Annual pay"</dt><dd>{@amount}</dd></div>
       </dl>
       <p class="muted">"Thank you. You can change or withdraw this until the round closes."</p>
       <div class="row">

@@ -3,6 +3,7 @@ import icons { Icon }
 import extra/data_table
 import ../../share/currency { Currency }
 import ../../src/results
+import ./discretion
 import ./history { OwnYear }
 import ./history_chart { HistoryChart }
 import ./layout { Shell }
@@ -19,7 +20,11 @@ view HistoryScreen() at "/my-pay" in Shell {
       <p>"Only you can see this page."</p>
     </hgroup>
   </header>
-  if @own_years.is_empty() {
+  if discretion.is_pay_hidden {
+    <div class="empty">
+      <Icon name={icons.eye_off}/><p>"You've hidden your pay on this device."</p>
+    </div>
+  } else if @own_years.is_empty() {
     <div class="empty">
       <Icon name={icons.trending_up}/>
       <p>"Once a round that you've entered has closed, you'll see here how your pay compares."</p>

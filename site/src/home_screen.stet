@@ -6,6 +6,7 @@ import ../../src/account
 import ../../src/entries { OpenRound }
 import ../../src/job_types
 import ../../src/results
+import ./discretion
 import ./entry_card { EntryCard }
 import ./latest_results { LatestResults }
 import ./layout { Shell }
@@ -31,7 +32,7 @@ view HomeScreen() at "/" in Shell {
       } else {
         <BetweenRounds is_organizer={@me.is_organizer}/>
       }
-      if @archive.rounds.last() is some(latest) {
+      if discretion.screened(@archive.rounds).last() is some(latest) {
         <LatestResults round={latest} currency={@archive.currency}/>
       }
     </div>

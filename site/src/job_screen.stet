@@ -4,6 +4,7 @@ import ../../share/currency { Currency }
 import ../../src/results
 import ./band_chart { BandChart }
 import ./band_table { BandTable }
+import ./discretion
 import ./job_round { JobRound }
 import ./layout { Shell }
 import ./result_parts { Standing, Unpublished, YearPicker }
@@ -14,7 +15,7 @@ view JobScreen(
   edit against: Int? = none,
 ) at "/results/{job_id}" in Shell {
   live archive = await Server.results.archive()
-  live rounds = job_round.all_for(job_id, @archive.rounds)
+  live rounds = job_round.all_for(job_id, discretion.screened(@archive.rounds))
   live chosen = @rounds.last_where(round => @year is none or round.year == @year)
   live others = @rounds.filter(round => round.is_published() and round.year != @chosen?.year)
 

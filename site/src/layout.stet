@@ -7,6 +7,7 @@ import widgets/menus
 import widgets/toasts
 import widgets/tooltips
 import ../../src/account
+import ./discretion { HidePayButton }
 import ./sign_in { SignInAgain }
 
 // Goes around every screen, including those for visitors.
@@ -46,13 +47,16 @@ pub view Shell(children: view()) in Layout {
           </SectionLink>
         }
       </nav>
-      <menus.Menu class="ghost" aria-label="Account menu">
-        view label() {
-          <Avatar name={@me.name}/> <span class="wide-only">{@me.name}</span>
-        }
-        <menus.MenuLink href="/account">"Your account"</menus.MenuLink>
-        <menus.MenuItem on.click={Server.sign_out("/")}>"Sign out"</menus.MenuItem>
-      </menus.Menu>
+      <div class="row">
+        <HidePayButton/>
+        <menus.Menu class="ghost" aria-label="Account menu">
+          view label() {
+            <Avatar name={@me.name}/> <span class="wide-only">{@me.name}</span>
+          }
+          <menus.MenuLink href="/account">"Your account"</menus.MenuLink>
+          <menus.MenuItem on.click={Server.sign_out("/")}>"Sign out"</menus.MenuItem>
+        </menus.Menu>
+      </div>
     </header>
     <main class="flow">children()</main>
   </div>

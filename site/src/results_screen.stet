@@ -4,6 +4,7 @@ import locale
 import ../../share/currency { Currency }
 import ../../src/results { PublishedRound }
 import ./band_chart { Thumbnail }
+import ./discretion
 import ./job_round { JobRound }
 import ./layout { Shell }
 import ./result_parts { YearPicker }
@@ -12,7 +13,8 @@ import ./wording
 
 view ResultsScreen(edit year: Int? = none) at "/results" in Shell {
   live archive = await Server.results.archive()
-  live chosen = @archive.rounds.last_where(round => @year is none or round.year == @year)
+  live chosen =
+    discretion.screened(@archive.rounds).last_where(round => @year is none or round.year == @year)
 
   <title>"Results"</title>
   if @chosen is some(round) {
