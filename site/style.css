@@ -62,11 +62,23 @@ form:has(> .fields) { max-width: none }
 .median-key.other::before { border-top: 2px dashed var(--muted-foreground) }
 .own-key.other::before { border: 2px solid var(--own); background: none }
 
+/* The toy that explains bands */
+.explainer { display: grid; grid-template-columns: repeat(8, minmax(0, 1fr)); gap: .3rem }
+.pile { display: flex; flex-wrap: wrap; justify-content: center; text-align: center }
+.pile > :not(button) { width: 100% }
+.dots { display: flex; flex-direction: column-reverse; align-items: center; gap: .2rem; height: 6.6rem; margin-bottom: .3rem }
+.dots span { width: .9rem; height: .9rem; border-radius: 50%; background: var(--primary-text) }
+.merged { padding-block: .35rem; border-radius: var(--radius); background: var(--primary); color: var(--primary-foreground); font-weight: 600; text-align: center }
+.merged.too-few { grid-column: 1 / -1; background: var(--muted); color: var(--muted-foreground) }
+
 /* Signing in */
 .welcome {
-  display: grid; grid-template-columns: repeat(auto-fit, minmax(min(22rem, 100%), 1fr));
-  gap: 2rem 3rem; align-items: center; align-content: center;
+  display: grid; gap: 2rem 3rem; align-items: center; align-content: center;
   max-width: 68rem; min-height: 100dvh; margin-inline: auto; padding: 1.5rem;
+}
+@media (width >= 52rem) {
+  .welcome { grid-template-columns: 1fr 22rem }
+  .welcome .sign-in { grid-row: span 2 }
 }
 .welcome h1 { font-size: clamp(1.8rem, 4vw, 2.6rem); line-height: 1.15 }
 .sign-in { width: 100%; max-width: 24rem; margin-inline: auto }

@@ -1,6 +1,6 @@
 // These scenes read back what the screens of results show, and compare it with figures that were
 // worked out by hand.
-import test_tabs { BrowserTab, css }
+import test_tabs { BrowserTab, css, open_tab }
 import server/scenarios { TestClient }
 import ../share/bands { Years }
 import ../share/pay { Pay }
@@ -169,5 +169,16 @@ test "a member hides their pay on every screen, until they show it again"
 
     tab.click("Show my pay")
     expect tab.is_visible("$71,400") and tab.count(css(".dot")) == 1
+  })
+}
+
+test "a visitor tries out how bands are built" with scenarios, test_tabs {
+  play(() => {
+    tab = open_tab("/")
+    expect tab.texts(css(".merged")) == ["0–1", "2+"]
+    for _ in 0..2 { tab.click("Add someone with 7 years") }
+    expect tab.texts(css(".merged")) == ["0–1", "2–5", "6+"]
+    tab.click("Remove someone with 0 years")
+    expect tab.texts(css(".merged")) == ["0–2", "3–5", "6+"]
   })
 }

@@ -1,6 +1,7 @@
 // A member's own entries in the published rounds, each beside the median of their band.
 import fields
 import ../../src/results { PublishedRound }
+import ./job_round
 
 // `median` is none if their job type wasn't published that year.
 pub data OwnYear { key year: Int, job_id: Text, title: Text, years: Int, pay: Int, median: Int? }
@@ -11,15 +12,13 @@ pub fn own_years(rounds: [PublishedRound]) -> List<OwnYear> { rounds.filter_map(
 
 pub fn own_year(round: PublishedRound) -> OwnYear? {
   own = try round.own
-  job = round.jobs.first_where(it => it.job_id == own.job_id)
-  median =
-    (job?.bands else []).first_where(band => band.covers(own.years)).map(band => Int(band.median))
+  band = job_round.all_in(round).filter_map(job => job.own_band()).first()
   OwnYear {
     year: round.year,
     job_id: own.job_id,
     title: own.title,
     years: own.years,
     pay: own.pay,
-    median,
+    median: band.map(it => Int(it.median)),
   }
 }

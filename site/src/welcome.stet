@@ -1,5 +1,6 @@
 // What people see before they're members.
 import icons { Icon }
+import ./explainer { Explainer }
 import ./sign_in { SignInForm }
 
 pub view Welcome() {
@@ -12,6 +13,7 @@ pub view Welcome() {
       </p>
     </div>
     <SignInForm/>
+    <Explainer/>
   </main>
 }
 
