@@ -32,7 +32,7 @@ form:has(> .fields) { max-width: none }
 .job-card:hover { border-color: var(--primary-text) }
 .latest { display: grid; gap: 1rem 2rem; grid-template-columns: repeat(auto-fit, minmax(15rem, 1fr)); align-items: center }
 .latest > div { display: grid; gap: .5rem; justify-items: start }
-.figure { color: var(--primary-text); font-size: 1.35rem; font-weight: 600 }
+.figure { margin: 0; color: var(--primary-text); font-size: 1.35rem; font-weight: 600 }
 
 /* Charts */
 .chart { padding: .75rem .5rem 0 3.4rem; direction: ltr; container-type: inline-size }
@@ -68,7 +68,7 @@ form:has(> .fields) { max-width: none }
 .pile > :not(button) { width: 100% }
 .dots { display: flex; flex-direction: column-reverse; align-items: center; gap: .2rem; height: 6.6rem; margin-bottom: .3rem }
 .dots span { width: .9rem; height: .9rem; border-radius: 50%; background: var(--primary-text) }
-.merged { padding-block: .35rem; border-radius: var(--radius); background: var(--primary); color: var(--primary-foreground); font-weight: 600; text-align: center }
+.merged { margin: 0; max-width: none; padding-block: .35rem; border-radius: var(--radius); background: var(--primary); color: var(--primary-foreground); font-weight: 600; text-align: center }
 .merged.too-few { grid-column: 1 / -1; background: var(--muted); color: var(--muted-foreground) }
 
 /* Signing in */

@@ -12,9 +12,9 @@ Line is fields.Fields
 
 pub view BandTable(round: JobRound, currency: Currency) {
   live columns = [
-    data_table.column("experience", "Experience", has_data: false),
-    data_table.column("band.people", "People", sortable: false),
-    data_table.column("band.median", "Median pay", sortable: false),
+    data_table.column("experience", "Experience", width: 160, has_data: false),
+    data_table.column("band.people", "People", sortable: false, width: 80),
+    data_table.column("band.median", "Median pay", sortable: false, width: 110),
   ]
   live table = data_table.table(
     round.bands.map(band => Line { band }),

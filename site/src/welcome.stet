@@ -9,7 +9,7 @@ pub view Welcome() {
       <p class="eyebrow">"Pay Ranges Among Peers"</p>
       <h1>"Know what your work pays. Keep your own pay private."</h1>
       <p class="lead">
-        "Once a year, members pool their pay. Nobody sees your entry, not even the organizer, and every published figure stands for at least five people."
+        "Once a year, members pool their pay. No screen shows your entry to anyone else, not even the organizer, and every published figure stands for at least five people."
       </p>
     </div>
     <SignInForm/>
