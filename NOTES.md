@@ -37,3 +37,4 @@
 - A round closes and publishes itself at its deadline. An open round that has no entries can be called off, which frees its year.
 - Results keep each job type's title as it was when the round closed. An unpublished job type doesn't show how many entries it had, and isn't listed if it was retired.
 - "Hide my pay" takes a member's own pay and dot off the screens on that device, apart from the form that changes their entry.
+- Members are mailed when they're let in, when a round opens and when its results are published. No mail has a figure in it, or depends on who has entered.

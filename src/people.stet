@@ -3,6 +3,7 @@
 //
 // Nothing here sets a password or an address, since whoever can do that can sign in as anyone, and
 // read what's private to them. People choose their own passwords, by a link that's mailed to them.
+import calls
 import fields
 import server/backend { After, Staff, Tx }
 import server/members
@@ -10,6 +11,7 @@ import server/password_reset
 import ./account
 import ./account { UserName }
 import ./account_mail
+import ./notices
 import ./roles
 import ./roles { Role }
 import ./state { database, State }
@@ -50,10 +52,20 @@ export query list(staff: Staff) -> List<Person> {
   })
 }
 
-export query count_newcomers(_: Staff) -> Int {
-  database.members()
-    .list().items
-    .count(member => member.role == Role.waiting.rank() and not member.disabled)
+export query count_newcomers(_: Staff) -> Int { database.members().list().items.count(is_newcomer) }
+
+// Unlike `set_role`, this can't undo what another organizer has decided meanwhile.
+export mutation let_in(staff: Staff, edit _db: State, edit tx: Tx, id: Text) {
+  if tx.members.get(id).map(is_newcomer) != true {
+    fail calls.invalid("They're no longer waiting to be let in.")
+  }
+
+  members.set_role(edit tx, id, Role.member.rank(), members.as_staff(staff), database)
+  notices.tell(edit tx, id, :let_in)
+}
+
+fn is_newcomer(member: members.Member) -> Bool {
+  member.role == Role.waiting.rank() and not member.disabled
 }
 
 // Adds a member, and mails them a link. Until they've used it, inviting them again sends a new one.

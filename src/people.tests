@@ -18,7 +18,7 @@ pub fn member(name: Str) -> TestClient { invited(name).0 }
 
 pub fn organizer() -> TestClient { signed_in("admin") }
 
-fn id_of(staff: TestClient, name: Str) -> Text {
+pub fn id_of(staff: TestClient, name: Str) -> Text {
   everyone = staff.send(Server.people.list())
   copy (everyone.first_where(it => it.email == "{name}@example.com") else panic("not listed")).id
 }

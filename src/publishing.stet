@@ -4,6 +4,7 @@ import server/backend { Tx }
 import server/jobs
 import server/private_rows
 import ../share/bands { Figures }
+import ./notices
 import ./state { database, Entry, Job, JobResult, Round, State, Year }
 
 // Publishes each round at its deadline, until the server stops.
@@ -16,6 +17,7 @@ pub fn publish(edit db: State, edit tx: Tx, year: Year) {
   round = db.rounds.get(year) else return
   if round.takes_entries(tx.now) or round.is_published() { return }
   db.rounds.put(year, Round { ..round, results: results_of(db, year) })
+  notices.tell_everyone(edit tx, :results_published(year))
 }
 
 // This reads every entry in the round, and lets nothing out but bands.

@@ -3,6 +3,7 @@ import calls { Edit, Seen }
 import time
 import server/backend { Staff, Tx }
 import ../share/currency { Currency }
+import ./notices
 import ./publishing
 import ./state { Round, State, Year }
 
@@ -45,6 +46,7 @@ export mutation open(
   check_is_ahead(closes_at, tx.now)
   db.currency = currency
   db.rounds.insert(year, Round { closes_at })
+  notices.tell_everyone(edit tx, :round_opened(year))
 }
 
 export mutation move_deadline(

@@ -5,6 +5,7 @@ import ./account
 import ./account_mail
 import ./entries
 import ./job_types
+import ./notices
 import ./people
 import ./publishing
 import ./reset
@@ -30,6 +31,7 @@ pub fn add(edit router: backend.Router) {
   rounds.add_routes(edit router)
   backend.add_sign_out(edit router, database)
   router.background(() => publishing.publish_when_due())
+  router.background(() => notices.send_queued())
   router.background(() => account_mail.send_codes(database))
   router.background(() => account_mail.send_links(database))
 }

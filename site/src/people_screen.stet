@@ -34,7 +34,7 @@ view Newcomers(people: List<Person>) {
           <div>{person.name}<small>{person.email}</small></div>
           <button
             aria-label="Let in {person.email}"
-            on.click={await Server.people.set_role(person.id, :member)}
+            on.click={await Server.people.let_in(person.id)}
           >
             "Let in"
           </button>

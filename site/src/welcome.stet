@@ -22,7 +22,7 @@ pub view Waiting() {
     <Icon name={icons.hourglass}/>
     <h1>"You're on the list"</h1>
     <p>
-      "An organizer checks each newcomer, so that only real colleagues are in the pool. Come back once they've let you in."
+      "An organizer checks each newcomer, so that only real colleagues are in the pool. You'll get an email once they've let you in."
     </p>
   </div>
 }

@@ -1,0 +1,78 @@
+// The mail that brings members back to an app that they need only once a year. Everyone gets the
+// same notice, so it doesn't show who has entered.
+import error
+import json { Json }
+import smtp
+import server/backend { Tx }
+import server/jobs
+import server/mail
+import server/members { Member }
+import ./mail_settings { Mailer }
+import ./roles { Role }
+import ./state { database }
+
+pub type News = let_in | round_opened(Int) | results_published(Int)
+data Notice { member_id: Text, news: News }
+
+News is Json
+Notice is Json { is_saved = true }
+
+data Notices {}
+
+Notices is jobs.Queue {
+  name = "notices"
+  Value = Notice
+}
+
+pub fn tell(edit tx: Tx, member_id: Str, news: News) {
+  Notices {}.add(edit tx, "association", Notice { member_id, news })
+}
+
+pub fn tell_everyone(edit tx: Tx, news: News) {
+  for member in tx.members.list().items.filter(is_active) { tell(edit tx, member.id, news) }
+}
+
+// Sends the notices until the server stops. account_mail logs what's wrong with the settings.
+pub fn send_queued() {
+  (mailer, site_url) = (mail_settings.mailer(), mail_settings.site_url()) catch _ { return }
+  Notices {}.run_calls(database, :one_peer, job => send(mailer, site_url, job))
+}
+
+fn is_active(member: Member) -> Bool {
+  member.role >= Role.member.rank() and not member.disabled and not member.invited
+}
+
+fn send(mailer: Mailer, site_url: Href, job: jobs.Job<Notice>) {
+  member = database.members().get(job.value.member_id) else return
+  if not is_active(member) { return }
+  address =
+    smtp.Address.parse_international(member.name) else fail jobs.give_up(error.other("bad address"))
+  (subject, text) = compose(job.value.news, site_url)
+  message = smtp.Mail {
+    sender: smtp.Mailbox { name: "Pay Ranges Among Peers", address: mailer.sender },
+    to: [smtp.Mailbox { name: "", address }],
+    subject,
+    text,
+  }
+
+  jobs.require_sent(mail.try_send_smtp(mailer.relay, job.idempotency_key, message))
+}
+
+// Returns a subject and a text.
+fn compose(news: News, site_url: Href) -> (Text, Text) {
+  match news {
+    :let_in =>
+      ("You've been let in", "You can now add your pay, and see the results.\n\n{site_url}\n")
+    :round_opened(year) => (
+      "The {year} pay round is open",
+      "Add your job type, experience and pay. No screen shows your entry to anyone else.\n\n{site_url}\n",
+    )
+    :results_published(year) => {
+      link: Href = "{site_url}/results?year={year}"
+      (
+        "The {year} pay results are in",
+        "The round has closed, and its entries are frozen.\n\n{link}\n",
+      )
+    }
+  }
+}

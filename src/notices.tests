@@ -1,0 +1,35 @@
+import server/scenarios { Checkpoint, checkpoint, last_as_reply, wait }
+import ./account { joined }
+import ./main { play }
+import ./people { id_of, invited, member, organizer }
+import ./rounds { close_round, start_round }
+
+// Returns "" if they've been sent nothing.
+fn newest_mail(name: Str, since: Checkpoint) -> Text {
+  wait(20s)
+  sent = since.outgoing_calls("MAIL {name}@example.com")
+  if sent.is_empty() { "" } else { last_as_reply(sent).body }
+}
+
+test "only current members hear when a round opens and when it's published" with scenarios {
+  play(() => {
+    (_, _, (_, leaver_id)) = (member("ann"), joined("mal"), invited("bo"))
+    organizer().send(Server.people.set_disabled(leaver_id, true))
+    since = checkpoint()
+    start_round(2027)
+    expect newest_mail("ann", since).contains("Add your job type")
+    close_round(2027)
+    expect newest_mail("ann", since).contains("https://app.example/results?year=2027")
+    expect newest_mail("mal", since) == "" and newest_mail("bo", since) == ""
+  })
+}
+
+test "a newcomer hears that they've been let in, and can't be let in twice" with scenarios {
+  play(() => {
+    (_, admin, since) = (joined("ann"), organizer(), checkpoint())
+    letting_in = Server.people.let_in(id_of(admin, "ann"))
+    admin.send(letting_in)
+    expect newest_mail("ann", since).contains("You can now add your pay")
+    expect admin.send(letting_in) fails e and e.message == "They're no longer waiting to be let in."
+  })
+}
