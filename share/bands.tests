@@ -54,3 +54,8 @@ test "the bands are the groups that the brief describes" (drawn: List<Figures>) 
     expect 2 * group.count(entry => entry.pay >= bands[i].median - 500) >= group.size
   }
 }
+
+test "a large association gets a band for every year" {
+  found = shape(List.filled_by(61_000, i => Years(i % 61)))
+  expect found == List.filled_by(61, years => (Int(years), Int(years), 1_000))
+}

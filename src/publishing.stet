@@ -3,7 +3,7 @@
 import server/backend { Tx }
 import server/jobs
 import server/private_rows
-import ../share/bands { Figures }
+import ../share/bands
 import ./notices
 import ./state { database, Entry, Job, JobResult, Round, State, Year }
 
@@ -28,17 +28,16 @@ pub fn results_of(db: State, year: Year) -> List<JobResult> {
 }
 
 fn job_result(job_id: Str, job: Job, entries: [Entry]) -> JobResult? {
-  spec count = entries.count(entry => entry.job_id == job_id)
-  claim (result is some(published) and not published.bands.is_empty()) == (count >= 5)
-
-  // A job type with four entries looks just like one with none.
-  claim if count < 5 { (result is none) == job.is_retired }
-
-  var figures = List<Figures>()
-  for entry in entries {
-    if entry.job_id == job_id { figures.push(entry.figures) }
+  spec its_entries = entries.filter(entry => entry.job_id == job_id).map(entry => entry.figures)
+  claim (result is some(listed) and not listed.bands.is_empty()) == (its_entries.size >= 5)
+  claim if result is some(listed) {
+    listed.job_id == job_id and listed.bands == bands.build(its_entries)
   }
 
+  // A job type with four entries looks just like one with none.
+  claim if its_entries.size < 5 { (result is none) == job.is_retired }
+
+  figures = entries.filter(entry => entry.job_id == job_id).map(entry => entry.figures)
   built = bands.build(figures)
   if built.is_empty() and job.is_retired { return none }
   JobResult { job_id, title: job.title, bands: built }
