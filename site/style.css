@@ -10,7 +10,7 @@
 
 .eyebrow { color: var(--primary-text); font-size: .8rem; font-weight: 600; letter-spacing: .08em; text-transform: uppercase }
 .lead { color: var(--muted-foreground); font-size: 1.1rem; max-width: 42rem }
-.columns { gap: 2.25rem; --column-width: 20rem }
+.columns { align-items: start; gap: 2.25rem; --column-width: 20rem }
 .deadline-form { align-items: end }
 td .badge { margin-inline-start: .4rem }
 .roomy { gap: 1.75rem }

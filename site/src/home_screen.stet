@@ -67,7 +67,9 @@ view Promises() {
     <li>
       <Icon name={icons.lock}/>
       <strong>"Only you see your entry"</strong>
-      <p>"No screen shows it to anyone else, not even an organizer."</p>
+      <p>
+        "No screen shows it to anyone else, not even an organizer. It's stored on the association's server, so that you can see your own dot."
+      </p>
     </li>
     <li>
       <Icon name={icons.snowflake}/>

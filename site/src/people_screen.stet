@@ -14,8 +14,8 @@ view PeopleScreen() at "/organize/people" in OrganizerLayout {
 
   <title>"People"</title>
   if not @newcomers.is_empty() { <Newcomers people={@newcomers}/> }
-  <MemberTable people={@everyone.filter(person => not is_newcomer(person))}/>
   <InviteForm/>
+  <MemberTable people={@everyone.filter(person => not is_newcomer(person))}/>
 }
 
 fn is_newcomer(person: Person) -> Bool { person.role is :waiting and not person.is_disabled }

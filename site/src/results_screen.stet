@@ -5,6 +5,7 @@ import ../../share/currency { Currency }
 import ../../src/results { PublishedRound }
 import ./band_chart { Thumbnail }
 import ./discretion
+import ./explainer { Explainer }
 import ./job_round { JobRound }
 import ./layout { Shell }
 import ./result_parts { YearPicker }
@@ -38,6 +39,7 @@ view ResultsScreen(edit year: Int? = none) at "/results" in Shell {
       <Icon name={icons.snowflake}/>
       <p>"Results appear here once a round has closed and its entries are frozen."</p>
     </div>
+    <Explainer/>
   }
 }
 

@@ -41,7 +41,9 @@ view NewRoundForm(schedule: Schedule) {
   <form class="card" on.submit={await Server.rounds.open(form)}>
     <hgroup>
       <h2>"Open a round"</h2>
-      <p>"At the deadline, the entries freeze and the results are published."</p>
+      <p>
+        "Every member gets an email now. At the deadline, the entries freeze and the results are published."
+      </p>
     </hgroup>
     <div class="fields">
       <Field
