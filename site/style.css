@@ -27,6 +27,7 @@ form:has(> .fields) { max-width: none }
 
 /* Results */
 .back { display: inline-flex; align-items: center; gap: .3rem; margin-bottom: .4rem; font-size: .9rem; text-decoration: none }
+.band-table { max-width: 36rem }
 .job-cards { display: grid; gap: 1rem; grid-template-columns: repeat(auto-fill, minmax(min(19rem, 100%), 1fr)) }
 .job-card { display: grid; gap: .5rem; color: inherit; text-decoration: none }
 .job-card:hover { border-color: var(--primary-text) }

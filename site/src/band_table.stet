@@ -23,7 +23,7 @@ pub view BandTable(round: JobRound, currency: Currency) {
     is_paged: false,
   )
 
-  <div class="stack">
+  <div class="stack band-table">
     <h2>"The bands in {round.year}"</h2>
     <data_table.Table table={@table} label="The bands in {round.year}" cards={false}>
       view cell(line, field) {
