@@ -182,3 +182,15 @@ test "a visitor tries out how bands are built" with scenarios, test_tabs {
     expect tab.texts(css(".merged")) == ["0–2", "3–5", "6+"]
   })
 }
+
+test "the overview switches to an earlier round, and its cards lead there"
+    with scenarios, test_tabs {
+  play(() => {
+    publish_2026(publish_2027())
+    tab = organizer().open_tab("/results")
+    tab.type("Round", "2026")
+    expect tab.is_visible("$50,000") and tab.is_visible("Medians of 5 people in 1 band")
+    tab.click(css(".job-card"))
+    expect tab.is_visible("Editor pay in 2026")
+  })
+}

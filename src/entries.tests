@@ -162,3 +162,16 @@ test "a member whose entry arrives just after the close is told so" with scenari
     expect tab.is_visible("No round is open")
   })
 }
+
+test "a retired job type is offered only to those who have already chosen it"
+    with scenarios, test_tabs {
+  play(() => {
+    (ann, entry, _) = (member("ann"), set_up(), add_job("Translator"))
+    ann.send(Server.entries.add(2027, entry))
+    organizer().send(Server.job_types.set_retired(entry.job_id, true))
+    expect member("bo").open_tab("/").texts(css("option")) == ["Choose one", "Translator"]
+    tab = ann.open_tab("/")
+    tab.click("Change")
+    expect tab.texts(css("option")) == ["Choose one", "Editor", "Translator"]
+  })
+}
