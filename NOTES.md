@@ -2,7 +2,7 @@
 
 ## Open questions
 - **May members who didn't contribute see the results?** The brief only says what contributors see. For now every member sees every published chart and can compare rounds, and only contributors get a dot.
-- **Is rounding to the nearest 1,000 coarse enough?** The median of an odd number of people is one person's pay, so rounding is all that blurs it. Nothing says whose it is, but four people who agree on what to enter can learn a fifth's pay to the nearest 1,000. So can an organizer who lets in four false accounts. The brief's rules can't stop that. To keep strangers from doing it, an organizer has to let each newcomer in.
+- **Is rounding to the nearest 1,000 coarse enough?** The median of an odd number of people is one person's pay, so rounding is all that blurs it. Nothing says whose it is, but four people who agree on what to enter can learn a fifth's pay to the nearest 1,000. So can an organizer who lets in four false accounts. Someone who knows who joined a band between two rounds can also learn roughly where their pay lies. The brief's rules can't stop any of that. To keep strangers from doing it, an organizer has to let each newcomer in.
 
 ## Who may do what
 - **A visitor** can sign in, or ask to join.
@@ -11,7 +11,7 @@
 - **An organizer** is a member who also lets people in, lists the job types, and opens and closes rounds.
 
 ## Rules that always hold
-1. Nobody sees anyone else's entry, not even an organizer.
+1. No screen or reply shows anyone else's entry, not even to an organizer.
 2. I have at most one entry in a round, and only I can make, change or withdraw it.
 3. Once a round has closed, or its deadline has passed, its entries are frozen.
 4. There are no results until the entries are frozen.
