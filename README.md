@@ -11,7 +11,7 @@ That needs Node 22.15 or later. Open http://127.0.0.1:8081 and sign in with thos
 `stet prove` shows these, taking Stet's store and sign-in on trust.
 - **The bands** (share/bands.stet, src/publishing.stet). A job type has bands just when it has five entries, and they come from its entries alone. They cover each year of experience once, each holds at least five people, and none could end sooner without being short or leaving a short remainder. Each figure is its band's median to the nearest 1,000 (share/pay.stet).
 - **Every change to the saved data** (src/rules.stet). Only a member can have an entry, only they can change it, and only while its round is open. A round has no results until it's frozen, and never reopens, and its results never change. At most one round is open. Only an organizer changes job types, or opens a round or changes when it ends.
-- **Secrecy** (src/secrecy.stet). The two queries that return entries give you the same answer whatever anyone else's saved entry holds. The compiler also checks that only two functions can look inside an entry: one gives you your own, and the other builds a round's results.
+- **Secrecy** (src/secrecy.stet). Apart from the bands that were saved at a close, the two queries that return entries give you the same answer whatever anyone else has entered. The compiler also checks that only two functions can look inside an entry: one gives you your own, and the other builds a round's results.
 
 ## What's only tested
 `stet test --scripts` tests these. Some of it needs Chromium.
