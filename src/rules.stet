@@ -13,6 +13,10 @@ pub fn organizer_lists_jobs(before: State, after: State, tx: Tx) -> Bool {
   is_organizer(tx) or after.jobs.all_changes(before.jobs, (_, _, _) => false)
 }
 
+pub fn jobs_are_kept(before: State, after: State) -> Bool {
+  after.jobs.all_changes(before.jobs, (_, _, new_job) => new_job is not none)
+}
+
 pub fn organizer_runs_rounds(before: State, after: State, tx: Tx) -> Bool {
   is_organizer(tx)
     or after.rounds.all_changes(
@@ -26,6 +30,13 @@ pub fn one_round_is_open(before: State, after: State) -> Bool {
     before.rounds,
     round => round.is_published(),
     is_published => { is_published or after.count_unpublished() <= 1 },
+  )
+}
+
+pub fn entered_rounds_are_kept(before: State, after: State) -> Bool {
+  after.rounds.all_changes(
+    before.rounds,
+    (year, _, new_round) => new_round is not none or before.entries.count_under(year) == 0,
   )
 }
 

@@ -108,6 +108,9 @@ pub State is saved_state.Stored {
     )
     proved require kept_jobs
 
+    kept_listed = tx.keeps_rule("a job type is never deleted", rules.jobs_are_kept(before, after))
+    proved require kept_listed
+
     kept_schedule = tx.keeps_rule(
       "only an organizer decides when a round is open",
       rules.organizer_runs_rounds(before, after, tx),
@@ -117,6 +120,12 @@ pub State is saved_state.Stored {
     kept_one_open =
       tx.keeps_rule("only one round is open at a time", rules.one_round_is_open(before, after))
     proved require kept_one_open
+
+    kept_entered = tx.keeps_rule(
+      "a round that has entries is never removed",
+      rules.entered_rounds_are_kept(before, after),
+    )
+    proved require kept_entered
 
     kept_currency =
       tx.keeps_rule("every round is in the same currency", rules.currency_is_fixed(before, after))

@@ -17,6 +17,12 @@ fn sample_state() -> State {
   sample
 }
 
+fn nobody_has_entered() -> State {
+  var sample = sample_state()
+  for year in 2026..=2027 { sample.entries.remove((year, "ann")) }
+  sample
+}
+
 fn entry_of(owner: Str, years: Int = 4) -> Private<Entry> {
   Private(owner, Entry { job_id: "1", figures: Figures { years, pay: 50_000 } })
 }
@@ -28,7 +34,15 @@ table role_of(user_id: Str) -> Role {
 }
 
 fn is_allowed(user_id: Str, at: Moment = in_time, make_edit: fn(edit State)) -> Bool {
-  before = sample_state()
+  is_allowed_in(sample_state(), user_id, at, make_edit)
+}
+
+fn is_allowed_in(
+  before: State,
+  user_id: Str,
+  at: Moment = in_time,
+  make_edit: fn(edit State),
+) -> Bool {
   var after = copy before, tx = saved_state.fake_tx(user_id, at, role_of(user_id).rank())
   make_edit(edit after)
   saved_state.run_rules(before, after, edit tx)
@@ -46,11 +60,26 @@ test "only an organizer lists job types" {
   expect not is_allowed("ann", db => db.jobs.put(each("1", "2"), editor))
 }
 
+test "a job type is never deleted" {
+  expect is_allowed("olga", db => db.jobs.put("1", Job { title: "Translator", is_retired: true }))
+  expect not is_allowed("olga", db => db.jobs.remove("1"))
+}
+
 test "only an organizer decides when a round is open" {
   extended = Round { closes_at: deadline + 1h }
   expect is_allowed("olga", db => db.rounds.put(2027, extended))
   expect not is_allowed(each("ann", ""), db => db.rounds.put(2027, extended))
   expect not is_allowed("ann", db => db.rounds.remove(2027))
+  expect not is_allowed_in(nobody_has_entered(), "ann", db => db.rounds.remove(2027))
+}
+
+test "a round that has entries is never removed" {
+  expect is_allowed_in(nobody_has_entered(), "olga", db => db.rounds.remove(2027))
+  expect not is_allowed("olga", db => db.rounds.remove(2027))
+  expect not is_allowed("olga", db => {
+    db.entries.remove((2027, "ann"))
+    db.rounds.remove(2027)
+  })
 }
 
 test "only one round is open at a time" {
@@ -74,6 +103,7 @@ test "there are no results until the entries are frozen" {
 
 test "published results never change" {
   expect not is_allowed("olga", db => db.rounds.remove(2026))
+  expect not is_allowed_in(nobody_has_entered(), "olga", db => db.rounds.remove(2026))
   invented = JobResult { job_id: "1", title: "Translator", bands: [] }
   expect not is_allowed("olga", db => db.rounds.put(2026, Round {
     closes_at: Moment.epoch(),
