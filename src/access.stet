@@ -1,12 +1,12 @@
 // Who may see what. Queries and mutations get their rows from these functions, and don't test the
 // user themselves.
 import calls
-import server/backend { User }
+import server/backend { Tx, User }
 import server/private_rows
 import ./roles { Role }
 import ./state { Entry, Job, Round, State, Year }
 
-// A caller who has been let in. Only `member` makes one, so no export can skip that check.
+// A caller who has been let in. Only this file makes one, so no export can skip that check.
 pub check Member { pub readonly id: Text }
 
 pub fn member(user: User) -> Member {
@@ -18,6 +18,14 @@ pub fn member(user: User) -> Member {
   }
 
   Member { id: user.id }
+}
+
+// The member who is making a change. The store's rules can then see their entry, and no other.
+pub fn author(tx: Tx) -> Member? {
+  claim result?.id == if tx.role >= Role.member.rank() { some(tx.user_id) } else { none }
+
+  if tx.role < Role.member.rank() { return none }
+  Member { id: tx.user_id }
 }
 
 // Returns each job type and its id, in the order of their titles.

@@ -1,5 +1,6 @@
 // The rules that every change has to follow. `State.rules` names each one, and enforces it.
 import server/saved_state { Tx }
+import ./access
 import ./roles { Role }
 import ./state { State, Year }
 
@@ -75,6 +76,16 @@ pub fn entries_change_in_time(before: State, after: State, tx: Tx) -> Bool {
     before.entries,
     ((year, _), _, _) => is_open(before, year, tx) and is_open(after, year, tx),
   )
+}
+
+// An entry may keep a job type that has since been retired.
+pub fn entries_name_offered_jobs(before: State, after: State, tx: Tx) -> Bool {
+  after.entries.all_changes(before.entries, ((year, _), _, _) => {
+    author = access.author(tx) else return false
+    entry = author.own_entry(after, year) else return true
+    after.jobs.get(entry.job_id)?.is_retired == false
+      or author.own_entry(before, year)?.job_id == entry.job_id
+  })
 }
 
 fn is_open(db: State, year: Year, tx: Tx) -> Bool {

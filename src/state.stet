@@ -158,5 +158,11 @@ pub State is saved_state.Stored {
       rules.entries_change_in_time(before, after, tx),
     )
     proved require kept_deadline
+
+    kept_offered = tx.keeps_rule(
+      "an entry is only given a job type that's on the list",
+      rules.entries_name_offered_jobs(before, after, tx),
+    )
+    proved require kept_offered
   }
 }

@@ -23,8 +23,8 @@ fn nobody_has_entered() -> State {
   sample
 }
 
-fn entry_of(owner: Str, years: Int = 4) -> Private<Entry> {
-  Private(owner, Entry { job_id: "1", figures: Figures { years, pay: 50_000 } })
+fn entry_of(owner: Str, years: Int = 4, job_id: Str = "1") -> Private<Entry> {
+  Private(owner, Entry { job_id, figures: Figures { years, pay: 50_000 } })
 }
 
 table role_of(user_id: Str) -> Role {
@@ -130,4 +130,24 @@ test "entries only change while their round is open" {
 
   // Setting the clock back doesn't thaw a published round.
   expect not is_allowed("ann", Moment.epoch() - 1h, db => db.entries.remove((2026, "ann")))
+}
+
+test "an entry is only given a job type that's on the list" {
+  var before = sample_state()
+  before.jobs.put("1", Job { title: "Translator", is_retired: true })
+  before.jobs.put("2", Job { title: "Editor" })
+  before.jobs.put("3", Job { title: "Typist", is_retired: true })
+
+  // Ann is already a translator, and Bo has no entry yet.
+  for (name, expected) in [("ann", "1 2"), ("bo", "2")] {
+    allowed = ["1", "2", "3", "made-up"].filter(job_id => {
+      is_allowed_in(
+        before,
+        name,
+        db => db.entries.put((2027, name), entry_of(name, job_id: job_id)),
+      )
+    })
+
+    expect allowed.join(" ") == expected
+  }
 }
