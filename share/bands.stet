@@ -17,6 +17,7 @@ pub fn Band.covers(self, years: Int) -> Bool { @from <= years <= @to }
 
 // Returns one job type's bands, from the least experience upward.
 pub fn build(entries: [Figures]) -> List<Band> {
+  claim never panics
   claim result.is_empty() == (entries.size < 5)
 
   // The bands cover every year once, so nobody is left out or counted twice.

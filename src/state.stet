@@ -75,6 +75,11 @@ pub State is store.Tables
 
 pub fn State.count_unpublished(self) -> Int { @rounds.count_by(it => it.stage, unpublished) }
 
+// For claims, which may look inside any entry since they never run.
+pub spec fn inside(stored: Private<Entry>) -> Entry? {
+  stored.read(private_rows.read_as(stored.owner))
+}
+
 pub const database = saved_state.Database<State>.new()
 
 // Users sign in with an email address that they've shown is theirs. Their session is in a cookie.
