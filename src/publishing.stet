@@ -15,6 +15,10 @@ pub fn publish_when_due() {
 
 // Does nothing unless the round is frozen and has no results yet.
 pub fn publish(edit db: State, edit tx: Tx, year: Year) {
+  claim if old db.rounds.row(year) is some(was) and was.closes_at <= tx.now {
+    db.rounds.row(year)?.results is not none
+  }
+
   round = db.rounds.get(year) else return
   if round.takes_entries(tx.now) or round.is_published() { return }
   db.rounds.put(year, Round { ..round, results: results_of(db, year) })

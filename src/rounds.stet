@@ -63,6 +63,8 @@ export mutation move_deadline(
 }
 
 export mutation close(_: Staff, edit db: State, edit tx: Tx, seen: Seen<RoundSummary>) {
+  claim if succeeds { db.rounds.row(seen.value.year)?.results is not none }
+
   year = seen.value.year
   seen.check_unchanged(summarize(year, open_round(db, year, tx.now)))
   db.rounds.put(year, Round { closes_at: tx.now })

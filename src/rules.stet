@@ -1,6 +1,7 @@
 // The rules that every change has to follow. `State.rules` names each one, and enforces it.
 import server/saved_state { Tx }
 import ./access
+import ./publishing
 import ./roles { Role }
 import ./state { State, Year }
 
@@ -56,6 +57,13 @@ pub fn results_wait_for_freeze(before: State, after: State, tx: Tx) -> Bool {
   after.rounds.all_changes(before.rounds, (_, _, new_round) => {
     round = new_round else return true
     round.results is none or round.closes_at <= tx.now
+  })
+}
+
+pub fn results_match_entries(before: State, after: State) -> Bool {
+  after.rounds.all_changes(before.rounds, (year, _, new_round) => {
+    results = new_round?.results else return true
+    results == publishing.results_of(after, year)
   })
 }
 

@@ -148,6 +148,12 @@ pub State is saved_state.Stored {
     )
     proved require kept_waiting
 
+    kept_true = tx.keeps_rule(
+      "a round's results come from its own entries",
+      rules.results_match_entries(before, after),
+    )
+    proved require kept_true
+
     kept_final =
       tx.keeps_rule("published results never change", rules.results_are_final(before, after))
     proved require kept_final

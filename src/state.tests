@@ -4,7 +4,8 @@
 const deadline = Moment.epoch() + 100h
 const in_time = deadline - 1ms
 const open = Round { closes_at: deadline }
-const published = Round { closes_at: deadline, results: some([]) }
+const too_few = JobResult { job_id: "1", title: "Translator", bands: [] }
+const published = Round { closes_at: deadline, results: some([too_few]) }
 
 // The 2026 round has been published, and the 2027 round is open until the deadline. Ann is in both.
 fn sample_state() -> State {
@@ -101,14 +102,31 @@ test "there are no results until the entries are frozen" {
   expect not is_allowed(each("olga", ""), db => db.rounds.put(2027, published))
 }
 
+test "a round's results come from its own entries" {
+  var before = sample_state()
+  for name in ["bo", "cy", "di", "ed"] { before.entries.insert((2027, name), entry_of(name)) }
+  band = Band { from: 0, to: 60, people: 5, median: 50_000 }
+  right = JobResult { ..too_few, bands: [band] }
+  skewed = JobResult { ..right, bands: [Band { ..band, median: 51_000 }] }
+
+  // `too_few` is what the year before published.
+  attempts: List<List<JobResult>> = [[right], [], [too_few], [skewed], [right, right]]
+  allowed = attempts.filter(results => {
+    is_allowed_in(before, "", deadline, db => db.rounds.put(2027, Round { ..open, results }))
+  })
+
+  expect allowed == [[right]]
+}
+
 test "published results never change" {
   expect not is_allowed("olga", db => db.rounds.remove(2026))
   expect not is_allowed_in(nobody_has_entered(), "olga", db => db.rounds.remove(2026))
-  invented = JobResult { job_id: "1", title: "Translator", bands: [] }
-  expect not is_allowed("olga", db => db.rounds.put(2026, Round {
-    closes_at: Moment.epoch(),
-    results: some([invented]),
-  }))
+  invented = JobResult { ..too_few, title: "Interpreter" }
+  is_reworded = each(false, true)
+  expect not is_allowed("olga", db => {
+    if is_reworded { db.jobs.put("1", Job { title: invented.title }) }
+    db.rounds.put(2026, Round { closes_at: Moment.epoch(), results: some([invented]) })
+  })
 }
 
 test "only a member has an entry, and only they can change it" {
