@@ -43,6 +43,7 @@ pub fn Member.open_round(self, db: State, now: Moment) -> (Year, Round)? {
 // This is the only way to see an entry, and an organizer has no other.
 pub fn Member.own_entry(self, db: State, year: Year) -> Entry? {
   claim (result is not none) == (db.entries.row((year, @id))?.owner == @id)
+  claim result == db.entry_of(@id, year)
 
   stored = try db.entries.get((year, @id))
   stored.read(private_rows.read_as(@id))

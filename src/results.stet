@@ -4,6 +4,7 @@ import ../share/bands { Band, Years }
 import ../share/currency { Currency }
 import ../share/pay { Pay }
 import ./access
+import ./roles { Role }
 import ./state { State, Year }
 
 // `bands` is empty for a job type that had too few entries to publish.
@@ -17,6 +18,22 @@ pub data PublishedRound { key year: Year, closed_at: Moment, jobs: List<JobResul
 pub data Archive { currency: Currency, rounds: List<PublishedRound> }
 
 export query archive(user: User, db: State) -> Archive {
+  claim succeeds == (user.role >= Role.member.rank())
+
+  // It has each published round once, and no other.
+  spec saved = db.rounds.entries().filter(((_, round)) => round.results is not none)
+  claim if succeeds {
+    result.currency == db.currency and result.rounds.size == saved.size
+  }
+
+  claim if succeeds {
+    every i, (year, round) in saved {
+      result.rounds[i].year == year
+        and shows_round(result.rounds[i], round)
+        and shows_entry(result.rounds[i].own, db.entry_of(user.id, year))
+    }
+  }
+
   member = access.member(user)
   published = member.rounds(db).filter(((_, round)) => round.is_published())
   rounds = published.map(((year, round)) => {
@@ -48,4 +65,19 @@ fn present(
   })
 
   PublishedRound { year, closed_at: round.closes_at, jobs, own }
+}
+
+spec fn shows_round(shown: PublishedRound, round: state.Round) -> Bool {
+  saved = round.results else return false
+  shown.closed_at == round.closes_at and shown.jobs.size == saved.size and every i, job in saved {
+    shown.jobs[i].job_id == job.job_id
+      and shown.jobs[i].title == job.title
+      and shown.jobs[i].bands == job.bands
+  }
+}
+
+spec fn shows_entry(shown: OwnEntry?, saved: state.Entry?) -> Bool {
+  shown?.job_id == saved?.job_id
+    and shown?.years == saved?.figures.years
+    and shown?.pay == saved?.figures.pay
 }

@@ -80,6 +80,11 @@ pub spec fn inside(stored: Private<Entry>) -> Entry? {
   stored.read(private_rows.read_as(stored.owner))
 }
 
+pub spec fn State.entry_of(self, user_id: Str, year: Year) -> Entry? {
+  stored = try @entries.row((year, user_id))
+  if stored.owner == user_id { inside(stored) } else { none }
+}
+
 pub const database = saved_state.Database<State>.new()
 
 // Users sign in with an email address that they've shown is theirs. Their session is in a cookie.
