@@ -6,6 +6,7 @@ import ../share/bands { Figures, Years, min_people }
 import ../share/currency { Currency }
 import ../share/pay { Pay }
 import ./access
+import ./roles { Role }
 import ./rounds
 import ./state { State, Year }
 
@@ -23,6 +24,15 @@ pub data OpenRound { year: Year, closes_at: Moment, currency: Currency, entry: E
 
 // Returns none between rounds.
 export query current(user: User, db: State, now: Now) -> OpenRound? {
+  claim succeeds == is_member(user)
+  claim if succeeds and result is none {
+    every year: Year { not is_open(db, year, now) }
+  }
+
+  claim if succeeds and result is some(shown) {
+    is_open(db, shown.year, now) and is_saved(db, user, shown.year, shown.entry)
+  }
+
   member = access.member(user)
   (year, round) = try member.open_round(db, now)
   OpenRound {
@@ -36,11 +46,21 @@ export query current(user: User, db: State, now: Now) -> OpenRound? {
 // How many entries the open round has. It's rounded down to a multiple of five, and isn't split by
 // job type, since whoever watched such a count could tell what a colleague had just chosen.
 export query turnout(user: User, db: State, now: Now) -> Int {
+  claim succeeds == is_member(user)
+  claim if succeeds { result % 5 == 0 }
+
   (year, _) = access.member(user).open_round(db, now) else return 0
   db.entries.count_under(year) / min_people * min_people
 }
 
 export mutation add(user: User, edit db: State, edit tx: Tx, year: Year, entry: Entry) {
+  claim succeeds
+    == (is_member(user)
+      and is_open(old db, year, tx.now)
+      and old db.entries.row((year, user.id)) is none
+      and old db.jobs.row(entry.job_id)?.is_retired == false)
+  claim if succeeds { is_saved(db, user, year, entry) }
+
   member = access.member(user)
   _ = rounds.open_round(db, year, tx.now)
   if db.entries.has((year, member.id)) {
@@ -58,6 +78,13 @@ export mutation change(
   year: Year,
   edited: Edit<Entry>,
 ) -> Entry {
+  claim if succeeds { is_saved(db, user, year, result) }
+  claim every seen: Entry {
+    every typed: Entry {
+      if succeeds and identical(edited, Edit.of(seen, typed)) { result == typed }
+    }
+  }
+
   saved = changeable_entry(user, db, year, tx.now)
   entry = edited.over(saved)
   if entry.job_id != saved.job_id { check_job_is_offered(db, entry.job_id) }
@@ -66,6 +93,12 @@ export mutation change(
 }
 
 export mutation withdraw(user: User, edit db: State, edit tx: Tx, year: Year, seen: Seen<Entry>) {
+  claim succeeds
+    == (is_member(user)
+      and is_open(old db, year, tx.now)
+      and is_saved(old db, user, year, seen.value))
+  claim if succeeds { db.entries.row((year, user.id)) is none }
+
   seen.check_unchanged(changeable_entry(user, db, year, tx.now))
   db.entries.remove((year, user.id))
 }
@@ -81,4 +114,18 @@ fn check_job_is_offered(db: State, id: Str) {
   if db.jobs.get(id)?.is_retired != false {
     fail calls.invalid("That job type isn't on the list any more. Choose another.")
   }
+}
+
+spec fn is_member(user: User) -> Bool { user.role >= Role.member.rank() }
+
+spec fn is_open(db: State, year: Year, now: Moment) -> Bool {
+  db.rounds.row(year) is some(round) and now < round.closes_at and round.results is none
+}
+
+// Whether this is what the user has entered in that round, where none means nothing.
+spec fn is_saved(db: State, user: User, year: Year, entry: Entry?) -> Bool {
+  saved = db.entry_of(user.id, year)
+  entry?.job_id == saved?.job_id
+    and entry?.years == saved?.figures.years
+    and entry?.pay == saved?.figures.pay
 }
