@@ -21,6 +21,10 @@ import ./state { database }
 
 // Nothing else can look inside a saved entry.
 claim never uses private_rows.read_as except [access.Member.own_entry, publishing.results_of]
+claim never uses private_rows.Private.read_for_index
+
+// Nor can a query work out the bands of a round that's still open.
+claim never uses publishing.results_of except [publishing.publish, state.State.rules]
 
 fn main() {
   system.private_file_modes()  // so that this machine's other users can't read what it saves
