@@ -3,6 +3,7 @@
 ## Open questions
 - **May members who didn't contribute see the results?** The brief only says what contributors see. For now every member sees every published chart and can compare rounds, and only contributors get a dot.
 - **Is rounding to the nearest 1,000 coarse enough?** The median of an odd number of people is one person's pay, so rounding is all that blurs it. Nothing says whose it is, but four people who agree on what to enter can learn a fifth's pay to the nearest 1,000. So can an organizer who lets in four false accounts. Someone who knows who joined a band between two rounds can also learn roughly where their pay lies. The brief's rules can't stop any of that. To keep strangers from doing it, an organizer has to let each newcomer in.
+- **Is it a secret that someone has entered?** The brief only hides what they entered. The turnout and the refusal to call off a round (rule 14) name nobody, but someone who knows that just one colleague could have entered at that moment may learn that they did. A published band's count of people can tell as much. For now all three stay.
 
 ## Who may do what
 - **A visitor** can sign in, or ask to join.
@@ -22,6 +23,11 @@
 9. The only pay that's published is each band's median, rounded.
 10. There's at most one round for a year, and at most one is open at a time.
 11. Only an organizer lists job types, opens a round, moves its deadline or closes it early.
+12. A round's results come from all of that round's entries, and from no others.
+13. Every entry names a job type that exists. No job type is ever deleted, and nor is a round that has entries.
+14. Before the close, just two things depend on whether someone else has entered, and nothing on what they entered.
+    - **The turnout** shows every member the total of entries, rounded down to a multiple of five. Whoever watches it sees when each fifth entry arrives or is withdrawn. By adding and withdrawing their own, they can also tell when the total is one short of that.
+    - **The refusal to call off a round** tells an organizer that it has at least one entry.
 
 ## Other rules that a user would notice
 - Experience is in whole years from 0 to 60. Pay is a whole amount from 1,000 to 10,000,000.
@@ -32,7 +38,6 @@
 - A round can be for any year from 2000 to next year, in any order, so last year's pay can be collected in January.
 - The first round sets the currency, and every later one uses it too.
 - A retired job type takes no new entries. Those that it already has in the open round still count, and can be changed.
-- While a round is open, the only figure shown is its total of entries, rounded down to a multiple of five.
 - The entry of a member who is later disabled still counts.
 - A round closes and publishes itself at its deadline. An open round that has no entries can be called off, which frees its year.
 - Results keep each job type's title as it was when the round closed. An unpublished job type doesn't show how many entries it had, and isn't listed if it was retired.

@@ -6,7 +6,7 @@ import ./account { joined, signed_in }
 import ./entries
 import ./job_types { add_job }
 import ./main { play }
-import ./people { invited }
+import ./people { id_of, invited }
 import ./results { editors, enter_all, peers }
 import ./rounds { close_round, start_round, summary_of }
 
@@ -86,15 +86,76 @@ test "the results don't give away an entry that's unpublished, or an outlier" wi
   })
 }
 
+// Calling off the round would tell, so that's left out. The turnout is 0 in both worlds.
+test "nothing else shows that Ann was the first to enter" with scenarios {
+  set_time_limit(5m)
+  two_worlds.run(
+    play_with_open_round,
+    worlds => {
+      outsiders = [invited("bo").0, anonymous(), signed_in("admin")]
+      entry = enter_secretly(edit worlds, outsiders, add_job("Editor"))
+      probe(outsiders, entry, calls_off: false)
+    },
+    except: ["POST /_calls/rounds/call_off"],
+  )
+}
+
+// With two translators, the turnout is 5 in both worlds, even if an outsider enters or withdraws.
+// Closing the round is left out, since that's meant to publish the five.
+test "until the close, nothing shows that Ann is her job type's fifth" with scenarios {
+  set_time_limit(5m)
+  two_worlds.run(
+    play_with_open_round,
+    worlds => {
+      (others, editor) = (peers(6), add_job("Editor"))
+      enter_all(others, 2027, editor, editors[..4])
+      enter_all(others[4..], 2027, add_job("Translator"), editors[..2])
+      outsiders = [copy others[0], signed_in("admin")]
+      probe(outsiders, enter_secretly(edit worlds, outsiders, editor))
+    },
+    except: ["POST /_calls/rounds/close"],
+  )
+}
+
+test "the results don't show whether Ann entered a job type that's unpublished" with scenarios {
+  set_time_limit(5m)
+  two_worlds.run(play_with_open_round, worlds => {
+    outsiders = [invited("bo").0, signed_in("admin")]
+    entry = enter_secretly(edit worlds, outsiders, add_job("Editor"))
+    close_round(2027)
+    probe(outsiders, entry)
+  })
+}
+
+// Ann enters in one world, and not in the other.
+fn enter_secretly(
+  edit worlds: two_worlds.Worlds,
+  outsiders: [TestClient],
+  job_id: Str,
+) -> entries.Entry {
+  (ann, entry) = (invited("ann").0, entries.Entry { job_id, years: 4, pay: 61_250 })
+  _ = worlds.secretly(
+    owner: ann,
+    outsiders: outsiders,
+    () => ann.post_call(Server.entries.add(2027, entry)),
+  )
+  entry
+}
+
 // Sends the writes for which two_worlds can't make up arguments.
-fn probe(outsiders: [TestClient], guess: entries.Entry) {
+fn probe(outsiders: [TestClient], guess: entries.Entry, calls_off: Bool = true) {
   round = summary_of(2027)
   closes_at = round.closes_at
+  (_, newcomer_id) = (joined("mal"), id_of(signed_in("admin"), "mal"))
   for outsider in outsiders {
     _ = outsider.post_call(Server.entries.add(2027, guess))
     _ = outsider.post_call(Server.entries.change(2027, Edit.of(guess, guess)))
     _ = outsider.post_call(Server.entries.withdraw(2027, Seen.of(guess)))
-    _ = outsider.post_call(Server.rounds.call_off(Seen.of(round)))
+    _ = outsider.post_call(Server.people.let_in(newcomer_id))
+    if calls_off {
+      _ = outsider.post_call(Server.rounds.call_off(Seen.of(round)))
+    }
+
     _ = outsider.post_call(Server.rounds.open(2028, closes_at, :usd))
     _ = outsider.post_call(Server.rounds.move_deadline(2027, Edit.of(closes_at, closes_at)))
   }

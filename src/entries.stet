@@ -48,6 +48,15 @@ export query current(user: User, db: State, now: Now) -> OpenRound? {
 export query turnout(user: User, db: State, now: Now) -> Int {
   claim succeeds == is_member(user)
   claim if succeeds { result % 5 == 0 }
+  claim if succeeds {
+    if every year: Year { not is_open(db, year, now) } {
+      result == 0
+    } else {
+      any year: Year {
+        is_open(db, year, now) and result <= db.entries.count_under(year) < result + 5
+      }
+    }
+  }
 
   (year, _) = access.member(user).open_round(db, now) else return 0
   db.entries.count_under(year) / min_people * min_people

@@ -100,6 +100,18 @@ test "the turnout only moves in fives" with scenarios {
   })
 }
 
+// NOTES.md owns up to this.
+test "a member who adds and withdraws can tell that the total is one short of five" with scenarios {
+  play(() => {
+    (ann, entry, others) = (member("ann"), set_up(), each(3, 4))
+    for i in 0..others { member("peer{i}").send(Server.entries.add(2027, entry)) }
+    ann.send(Server.entries.add(2027, entry))
+    expect ann.send(Server.entries.turnout()) == if others == 4 { 5 } else { 0 }
+    ann.send(Server.entries.withdraw(2027, Seen.of(entry)))
+    expect ann.send(Server.entries.turnout()) == 0
+  })
+}
+
 // ## Through the page
 
 fn fill_in(tab: BrowserTab, years: Str = "4", amount: Str = "61250") {

@@ -1,7 +1,9 @@
 import server/scenarios { Checkpoint, checkpoint, last_as_reply, wait }
 import ./account { joined }
+import ./job_types { add_job }
 import ./main { play }
 import ./people { id_of, invited, member, organizer }
+import ./results { editors, enter_all, peers }
 import ./rounds { close_round, start_round }
 
 // Returns "" if they've been sent nothing.
@@ -31,5 +33,30 @@ test "a newcomer hears that they've been let in, and can't be let in twice" with
     admin.send(letting_in)
     expect newest_mail("ann", since).contains("You can now add your pay")
     expect admin.send(letting_in) fails e and e.message == "They're no longer waiting to be let in."
+  })
+}
+
+test "the mail is the same whether or not you've entered, and no pay is mailed or logged"
+    with scenarios {
+  play(() => {
+    (entrants, _, editor) = (peers(5), member("bo"), add_job("Editor"))
+    start_round(2027)
+    wait(1m)
+    since = checkpoint()
+    enter_all(entrants, 2027, editor, editors[..5])
+    wait(1m)
+    expect since.outgoing_calls("MAIL").is_empty()
+
+    close_round(2027)
+    for name in ["peer0", "bo", "admin"] {
+      expect newest_mail(name, since).trim().lines() == [
+        "The round has closed, and its entries are frozen.",
+        "",
+        "https://app.example/results?year=2027",
+      ]
+    }
+
+    expect since.outgoing_calls("MAIL").size == 7
+    for amount in ["71400", "71,400"] { expect since.places_reached(amount) == [] }
   })
 }

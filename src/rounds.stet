@@ -73,6 +73,13 @@ export mutation close(_: Staff, edit db: State, edit tx: Tx, seen: Seen<RoundSum
 
 // Frees the year of a round that was opened by mistake.
 export mutation call_off(_: Staff, edit db: State, edit tx: Tx, seen: Seen<RoundSummary>) {
+  // A refusal tells the organizer that someone has entered, and not who or how many.
+  claim succeeds
+    == (old db.rounds.row(seen.value.year) is some(round)
+      and round.takes_entries(tx.now)
+      and seen.value == summarize(seen.value.year, round)
+      and old db.entries.count_under(seen.value.year) == 0)
+
   year = seen.value.year
   seen.check_unchanged(summarize(year, open_round(db, year, tx.now)))
   if db.entries.count_under(year) > 0 {
