@@ -1,3 +1,4 @@
+import sim
 import tasks
 import test_tabs { BrowserTab, css }
 import server/scenarios { TestClient, anonymous, wait }
@@ -24,7 +25,8 @@ test "a visitor and a newcomer can't enter" with scenarios {
   })
 }
 
-test "a member who enters from three devices at once gets one entry" with scenarios {
+test "a member who enters from three devices at once gets one entry" (_order: sim.Seed)
+    with scenarios {
   play(() => {
     simulate(only: [], () => {
       (ann, entry) = (member("ann"), set_up())

@@ -1,6 +1,7 @@
 import calls { Edit, Seen }
+import sim
 import tasks
-import server/scenarios { TestClient, anonymous, kill, start }
+import server/scenarios { TestClient, anonymous, kill, start, wait }
 import ./account { joined }
 import ./entries { Entry }
 import ./job_types { Wording, add_job }
@@ -73,7 +74,8 @@ test "a retired job type is listed only if it has five entries" with scenarios {
   })
 }
 
-test "an entry that races with the close is either counted or refused" with scenarios {
+test "an entry that races with the close is either counted or refused" (_order: sim.Seed)
+    with scenarios {
   play(() => {
     (admin, everyone, job_id) = (organizer(), peers(8), add_job("Editor"))
     start_round(2027)
@@ -90,6 +92,31 @@ test "an entry that races with the close is either counted or refused" with scen
       refused = replies.count(reply => reply.contains("has closed"))
       expect rounds_seen_by(admin)[0].jobs[0].bands[0].people == 8 - refused
     })
+  })
+}
+
+test "an entry or an extension that races with the deadline either counts or is refused" (
+  _order: sim.Seed,
+) with scenarios {
+  play(() => {
+    (admin, everyone, job_id) = (organizer(), peers(7), add_job("Editor"))
+    admin.send(Server.rounds.open(2027, Clock.now() + 3s, :usd))
+    enter_all(everyone[2..], 2027, job_id, editors[..5])
+    deadline = summary_of(2027).closes_at
+    extending = Server.rounds.move_deadline(2027, Edit.of(deadline, deadline + 10s))
+    entering = Server.entries.add(2027, Entry { job_id, years: 2, pay: 50_000 })
+    wait(deadline - Clock.now() - 10ms)
+    replies = simulate(only: [], () => tasks.map_index(3, i => {
+      wait(1ms * Sim.below(15))
+      if i == 2 { admin.post_call(extending) } else { everyone[i].post_call(entering) }
+    }))
+
+    expect replies.all(reply => reply.status() == 200 or reply.contains("has closed"))
+    wait(1s)
+    expect summary_of(2027).is_published == (replies[2].status() != 200)
+    wait(10s)
+    accepted = replies[..2].count(reply => reply.status() == 200)
+    expect rounds_seen_by(admin)[0].jobs[0].bands[0].people == 5 + accepted
   })
 }
 

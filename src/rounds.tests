@@ -1,3 +1,4 @@
+import sim
 import tasks
 import test_tabs { css }
 import server/scenarios { kill, start, wait }
@@ -29,7 +30,7 @@ test "a round needs a deadline that's ahead, and a year that isn't far off" with
   })
 }
 
-test "of three rounds that are opened at once, just one opens" with scenarios {
+test "of three rounds that are opened at once, just one opens" (_order: sim.Seed) with scenarios {
   play(() => {
     simulate(only: [], () => {
       (admin, closes_at) = (organizer(), Clock.now() + 1h)
