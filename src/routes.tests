@@ -1,0 +1,144 @@
+// Several people call the server at once, and a plain model has to explain all of their replies.
+import calls { Edit, Seen }
+import concurrency_check
+import sim
+import tasks
+import server/scenarios { Reply, TestClient }
+import ./entries { Entry }
+import ./job_types { add_job }
+import ./main { play }
+import ./people { organizer }
+import ./results { enter_all, peers }
+import ./rounds { RoundSummary, start_round, summary_of }
+
+type Step = add | change | withdraw | retire | close | call_off | reopen | see_entry | see_results
+
+// Callers 0 and 1 are members, and caller 2 is the organizer.
+data Request { caller: Int, step: Step }
+
+type Stage = open | closed | called_off
+
+data Model {
+  earlier_entries: Int,
+  stage: Stage = :open,
+  is_retired: Bool = false,
+  pay: List<Int> = [0, 0, 0],  // by caller, where 0 is no entry
+}
+
+const first_pay = 50_000
+const changed_pay = 70_000
+
+fn Model.entry_count(self) -> Int { @earlier_entries + @pay.count(amount => amount > 0) }
+
+fn Model.allows(self, request: Request) -> Bool {
+  own_pay = @pay[request.caller]
+  match request.step {
+    :add => @stage is :open and own_pay == 0 and not @is_retired
+    :change | :withdraw => @stage is :open and own_pay == first_pay
+    :close => @stage is :open
+    :call_off => @stage is :open and @entry_count() == 0
+    :reopen => @stage is :called_off
+    :retire | :see_entry | :see_results => true
+  }
+}
+
+fn Model.answer(edit self, request: Request) -> Text {
+  if not @allows(request) { return "refused" }
+  caller = request.caller
+  match request.step {
+    :add => @pay[caller] = first_pay
+    :change => @pay[caller] = changed_pay
+    :withdraw => @pay[caller] = 0
+    :retire => @is_retired = true
+    :close => @stage = :closed
+    :call_off => @stage = :called_off
+    :reopen => @stage = :open
+    :see_entry => return if @stage is :open { "mine is {@pay[caller]}" } else { "nothing" }
+    :see_results => {
+      if @stage is not :closed { return "nothing" }
+      counted = if @entry_count() >= 5 { @entry_count() } else { 0 }
+      return "{counted} people, and mine is {@pay[caller]}"
+    }
+  }
+
+  "saved"
+}
+
+data Association { clients: List<TestClient>, job_id: Text, round: RoundSummary }
+
+fn Association.answer(self, request: Request) -> Text {
+  client = @clients[request.caller]
+  entry = Entry { job_id: @job_id, years: 4, pay: first_pay }
+  raise = Edit.of(entry, Entry { ..entry, pay: changed_pay })
+  match request.step {
+    :add => verdict(client.post_call(Server.entries.add(2027, entry)))
+    :change => verdict(client.post_call(Server.entries.change(2027, raise)))
+    :withdraw => verdict(client.post_call(Server.entries.withdraw(2027, Seen.of(entry))))
+    :retire => verdict(client.post_call(Server.job_types.set_retired(@job_id, true)))
+    :close => verdict(client.post_call(Server.rounds.close(Seen.of(@round))))
+    :call_off => verdict(client.post_call(Server.rounds.call_off(Seen.of(@round))))
+    :reopen => verdict(client.post_call(Server.rounds.open(2027, @round.closes_at, :usd)))
+    :see_entry => {
+      round = client.send(Server.entries.current()) else return "nothing"
+      "mine is {round.entry?.pay else 0}"
+    }
+    :see_results => {
+      archive = client.send(Server.results.archive())
+      round = archive.rounds.first() else return "nothing"
+      counted = round.jobs.sum(job => job.bands.sum(band => band.people))
+      "{counted} people, and mine is {round.own?.pay else 0}"
+    }
+  }
+}
+
+// A change that breaks one of the store's rules gets a 500, which the model never gives.
+fn verdict(reply: Reply) -> Text {
+  match reply.status() {
+    200 => "saved"
+    400..=499 => "refused"
+    else => "failed"
+  }
+}
+
+fn random_request(caller: Int) -> Request {
+  steps: List<Step> = if caller == 2 {
+    [:retire, :close, :call_off, :reopen, :see_results]
+  } else {
+    [:add, :add, :change, :withdraw, :see_entry, :see_results]
+  }
+
+  Request { caller, step: sim.one_of(steps) }
+}
+
+test "calls that overlap get the replies that they'd get one at a time" (_order: sim.Seed)
+    with scenarios {
+  // With no entries the round can be called off, and with four the next one makes a band.
+  earlier_entries = each(0, 4)
+  play(() => {
+    (members, job_id) = (peers(2 + earlier_entries), add_job("Editor"))
+    start_round(2027)
+    enter_all(members[2..], 2027, job_id, results.editors[..earlier_entries])
+    server = Association { clients: members[..2] + [organizer()], job_id, round: summary_of(2027) }
+    pace = concurrency_check.Timing { gaps: [0s, 1ms, 3ms] }
+
+    // The first member has two devices.
+    var records = simulate(only: [], () => tasks.map([0, 0, 1, 2], caller => {
+      List.filled_by(
+        3,
+        _ => concurrency_check.call(random_request(caller), pace, it => server.answer(it)),
+      )
+    }))
+
+    for caller in 0..2 {
+      records.push([Step.see_entry, :see_results].map(step => {
+        concurrency_check.call(Request { caller, step }, pace, it => server.answer(it))
+      }))
+    }
+
+    history = concurrency_check.merge(records)
+    expect history.all(call => call.result is not none)
+    expect concurrency_check.find_violation(Model { earlier_entries }, history, (model, call) => {
+      call.result == model.answer(call.request)
+    }) is none
+  })
+}
