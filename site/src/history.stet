@@ -11,6 +11,17 @@ pub OwnYear is fields.Fields
 pub fn own_years(rounds: [PublishedRound]) -> List<OwnYear> { rounds.filter_map(own_year) }
 
 pub fn own_year(round: PublishedRound) -> OwnYear? {
+  claim result?.years == round.own?.years and result?.pay == round.own?.pay
+
+  // The median is that of a band of their own job type, which covers their years.
+  claim if round.own is some(entry) and result?.median is some(median) {
+    any job in round.jobs {
+      job.job_id == entry.job_id and any theirs in job.bands {
+        theirs.from <= entry.years <= theirs.to and theirs.median == median
+      }
+    }
+  }
+
   own = try round.own
   band = job_round.all_in(round).filter_map(job => job.own_band()).first()
   OwnYear {

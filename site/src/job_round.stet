@@ -7,6 +7,19 @@ import ./scale { Scale }
 pub data JobRound { year: Int, job_id: Text, title: Text, bands: List<Band>, own: Figures? }
 
 pub fn all_in(round: PublishedRound) -> List<JobRound> {
+  claim result.size == round.jobs.size
+  claim every i, job in round.jobs {
+    result[i].year == round.year and result[i].job_id == job.job_id and result[i].bands == job.bands
+  }
+
+  claim every job in result {
+    if round.own is some(own) and own.job_id == job.job_id {
+      job.own == Figures { years: own.years, pay: own.pay }
+    } else {
+      job.own is none
+    }
+  }
+
   round.jobs.map(job => JobRound {
     year: round.year,
     job_id: job.job_id,
@@ -29,9 +42,44 @@ pub fn JobRound.band_at(self, years: Int) -> Band? {
   @bands.first_where(band => band.covers(years))
 }
 
-pub fn JobRound.own_band(self) -> Band? { @band_at(try @own?.years) }
+pub fn JobRound.own_band(self) -> Band? {
+  claim if result is some(band) {
+    @bands.has(band) and @own is some(own) and band.from <= own.years <= band.to
+  }
+
+  @band_at(try @own?.years)
+}
+
+// Whatever a contributor's years, one band is theirs, and the chart highlights no other.
+pub proof fn one_band_is_yours(job: JobRound, entries: [Figures], own: Figures) {
+  require entries.size >= 5 and job.bands == bands.build(entries) and job.own == own
+
+  claim job.own_band() is not none
+  claim every band in job.bands { band.covers(own.years) == (job.own_band() == band) }
+
+  neighbors_cover_once(job.bands, own.years)
+}
+
+proof fn neighbors_cover_once(row: [Band], years: Int) {
+  require row.size > 0, every i in 1..row.size { row[i].from == row[i - 1].to + 1 }
+
+  claim every j in 0..row.size {
+    every i in 0..j { row[i].to < row[j].from }
+  }
+
+  claim if row[0].from <= years <= row[row.size - 1].to {
+    any band in row { band.from <= years <= band.to }
+  }
+
+  if row.size > 1 { neighbors_cover_once(row[..row.size - 1], years) }
+}
 
 pub fn scale_for(rounds: [JobRound]) -> Scale {
+  claim every round in rounds {
+    (every band in round.bands { result.fits_band(band) })
+      and if round.own is some(own) { result.fits_dot(own) }
+  }
+
   Scale.fitting(rounds.flat_map(it => copy it.bands), rounds.filter_map(it => it.own))
 }
 

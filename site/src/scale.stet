@@ -10,6 +10,10 @@ const steps = [
 ]
 
 pub fn PayAxis.fitting(amounts: [Int]) -> PayAxis {
+  claim every amount in amounts {
+    if amount >= 1_000 { amount < result.top }
+  }
+
   // The extra tenth is room for a label.
   needed = (amounts.max() else 1_000) * 11 / 10
   step = steps.first_where(it => 6 * it >= needed) else 2_000_000
@@ -25,11 +29,20 @@ pub fn PayAxis.y(self, amount: Int) -> F64 { 100.0 - 100.0 * F64(amount) / F64(@
 pub data Scale { span: Int, pay: PayAxis }
 
 pub fn Scale.fitting(shown: [Band], dots: [Figures]) -> Scale {
+  claim every band in shown { result.fits_band(band) }
+  claim every dot in dots { result.fits_dot(dot) }
+
   // The last band has no end, so it's drawn at least five years wide.
   last_years = shown.map(band => band.from + 5) + dots.map(dot => dot.years + 1)
   amounts = shown.map(band => Int(band.median)) + dots.map(dot => Int(dot.pay))
   Scale { span: max(last_years.max() else 0, 15).ceil_div(5) * 5, pay: PayAxis.fitting(amounts) }
 }
+
+pub spec fn Scale.fits_band(self, band: Band) -> Bool {
+  band.from < @span and band.median < @pay.top
+}
+
+pub spec fn Scale.fits_dot(self, dot: Figures) -> Bool { dot.years < @span and dot.pay < @pay.top }
 
 pub fn Scale.ticks(self) -> List<Int> { List.filled_by(@span / 5, i => i * 5) }
 
