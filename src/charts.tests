@@ -62,6 +62,62 @@ test "a contributor sees the bands, their own dot and how they compare" with sce
   })
 }
 
+// These make four bands: 0 to 3 years, 4 years, 5 to 59 years and 60 years. Their medians are
+// 40,000, 50,000, 60,000 and 70,000.
+const at_the_edges: List<(Years, Pay)> = [
+  (0, 1_000), (0, 10_000_000), (1, 40_000), (2, 40_000), (3, 20_000),
+  (4, 48_000), (4, 50_000), (4, 50_000), (4, 50_000), (4, 50_000),
+  (5, 56_000), (20, 60_000), (30, 60_000), (40, 60_000), (59, 64_000),
+  (60, 1_000), (60, 10_000_000), (60, 70_000), (60, 70_000), (60, 70_000),
+]
+
+// `bar` is its left edge and width, on a chart that's 65 years wide.
+table EdgeBand | label: Str   | median: Str | bar: Str {
+  first        | "0–3 years"  | "$40,000"   | "0.0 6.2"
+  second       | "4 years"    | "$50,000"   | "6.2 1.5"
+  third        | "5–59 years" | "$60,000"   | "7.7 84.6"
+  last         | "60 years"   | "$70,000"   | "92.3 7.7"
+}
+
+test "every screen finds a member's band and places their dot, at each edge"
+    with scenarios, test_tabs {
+  set_time_limit(2m)
+
+  // The chart is $80,000 high, or $12,000,000 for someone with the most pay.
+  viewers: List<((Years, Pay), EdgeBand, Text)> = [
+    ((0, 1_000), :first, "0.8 98.8"),
+    ((0, 10_000_000), :first, "0.8 16.7"),
+    ((3, 20_000), :first, "5.4 75.0"),
+    ((4, 48_000), :second, "6.9 40.0"),
+    ((5, 56_000), :third, "8.5 30.0"),
+    ((59, 64_000), :third, "91.5 20.0"),
+    ((60, 1_000), :last, "93.1 98.8"),
+    ((60, 10_000_000), :last, "93.1 16.7"),
+  ]
+  play(() => {
+    (members, editor) = (peers(20), add_job("Editor"))
+    start_round(2027)
+    enter_all(members, 2027, editor, at_the_edges)
+    close_round(2027)
+    for (figures, band, dot) in viewers {
+      tab = members[at_the_edges.find(figures) else panic("nobody entered that")].open_tab(
+        "/my-pay"
+      )
+      expect tab.texts(css("td"))[4] == band.median
+      for address in ["/", "/results", "/results/{editor}"] {
+        tab.visit(address)
+        expect tab.count(css(".band.own")) == 1 and tab.count(css(".dot")) == 1
+        expect place(tab, ".band.own rect", ["x", "width"]).join(" ") == band.bar
+        expect place(tab, ".dot", ["cx", "cy"]).join(" ") == dot
+      }
+
+      expect tab.texts(css("td")).filter(cell => cell.ends_with("You")) == ["{band.label} You"]
+      expect tab.texts(css(".standing dd"))[2..4] == [band.median, "5 people, {band.label}"]
+      tab.close()
+    }
+  })
+}
+
 test "pay that's under the median is shown as that" with scenarios, test_tabs {
   play(() => {
     association = publish_2027()

@@ -1,6 +1,6 @@
 // Where things go on a chart. Positions are percentages, so a chart can stretch to any width while
 // its text stays the same size.
-import ../../share/bands { Band, Figures }
+import ../../share/bands { Band, Figures, max_years }
 
 // The axis starts at zero, so that heights can be compared.
 pub data PayAxis { step: Int, top: Int }
@@ -50,6 +50,10 @@ pub fn Scale.ticks(self) -> List<Int> { List.filled_by(@span / 5, i => i * 5) }
 pub fn Scale.x(self, years: Int) -> F64 { (@edge(years) + @edge(years + 1)) / 2.0 }
 
 pub fn Scale.left(self, band: Band) -> F64 { @edge(band.from) }
-pub fn Scale.right(self, band: Band) -> F64 { @edge(min(band.to + 1, @span)) }
+
+// The last band reaches the edge of the chart, however wide that is.
+pub fn Scale.right(self, band: Band) -> F64 {
+  @edge(if band.to == max_years { @span } else { band.to + 1 })
+}
 
 fn Scale.edge(self, years: Int) -> F64 { 100.0 * F64(years) / F64(@span) }
