@@ -86,10 +86,11 @@ pub fn entries_change_in_time(before: State, after: State, tx: Tx) -> Bool {
   )
 }
 
-// An entry may keep a job type that has since been retired.
+// An entry may keep a job type that has since been retired. This looks at just the author's entry,
+// since `entries_are_own` refuses a change to any other.
 pub fn entries_name_offered_jobs(before: State, after: State, tx: Tx) -> Bool {
   after.entries.all_changes(before.entries, ((year, _), _, _) => {
-    author = access.author(tx) else return false
+    author = access.author(tx) else return true
     entry = author.own_entry(after, year) else return true
     after.jobs.get(entry.job_id)?.is_retired == false
       or author.own_entry(before, year)?.job_id == entry.job_id
