@@ -90,7 +90,15 @@ export mutation change(
   claim if succeeds { is_saved(db, user, year, result) }
   claim every seen: Entry {
     every typed: Entry {
-      if succeeds and identical(edited, Edit.of(seen, typed)) { result == typed }
+      if identical(edited, Edit.of(seen, typed)) {
+        (if succeeds { result == typed })
+          and succeeds
+            == (is_member(user)
+              and is_open(old db, year, tx.now)
+              and is_saved(old db, user, year, seen)
+              and (typed.job_id == seen.job_id
+                or old db.jobs.row(typed.job_id)?.is_retired == false))
+      }
     }
   }
 

@@ -60,6 +60,8 @@ fn stored_in(db: State, year: Year) -> List<Private<Entry>> {
   claim identical(result, wanted.map(((_, stored)) => stored))
 
   rows = db.entries.all().under(year).to_list()
+
+  // Both lists are in the order of their keys, and each has all of the other's rows.
   prove rows.strictly_sorted((a, b) => a.0 < b.0)
   prove db.entries.entries().strictly_sorted((a, b) => a.0 < b.0)
   prove wanted.strictly_sorted((a, b) => a.0 < b.0)

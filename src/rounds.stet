@@ -63,6 +63,7 @@ export mutation move_deadline(
 }
 
 export mutation close(_: Staff, edit db: State, edit tx: Tx, seen: Seen<RoundSummary>) {
+  claim succeeds == is_open_as_seen(old db, seen.value, tx.now)
   claim if succeeds { db.rounds.row(seen.value.year)?.results is not none }
 
   year = seen.value.year
@@ -75,9 +76,7 @@ export mutation close(_: Staff, edit db: State, edit tx: Tx, seen: Seen<RoundSum
 export mutation call_off(_: Staff, edit db: State, edit tx: Tx, seen: Seen<RoundSummary>) {
   // A refusal tells the organizer that someone has entered, and not who or how many.
   claim succeeds
-    == (old db.rounds.row(seen.value.year) is some(round)
-      and round.takes_entries(tx.now)
-      and seen.value == summarize(seen.value.year, round)
+    == (is_open_as_seen(old db, seen.value, tx.now)
       and old db.entries.count_under(seen.value.year) == 0)
 
   year = seen.value.year
@@ -107,4 +106,10 @@ fn check_is_ahead(deadline: Moment, now: Moment) {
   if deadline <= now {
     fail calls.invalid("That time has already passed. Choose a later one.")
   }
+}
+
+spec fn is_open_as_seen(db: State, seen: RoundSummary, now: Moment) -> Bool {
+  db.rounds.row(seen.year) == Round { closes_at: seen.closes_at }
+    and now < seen.closes_at
+    and not seen.is_published
 }
