@@ -8,18 +8,33 @@ Members of a professional association pool their pay once a year. When a round c
 That needs Node 22.15 or later. Open http://127.0.0.1:8081 and sign in with those details, as the first organizer. Under Organize, list some job types, invite people or let in those who join, and open a round. Until you set up mail, the server prints it. Any organizer can demote or disable any other.
 
 ## What's proved
-`stet prove` shows these, taking Stet's store and sign-in on trust.
-- **The bands** (share/bands.stet, src/publishing.stet). A job type has bands just when it has five entries, and they come from its entries alone. They cover each year of experience once, each holds at least five people, and none could end sooner without being short or leaving a short remainder. Each figure is its band's median to the nearest 1,000 (share/pay.stet).
-- **Every change to the saved data** (src/rules.stet). Only a member can have an entry, only they can change it, and only while its round is open. A round has no results until it's frozen, and never reopens, and its results never change. At most one round is open. Only an organizer changes job types, or opens a round or changes when it ends.
-- **Secrecy** (src/secrecy.stet). Apart from the bands that were saved at a close, the two queries that return entries give you the same answer whatever anyone else has entered. The compiler also checks that only two functions can look inside an entry: one gives you your own, and the other builds a round's results.
+`stet prove` shows these, taking Stet's store and sign-in on trust. A proof says nothing about a call that panics.
+- **The bands** (share/bands.stet). A job type has bands just when it has at least five entries. They cover each year of experience once, each holds at least five people, and none could end sooner without being short or leaving a short remainder. Each figure is its band's median to the nearest 1,000 (share/pay.stet).
+- **A round's results** (src/publishing.stet). They list each job type once, unless it's retired and has fewer than five entries. Its bands come from all of its entries in that round, and from no others. An organizer's close always saves them, and no change can save any other results.
+- **Every change to the saved data** (src/rules.stet). This doesn't cover rows that an earlier release saved.
+  - Only a member can make an entry, only they can change it, and only while its round is open. It can only be given a job type that exists and isn't retired.
+  - A round has no results until it's frozen, and never reopens, and its results never change. At most one round is open, and all use the same currency.
+  - No job type is deleted, and nor is a round that has entries.
+  - Only an organizer changes job types, or opens a round or changes when it ends.
+- **What's accepted** (src/entries.stet, src/rounds.stet). Adding, changing or withdrawing an entry, and closing or calling off a round, succeed just when they should. An entry is saved as it was sent.
+- **What a member is sent** (src/results.stet, src/entries.stet). The archive has every published round and no other, each with its saved bands and the member's own entry for that year. The open round comes with their entry in it, and its turnout is its total, rounded down to a multiple of five. A newcomer gets none of these.
+- **Secrecy** (src/secrecy.stet). No reply or refusal depends on what someone else has entered, and no write saves a row that does, apart from a closed round's results. Only those results, the turnout and calling off a round depend on whether they've entered.
+  - This covers the six queries and fourteen mutations that are handed the saved data. A new one has to be added by hand.
+  - It leaves out listing, counting and inviting people, joining, signing in and passwords. It doesn't compare mail, accounts or how long a reply takes.
+  - The compiler checks that only two functions can look inside an entry: one gives you your own, and the other builds a round's results, for a close. Other code can still count entries or test an exact guess, which is what the proofs rule out.
+- **The page's own sums** (site/src/job_round.stet, scale.stet and history.stet). A job type's chart gets the bands that the server sent, and your figures only if you entered that job type. If it's published, exactly one band is yours, and it covers your years. Its scale has room for every median and dot. A median in your history is that of such a band.
+
+## What's checked as it runs
+The store checks the rules above again at every change. Two more are only checked there: that only an organizer sets someone else's name, and that no two job types share a title. Years, pay and titles are checked against their limits as a request is read.
 
 ## What's only tested
-`stet test --scripts` tests these. Some of it needs Chromium.
-- That closing a round gathers just that round's entries and saves their bands, and that a deadline closes it.
-- That an entry is saved as it was typed, and that what should be allowed is accepted.
-- That no other reply gives an entry away, and that visitors and newcomers get no results.
-- Races, stale screens, lost replies, crashes, accounts and mail.
-- Everything on the page, including its figures and where the charts draw them.
+`stet test --thorough --scripts` tests these. Some of it needs Chromium.
+- That a deadline sets off the close, and that results are in the order of their titles.
+- That the other valid requests are accepted, such as opening a round or adding a job type.
+- That visitors get nothing, that the routes which the proof of secrecy leaves out give no entry away, and that mail doesn't depend on who has entered.
+- Races. Four are each run in about 200 orders, and random calls that overlap are compared with a plain model (src/routes.tests).
+- Stale screens, lost replies, crashes, accounts and mail.
+- What the page draws and says, including turning years and pay into positions. A dot is tried at every year from 0 to 60 against every edge that a band can have, and at the least and the most pay. Each screen that shows your band is read back at the edges of four bands.
 
 Entries aren't encrypted, so whoever can read the server's files or backups can read them. Its log shows who entered, and when.
 
