@@ -22,7 +22,7 @@ That needs Node 22.15 or later. Open http://127.0.0.1:8081 and sign in with thos
   - This covers the six queries and fourteen mutations that are handed the saved data. A new one has to be added by hand.
   - It leaves out listing, counting and inviting people, joining, signing in and passwords. It doesn't compare mail, accounts or how long a reply takes.
   - The compiler checks that only two functions can look inside an entry: one gives you your own, and the other builds a round's results, for a close. Other code can still count entries or test an exact guess, which is what the proofs rule out.
-- **The page's own sums** (site/src/job_round.stet, scale.stet and history.stet). A job type's chart gets the bands that the server sent, and your figures only if you entered that job type. If it's published, exactly one band is yours, and it covers your years. Its scale has room for every median and dot. A median in your history is that of such a band.
+- **The page's own sums** (site/src/job_round.stet, scale.stet and history.stet). A job type's chart gets the bands that the server sent, and your figures only if you entered that job type. If it's published, exactly one band is yours, and it covers your years. Its scale has room for every median and dot. A median in your history comes from a band of your job type that covers your years.
 
 ## What's checked as it runs
 The store checks the rules above again at every change. Two more are only checked there: that only an organizer sets someone else's name, and that no two job types share a title. Years, pay and titles are checked against their limits as a request is read.
