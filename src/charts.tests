@@ -4,6 +4,7 @@ import test_tabs { BrowserTab, css, open_tab }
 import server/scenarios { TestClient }
 import ../share/bands { Years }
 import ../share/pay { Pay }
+import ./account { sign_in_by_form }
 import ./job_types { add_job }
 import ./main { play }
 import ./people { organizer }
@@ -225,6 +226,24 @@ test "a member hides their pay on every screen, until they show it again"
 
     tab.click("Show my pay")
     expect tab.is_visible("$71,400") and tab.count(css(".dot")) == 1
+  })
+}
+
+test "pay stays hidden after signing out, even if someone else shows theirs on that device"
+    with scenarios, test_tabs {
+  play(() => {
+    start_round(2027)
+    enter_all(peers(2), 2027, add_job("Editor"), editors[..2])
+    tab = open_tab("/")
+    for (name, presses) in [("peer0", 1), ("peer1", 2)] {
+      sign_in_by_form(tab, name, "a-password")
+      for button in ["Hide my pay", "Show my pay"][..presses] { tab.click(button) }
+      tab.click("Account menu")
+      tab.click("Sign out")
+    }
+
+    sign_in_by_form(tab, "peer0", "a-password")
+    expect tab.texts(css("dd")) == ["6 years", "Hidden"] and tab.browser_messages() == []
   })
 }
 
