@@ -3,7 +3,8 @@ import icons { Icon }
 import storage
 import ../../src/results { PublishedRound }
 
-live choice = storage.slot("hides-own-pay", false)
+// Of the areas that are each account's own, only this one outlasts a sign-out.
+live choice = storage.slot("hides-own-pay", false, area: :unsent)
 
 pub live is_pay_hidden = @choice.value
 
