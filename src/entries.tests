@@ -6,7 +6,7 @@ import ./account { joined }
 import ./job_types { add_job }
 import ./main { play }
 import ./people { member, organizer }
-import ./rounds { close_round, start_round }
+import ./rounds { close_round, start_round, summary_of }
 
 fn saved_entry(client: TestClient) -> Entry? { client.send(Server.entries.current())?.entry }
 
@@ -174,6 +174,27 @@ test "a member whose entry arrives just after the close is told so" with scenari
     wait(8s)
     expect tab.has_text(css("body"), "The 2027 round has closed, so its entries are frozen.")
     expect tab.is_visible("No round is open")
+  })
+}
+
+test "pay that was typed in dollars isn't taken for pounds" with scenarios, test_tabs {
+  play(() => {
+    (_, ann, was_sent) = (set_up(), member("ann"), each(true, false))
+    tab = ann.open_tab("/")
+    fill_in(tab)
+    if was_sent {
+      tab.set_network(:late_request(3s))
+      tab.click("Add my entry")
+    }
+
+    tab.hide()
+    wait(1s)
+    organizer().send(Server.rounds.call_off(Seen.of(summary_of(2027))))
+    organizer().send(Server.rounds.open(2027, Clock.now() + 1h, :gbp))
+    tab.show()
+    wait(30s)
+    expect saved_entry(ann) is none
+    expect tab.has_text(css("form"), "In GBP") and tab.value("Annual pay") == ""
   })
 }
 
