@@ -53,8 +53,8 @@ test "nobody can tell what Ann entered, not even an organizer" with scenarios {
     _ = worlds.secretly_either(
       owner: ann,
       outsiders: outsiders,
-      () => ann.post_call(Server.entries.add(2027, junior)),
-      () => ann.post_call(Server.entries.add(2027, senior)),
+      () => ann.post_call(Server.entries.add(2027, :usd, junior)),
+      () => ann.post_call(Server.entries.add(2027, :usd, senior)),
     )
     probe(outsiders, junior)
   })
@@ -78,8 +78,8 @@ test "the results don't give away an entry that's unpublished, or an outlier" wi
     _ = worlds.secretly_either(
       owner: ann,
       outsiders: outsiders,
-      () => ann.post_call(Server.entries.add(2027, first)),
-      () => ann.post_call(Server.entries.add(2027, second)),
+      () => ann.post_call(Server.entries.add(2027, :usd, first)),
+      () => ann.post_call(Server.entries.add(2027, :usd, second)),
     )
     close_round(2027)
     probe(outsiders, first)
@@ -137,7 +137,7 @@ fn enter_secretly(
   _ = worlds.secretly(
     owner: ann,
     outsiders: outsiders,
-    () => ann.post_call(Server.entries.add(2027, entry)),
+    () => ann.post_call(Server.entries.add(2027, :usd, entry)),
   )
   entry
 }
@@ -148,7 +148,7 @@ fn probe(outsiders: [TestClient], guess: entries.Entry, calls_off: Bool = true) 
   closes_at = round.closes_at
   (_, newcomer_id) = (joined("mal"), id_of(signed_in("admin"), "mal"))
   for outsider in outsiders {
-    _ = outsider.post_call(Server.entries.add(2027, guess))
+    _ = outsider.post_call(Server.entries.add(2027, :usd, guess))
     _ = outsider.post_call(Server.entries.change(2027, Edit.of(guess, guess)))
     _ = outsider.post_call(Server.entries.withdraw(2027, Seen.of(guess)))
     _ = outsider.post_call(Server.people.let_in(newcomer_id))
@@ -188,9 +188,9 @@ fn set_up_users(name: Str) -> Customer {
 
 fn enter_by_every_route(user: TestClient, job_id: Str) {
   entry = entries.Entry { job_id, years: 4, pay: 61_250 }
-  user.send(Server.entries.add(2027, entry))
+  user.send(Server.entries.add(2027, :usd, entry))
   user.send(Server.entries.withdraw(2027, Seen.of(entry)))
-  user.send(Server.entries.add(2027, entry))
+  user.send(Server.entries.add(2027, :usd, entry))
   _ = user.send(Server.entries.change(2027, Edit.of(entry, entries.Entry { ..entry, years: 5 })))
 }
 

@@ -62,10 +62,20 @@ export query turnout(user: User, db: State, now: Now) -> Int {
   db.entries.count_under(year) / min_people * min_people
 }
 
-export mutation add(user: User, edit db: State, edit tx: Tx, year: Year, entry: Entry) {
+// `currency` is the one that the form asked for. A first round that's called off can be opened
+// again in another.
+export mutation add(
+  user: User,
+  edit db: State,
+  edit tx: Tx,
+  year: Year,
+  currency: Currency,
+  entry: Entry,
+) {
   claim succeeds
     == (is_member(user)
       and is_open(old db, year, tx.now)
+      and old db.currency == currency
       and old db.entries.row((year, user.id)) is none
       and old db.jobs.row(entry.job_id)?.is_retired == false)
   claim if succeeds { is_saved(db, user, year, entry) }

@@ -19,7 +19,7 @@ fn set_up() -> Entry {
 
 test "a visitor and a newcomer can't enter" with scenarios {
   play(() => {
-    adding = Server.entries.add(2027, set_up())
+    adding = Server.entries.add(2027, :usd, set_up())
     expect anonymous().send(adding) fails e and e.kind is :signed_out
     expect joined("mal").send(adding) fails e and e.message == "An organizer hasn't let you in yet."
   })
@@ -30,7 +30,7 @@ test "a member who enters from three devices at once gets one entry" (_order: si
   play(() => {
     simulate(only: [], () => {
       (ann, entry) = (member("ann"), set_up())
-      replies = tasks.map_index(3, i => ann.post_call(Server.entries.add(2027, Entry {
+      replies = tasks.map_index(3, i => ann.post_call(Server.entries.add(2027, :usd, Entry {
         ..entry,
         years: i,
       })))
@@ -46,8 +46,8 @@ test "an entry is saved once, even if the server crashes or its disk fails" with
   play(() => {
     (ann, entry) = (member("ann"), set_up())
     same_call = ann.with_header("idempotency-key", "first-entry")
-    _ = simulate(() => same_call.post_call(Server.entries.add(2027, entry)))
-    same_call.send(Server.entries.add(2027, entry))
+    _ = simulate(() => same_call.post_call(Server.entries.add(2027, :usd, entry)))
+    same_call.send(Server.entries.add(2027, :usd, entry))
     expect saved_entry(ann) == entry
   })
 }
@@ -55,7 +55,7 @@ test "an entry is saved once, even if the server crashes or its disk fails" with
 test "an entry can't be changed or withdrawn from a screen that's out of date" with scenarios {
   play(() => {
     (ann, entry) = (member("ann"), set_up())
-    ann.send(Server.entries.add(2027, entry))
+    ann.send(Server.entries.add(2027, :usd, entry))
     _ = ann.send(Server.entries.change(2027, Edit.of(entry, Entry { ..entry, pay: 70_000 })))
     stale = Edit.of(entry, Entry { ..entry, years: 5 })
     expect ann.send(Server.entries.change(2027, stale)) fails e and e.code == "changed_elsewhere"
@@ -67,11 +67,11 @@ test "an entry can't be changed or withdrawn from a screen that's out of date" w
 test "at the deadline, entries freeze and the round can't be extended" with scenarios {
   play(() => {
     (ann, bo, entry) = (member("ann"), member("bo"), set_up())
-    ann.send(Server.entries.add(2027, entry))
+    ann.send(Server.entries.add(2027, :usd, entry))
     wait(1h)
     later = Clock.now() + 1h
     replies = [
-      bo.post_call(Server.entries.add(2027, entry)),
+      bo.post_call(Server.entries.add(2027, :usd, entry)),
       ann.post_call(Server.entries.change(2027, Edit.of(entry, Entry { ..entry, years: 5 }))),
       ann.post_call(Server.entries.withdraw(2027, Seen.of(entry))),
       organizer().post_call(Server.rounds.move_deadline(2027, Edit.of(later, later))),
@@ -83,9 +83,9 @@ test "at the deadline, entries freeze and the round can't be extended" with scen
 test "a retired job type takes no new entries, but its own can still be changed" with scenarios {
   play(() => {
     (ann, bo, entry) = (member("ann"), member("bo"), set_up())
-    ann.send(Server.entries.add(2027, entry))
+    ann.send(Server.entries.add(2027, :usd, entry))
     organizer().send(Server.job_types.set_retired(entry.job_id, true))
-    expect bo.post_call(Server.entries.add(2027, entry)).contains("Choose another")
+    expect bo.post_call(Server.entries.add(2027, :usd, entry)).contains("Choose another")
     made_up = Edit.of(entry, Entry { ..entry, job_id: "made-up" })
     expect ann.post_call(Server.entries.change(2027, made_up)).contains("Choose another")
     _ = ann.send(Server.entries.change(2027, Edit.of(entry, Entry { ..entry, years: 5 })))
@@ -96,7 +96,7 @@ test "the turnout only moves in fives" with scenarios {
   play(() => {
     entry = set_up()
     for i, shown in [0, 0, 0, 0, 5, 5] {
-      member("peer{i}").send(Server.entries.add(2027, entry))
+      member("peer{i}").send(Server.entries.add(2027, :usd, entry))
       expect organizer().send(Server.entries.turnout()) == shown
     }
   })
@@ -106,8 +106,11 @@ test "the turnout only moves in fives" with scenarios {
 test "a member who adds and withdraws can tell that the total is one short of five" with scenarios {
   play(() => {
     (ann, entry, others) = (member("ann"), set_up(), each(3, 4))
-    for i in 0..others { member("peer{i}").send(Server.entries.add(2027, entry)) }
-    ann.send(Server.entries.add(2027, entry))
+    for i in 0..others {
+      member("peer{i}").send(Server.entries.add(2027, :usd, entry))
+    }
+
+    ann.send(Server.entries.add(2027, :usd, entry))
     expect ann.send(Server.entries.turnout()) == if others == 4 { 5 } else { 0 }
     ann.send(Server.entries.withdraw(2027, Seen.of(entry)))
     expect ann.send(Server.entries.turnout()) == 0
@@ -202,7 +205,7 @@ test "a retired job type is offered only to those who have already chosen it"
     with scenarios, test_tabs {
   play(() => {
     (ann, entry, _) = (member("ann"), set_up(), add_job("Translator"))
-    ann.send(Server.entries.add(2027, entry))
+    ann.send(Server.entries.add(2027, :usd, entry))
     organizer().send(Server.job_types.set_retired(entry.job_id, true))
     expect member("bo").open_tab("/").texts(css("option")) == ["Choose one", "Translator"]
     tab = ann.open_tab("/")

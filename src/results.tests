@@ -22,7 +22,7 @@ pub fn peers(count: Size) -> List<TestClient> { List.filled_by(count, i => membe
 
 pub fn enter_all(clients: [TestClient], year: Year, job_id: Str, figures: [(Years, Pay)]) {
   for i, (years, amount) in figures {
-    clients[i].send(Server.entries.add(year, Entry { job_id, years, pay: amount }))
+    clients[i].send(Server.entries.add(year, :usd, Entry { job_id, years, pay: amount }))
   }
 }
 
@@ -81,7 +81,7 @@ test "an entry that races with the close is either counted or refused" (_order: 
     start_round(2027)
     enter_all(everyone[3..], 2027, job_id, editors[..5])
     closing = Server.rounds.close(Seen.of(summary_of(2027)))
-    entering = Server.entries.add(2027, Entry { job_id, years: 2, pay: 50_000 })
+    entering = Server.entries.add(2027, :usd, Entry { job_id, years: 2, pay: 50_000 })
     simulate(only: [], () => {
       replies = tasks.map_index(4, i => if i == 3 {
         admin.post_call(closing)
@@ -104,7 +104,7 @@ test "an entry or an extension that races with the deadline either counts or is 
     enter_all(everyone[2..], 2027, job_id, editors[..5])
     deadline = summary_of(2027).closes_at
     extending = Server.rounds.move_deadline(2027, Edit.of(deadline, deadline + 10s))
-    entering = Server.entries.add(2027, Entry { job_id, years: 2, pay: 50_000 })
+    entering = Server.entries.add(2027, :usd, Entry { job_id, years: 2, pay: 50_000 })
     wait(deadline - Clock.now() - 10ms)
     replies = simulate(only: [], () => tasks.map_index(3, i => {
       wait(1ms * Sim.below(15))

@@ -94,8 +94,12 @@ test "a round can be called off until someone enters" with scenarios {
     start_round(2027)
     organizer().send(Server.rounds.call_off(Seen.of(summary_of(2027))))
     start_round(2027)
-    member("ann")
-      .send(Server.entries.add(2027, Entry { job_id: add_job("Editor"), years: 4, pay: 61_250 }))
+    member("ann").send(Server.entries.add(2027, :usd, Entry {
+      job_id: add_job("Editor"),
+      years: 4,
+      pay: 61_250,
+    }))
+
     expect organizer().send(Server.rounds.call_off(Seen.of(summary_of(2027)))) fails e
       and e.message.contains("Someone has already entered")
   })

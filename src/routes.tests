@@ -71,7 +71,7 @@ fn Association.answer(self, request: Request) -> Text {
   entry = Entry { job_id: @job_id, years: 4, pay: first_pay }
   raise = Edit.of(entry, Entry { ..entry, pay: changed_pay })
   match request.step {
-    :add => verdict(client.post_call(Server.entries.add(2027, entry)))
+    :add => verdict(client.post_call(Server.entries.add(2027, :usd, entry)))
     :change => verdict(client.post_call(Server.entries.change(2027, raise)))
     :withdraw => verdict(client.post_call(Server.entries.withdraw(2027, Seen.of(entry))))
     :retire => verdict(client.post_call(Server.job_types.set_retired(@job_id, true)))

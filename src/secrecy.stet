@@ -71,12 +71,17 @@ fn same_reply<T, E>(db: State, secret: Secret, query: fn(State) -> T fails E) ->
 // A change that's about to be made in both worlds.
 pub data Trial { db: State, tx: Tx, secret: Secret }
 
-pub fn adding_an_entry(trial: Trial, user: User, year: Year, entry: Entry) -> ProofOnly<Bool>
-    fails nothing {
+pub fn adding_an_entry(
+  trial: Trial,
+  user: User,
+  year: Year,
+  currency: Currency,
+  entry: Entry,
+) -> ProofOnly<Bool> fails nothing {
   claim result
 
   if trial.secret.user_id == user.id { return proof_only(true) }
-  trial.agrees((db, tx) => entries.add(user, edit db, edit tx, year, entry))
+  trial.agrees((db, tx) => entries.add(user, edit db, edit tx, year, currency, entry))
 }
 
 pub fn changing_an_entry(

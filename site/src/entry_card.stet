@@ -26,7 +26,7 @@ view NewEntryForm(round: OpenRound, jobs: List<JobType>) {
     data-never-store=""
     edits={edit @draft}
     key={round.year}
-    on.submit={await Server.entries.add(round.year, form)}
+    on.submit={await Server.entries.add(round.year, round.currency, form)}
   >
     <h2>"Add your pay to the pool"</h2>
     <EntryFields entry={edit @draft} jobs={jobs} currency_code={round.currency.code}/>
