@@ -82,6 +82,10 @@ export mutation add(
 
   member = access.member(user)
   _ = rounds.open_round(db, year, tx.now)
+  if currency != db.currency {
+    fail calls.invalid("This round is now in {db.currency.code}. Enter your pay in that.")
+  }
+
   if db.entries.has((year, member.id)) {
     fail calls.invalid("You already have an entry in this round. You can change that one.")
   }

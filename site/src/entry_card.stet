@@ -14,7 +14,7 @@ pub view EntryCard(round: OpenRound, jobs: List<JobType>) {
   } else if jobs.all(job => job.is_retired) {
     <p class="empty">"You can enter as soon as an organizer has listed the job types."</p>
   } else {
-    <NewEntryForm round={round} jobs={jobs.filter(job => not job.is_retired)}/>
+    <NewEntryForm key={round.currency} round={round} jobs={jobs.filter(job => not job.is_retired)}/>
   }
 }
 
