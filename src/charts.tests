@@ -1,6 +1,6 @@
 // These scenes read back what the screens of results show, and compare it with figures that were
 // worked out by hand.
-import test_tabs { BrowserTab, css, open_tab }
+import test_tabs { BrowserTab, css, open_blank_tab, open_tab }
 import server/scenarios { TestClient }
 import ../share/bands { Years }
 import ../share/pay { Pay }
@@ -116,6 +116,28 @@ test "every screen finds a member's band and places their dot, at each edge"
       expect tab.texts(css(".standing dd"))[2..4] == [band.median, "5 people, {band.label}"]
       tab.close()
     }
+  })
+}
+
+test "a chart's labels aren't rounded a second time" with scenarios, test_tabs {
+  cases: List<(Text, Pay, Text)> = [
+    ("en-US", 1_049_000, "$1,049,000"),
+    ("en-IN", 124_000, "$1,24,000"),
+  ]
+  (language, median, label) = cases[each(0, 1)]
+  play(() => {
+    editor = add_job("Editor")
+    start_round(2027)
+    enter_all(peers(5), 2027, editor, List.filled(5, (Years(3), median)))
+    close_round(2027)
+    tab = open_blank_tab()
+    tab.set_language(language)
+    tab.visit("/results/{editor}")
+    sign_in_by_form(tab, "admin", "a-password")
+    expect tab.texts(css(".median")) == [label]
+
+    // That's how a grid line at 1,250,000 or at 125,000 would be shortened.
+    expect not tab.texts(css(".tick.pay")).any(tick => tick.starts_with("$1.3"))
   })
 }
 
