@@ -1,0 +1,26 @@
+import messages
+import ./scale { PayAxis }
+
+// Returns the amount that someone would take a label for.
+fn read_back(label: Str) -> Int? {
+  unit = if label.ends_with("M") {
+    1_000_000.0
+  } else if label.ends_with("K") {
+    1_000.0
+  } else {
+    1.0
+  }
+
+  number = label.bytes.filter(byte => byte.is_digit() or byte == '.').utf8_lossy()
+  ((try number.to_float()) * unit).round().to_int()
+}
+
+test "every median that can be published, and each grid line on its chart, is labeled exactly" {
+  with Intl = messages.English {} {
+    for median in 1_000..=10_000_000 by 1_000 {
+      for amount in PayAxis.fitting([median]).ticks() + [median] {
+        expect read_back(short_money(amount, :usd)) == amount
+      }
+    }
+  }
+}
