@@ -89,12 +89,12 @@ view Bar(band: Band, own: Figures?, scale: Scale, ...Column) {
 view BandLabel(band: Band, scale: Scale, currency: Currency) {
   width = scale.right(band) - scale.left(band)
   center = scale.left(band) + width / 2.0
+  median = wording.short_money(band.median, currency)
+  letters = F64(max(median.char_count(), 5))
 
-  if width >= 4.0 {
-    <g class.cramped={width < 14.0}>
-      <text class="median" x="{center}%" y="100%" dy="-26">
-        {wording.short_money(band.median, currency)}
-      </text>
+  if width >= 0.8 * letters {
+    <g class.cramped={width < 2.8 * letters}>
+      <text class="median" x="{center}%" y="100%" dy="-26">{median}</text>
       <text class="tick" x="{center}%" y="100%" dy="-10">{wording.year_range(band)}</text>
     </g>
   }

@@ -5,9 +5,8 @@ import ../../share/bands { Band, Figures, max_years }
 // The axis starts at zero, so that heights can be compared.
 pub data PayAxis { step: Int, top: Int }
 
-const steps = [
-  1_000, 2_000, 5_000, 10_000, 20_000, 25_000, 50_000, 100_000, 250_000, 500_000, 1_000_000,
-]
+// Each has one leading digit, so that every grid line has a short label.
+const steps = [1_000, 2_000, 5_000, 10_000, 20_000, 50_000, 100_000, 200_000, 500_000, 1_000_000]
 
 pub fn PayAxis.fitting(amounts: [Int]) -> PayAxis {
   claim every amount in amounts {

@@ -2,13 +2,28 @@
 import locale
 import ../../share/bands { Band, max_years }
 import ../../share/currency { Currency }
+import ../../share/pay { rounding_step }
 
 pub fn money(amount: Int, currency: Currency) -> Text {
   locale.money(amount, currency.code, decimals: 0)
 }
 
+// Shortens whole thousands, as in "$68K", unless that would round them. The browser always keeps
+// two digits, and has kept the rest if the next thousand on each side reads differently.
 pub fn short_money(amount: Int, currency: Currency) -> Text {
+  short = compact(amount, currency)
+  is_exact = has_two_leading_digits(amount)
+    or [-rounding_step, rounding_step].all(step => compact(amount + step, currency) != short)
+  if is_exact { short } else { money(amount, currency) }
+}
+
+fn compact(amount: Int, currency: Currency) -> Text {
   locale.money(amount, currency.code, compact: true)
+}
+
+// Whether only zeros follow the first two digits.
+fn has_two_leading_digits(amount: Int) -> Bool {
+  amount < 100 or (amount % 10 == 0 and has_two_leading_digits(amount / 10))
 }
 
 pub fn years(count: Int) -> Text { count.with_noun("year", "years") }
