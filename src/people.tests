@@ -1,10 +1,11 @@
 import test_tabs { css, open_tab }
-import server/scenarios { TestClient, anonymous, becomes_true, checkpoint }
+import server/scenarios { TestClient, anonymous, becomes_true, checkpoint, wait }
 import ./account { join_by_form, joined, mailed_code, signed_in }
 import ./main { play }
 import ./people
 import ./reset
 import ./roles { Role }
+import ./entries
 
 // Returns someone whom the first organizer has invited, and their account's id.
 pub fn invited(name: Str, role: Role = :member) -> (TestClient, Text) {
@@ -46,6 +47,18 @@ test "a newcomer who is turned away is signed out" with scenarios, test_tabs {
     expect stranger.send(Server.account.me()) fails e and e.kind is :signed_out
     expect not office.is_visible("Waiting to be let in") and not office.is_visible("1 waiting")
     expect office.has_text(css("tbody"), "Turned away")
+  })
+}
+
+test "someone who has just been let in isn't turned away" with scenarios, test_tabs {
+  play(() => {
+    (ann, (olga, _)) = (joined("ann"), invited("olga", :organizer))
+    office = organizer().open_tab("/organize/people")
+    office.set_network(:late_request(3s))
+    office.click("Turn away ann@example.com")
+    olga.send(Server.people.let_in(id_of(olga, "ann")))
+    wait(10s)
+    expect ann.post_call(Server.entries.current()).status() == 200
   })
 }
 
