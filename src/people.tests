@@ -5,7 +5,6 @@ import ./main { play }
 import ./people
 import ./reset
 import ./roles { Role }
-import ./entries
 
 // Returns someone whom the first organizer has invited, and their account's id.
 pub fn invited(name: Str, role: Role = :member) -> (TestClient, Text) {
@@ -50,15 +49,24 @@ test "a newcomer who is turned away is signed out" with scenarios, test_tabs {
   })
 }
 
-test "someone who has just been let in isn't turned away" with scenarios, test_tabs {
+test "no button on the waiting list undoes what another organizer has just decided"
+    with scenarios, test_tabs {
   play(() => {
-    (ann, (olga, _)) = (joined("ann"), invited("olga", :organizer))
-    office = organizer().open_tab("/organize/people")
+    (_, (olga, _)) = (joined("ann"), invited("olga", :organizer))
+    (office, id) = (organizer().open_tab("/organize/people"), id_of(olga, "ann"))
+    buttons = office.texts(css(".list button"))
     office.set_network(:late_request(3s))
-    office.click("Turn away ann@example.com")
-    olga.send(Server.people.let_in(id_of(olga, "ann")))
+    office.click("{buttons[each(0..buttons.size)]} ann@example.com")
+    match each(0..3) {
+      0 => olga.send(Server.people.let_in(id))
+      1 => olga.send(Server.people.set_role(id, :organizer))
+      else => olga.send(Server.people.set_disabled(id, true))
+    }
+
+    decided = olga.send(Server.people.list())
     wait(10s)
-    expect ann.post_call(Server.entries.current()).status() == 200
+    expect olga.send(Server.people.list()) == decided
+    expect office.has_text(css("body"), "They're no longer waiting to be let in.")
   })
 }
 
