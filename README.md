@@ -19,7 +19,7 @@ That needs Node 22.15 or later. Open http://127.0.0.1:8081 and sign in with thos
 - **What's accepted** (src/entries.stet, src/rounds.stet). Adding, changing or withdrawing an entry, and closing or calling off a round, succeed just when they should. An entry is saved as it was sent.
 - **What a member is sent** (src/results.stet, src/entries.stet). The archive has every published round and no other, each with its saved bands and the member's own entry for that year. The open round comes with their entry in it, and its turnout is its total, rounded down to a multiple of five. A newcomer gets none of these.
 - **Secrecy** (src/secrecy.stet). No reply or refusal depends on what someone else has entered, and no write saves a row that does, apart from a closed round's results. Only those results, the turnout and calling off a round depend on whether they've entered.
-  - This covers the six queries and fourteen mutations that are handed the saved data. A new one has to be added by hand.
+  - This covers the six queries and fifteen mutations that are handed the saved data. A new one has to be added by hand.
   - It leaves out listing, counting and inviting people, joining, signing in and passwords. It doesn't compare mail, accounts or how long a reply takes.
   - The compiler checks that only two functions can look inside an entry: one gives you your own, and the other builds a round's results, for a close. Other code can still count entries or test an exact guess, which is what the proofs rule out.
 - **The page's own sums** (site/src/job_round.stet, scale.stet and history.stet). A job type's chart gets the bands that the server sent, and your figures only if you entered that job type. If it's published, exactly one band is yours, and it covers your years. Its scale has room for every median and dot. A median in your history comes from a band of your job type that covers your years.

@@ -147,11 +147,13 @@ fn probe(outsiders: [TestClient], guess: entries.Entry, calls_off: Bool = true) 
   round = summary_of(2027)
   closes_at = round.closes_at
   (_, newcomer_id) = (joined("mal"), id_of(signed_in("admin"), "mal"))
+  (_, stranger_id) = (joined("max"), id_of(signed_in("admin"), "max"))
   for outsider in outsiders {
     _ = outsider.post_call(Server.entries.add(2027, :usd, guess))
     _ = outsider.post_call(Server.entries.change(2027, Edit.of(guess, guess)))
     _ = outsider.post_call(Server.entries.withdraw(2027, Seen.of(guess)))
     _ = outsider.post_call(Server.people.let_in(newcomer_id))
+    _ = outsider.post_call(Server.people.turn_away(stranger_id))
     if calls_off {
       _ = outsider.post_call(Server.rounds.call_off(Seen.of(round)))
     }

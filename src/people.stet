@@ -54,14 +54,22 @@ export query list(staff: Staff) -> List<Person> {
 
 export query count_newcomers(_: Staff) -> Int { database.members().list().items.count(is_newcomer) }
 
-// Unlike `set_role`, this can't undo what another organizer has decided meanwhile.
 export mutation let_in(staff: Staff, edit _db: State, edit tx: Tx, id: Text) {
+  check_is_waiting(tx, id)
+  members.set_role(edit tx, id, Role.member.rank(), members.as_staff(staff), database)
+  notices.tell(edit tx, id, :let_in)
+}
+
+export mutation turn_away(staff: Staff, edit _db: State, edit tx: Tx, id: Text) {
+  check_is_waiting(tx, id)
+  members.disable(edit tx, id, members.as_staff(staff), database)
+}
+
+// Keeps a decision on a newcomer from undoing what another organizer has decided meanwhile.
+fn check_is_waiting(tx: Tx, id: Str) {
   if tx.members.get(id).map(is_newcomer) != true {
     fail calls.invalid("They're no longer waiting to be let in.")
   }
-
-  members.set_role(edit tx, id, Role.member.rank(), members.as_staff(staff), database)
-  notices.tell(edit tx, id, :let_in)
 }
 
 fn is_newcomer(member: members.Member) -> Bool {

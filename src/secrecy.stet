@@ -176,6 +176,12 @@ pub fn letting_someone_in(trial: Trial, staff: Staff, id: Text) -> ProofOnly<Boo
   trial.agrees((db, tx) => people.let_in(staff, edit db, edit tx, id))
 }
 
+pub fn turning_someone_away(trial: Trial, staff: Staff, id: Text) -> ProofOnly<Bool> fails nothing {
+  claim result
+
+  trial.agrees((db, tx) => people.turn_away(staff, edit db, edit tx, id))
+}
+
 pub fn withdrawing_an_invitation(trial: Trial, staff: Staff, id: Text) -> ProofOnly<Bool>
     fails nothing {
   claim result
