@@ -1,3 +1,4 @@
+import test_tabs
 import server/scenarios { Checkpoint, checkpoint, last_as_reply, wait }
 import ./account { joined }
 import ./job_types { add_job }
@@ -33,6 +34,19 @@ test "a newcomer hears that they've been let in, and can't be let in twice" with
     admin.send(letting_in)
     expect newest_mail("ann", since).contains("You can now add your pay")
     expect admin.send(letting_in) fails e and e.message == "They're no longer waiting to be let in."
+  })
+}
+
+test "someone who was turned away hears if they're let in after all" with scenarios, test_tabs {
+  play(() => {
+    (_, office, since) = (joined("ann"), organizer().open_tab("/organize/people"), checkpoint())
+    office.click("Turn away ann@example.com")
+    for item in ["Make member", "Enable"] {
+      office.click("Change ann@example.com")
+      office.click(item)
+    }
+
+    expect newest_mail("ann", since).contains("You can now add your pay")
   })
 }
 
