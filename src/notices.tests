@@ -50,6 +50,34 @@ test "someone who was turned away hears if they're let in after all" with scenar
   })
 }
 
+type Decision = let_in | turn_away | set_role(Role) | set_disabled(Bool)
+
+test "whichever decision lets someone in, they're mailed then and at no other time" (
+  decisions: [Decision; 6],
+) with scenarios {
+  play(() => {
+    (_, admin) = (joined("ann"), organizer())
+    id = id_of(admin, "ann")
+    var was_in = false
+    for decision in decisions {
+      since = checkpoint()
+      _ = match decision {
+        :let_in => admin.post_call(Server.people.let_in(id))
+        :turn_away => admin.post_call(Server.people.turn_away(id))
+        :set_role(role) => admin.post_call(Server.people.set_role(id, role))
+        :set_disabled(is_disabled) => admin.post_call(Server.people.set_disabled(id, is_disabled))
+      }
+
+      is_in = admin.send(Server.people.list())
+        .any(it => it.id == id and it.role is not :waiting and not it.is_disabled)
+      wait(20s)
+      expect since.outgoing_calls("MAIL ann@example.com").size
+        == if is_in and not was_in { 1 } else { 0 }
+      was_in = is_in
+    }
+  })
+}
+
 test "the mail is the same whether or not you've entered, and no pay is mailed or logged"
     with scenarios {
   play(() => {
