@@ -38,7 +38,7 @@ pub fn send_queued() {
   Notices {}.run_calls(database, :one_peer, job => send(mailer, site_url, job))
 }
 
-fn is_active(member: Member) -> Bool {
+pub fn is_active(member: Member) -> Bool {
   member.role >= Role.member.rank() and not member.disabled and not member.invited
 }
 

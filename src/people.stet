@@ -56,13 +56,12 @@ export query count_newcomers(_: Staff) -> Int { database.members().list().items.
 
 export mutation let_in(staff: Staff, edit _db: State, edit tx: Tx, id: Text) {
   check_is_waiting(tx, id)
-  members.set_role(edit tx, id, Role.member.rank(), members.as_staff(staff), database)
-  notices.tell(edit tx, id, :let_in)
+  decide(staff, edit tx, id, :give(:member))
 }
 
 export mutation turn_away(staff: Staff, edit _db: State, edit tx: Tx, id: Text) {
   check_is_waiting(tx, id)
-  members.disable(edit tx, id, members.as_staff(staff), database)
+  decide(staff, edit tx, id, :disable)
 }
 
 // Keeps a decision on a newcomer from undoing what another organizer has decided meanwhile.
@@ -101,7 +100,7 @@ export mutation withdraw(staff: Staff, edit db: State, edit tx: Tx, id: Text) {
 }
 
 export mutation set_role(staff: Staff, edit _db: State, edit tx: Tx, id: Text, role: Role) {
-  members.set_role(edit tx, id, role.rank(), members.as_staff(staff), database)
+  decide(staff, edit tx, id, :give(role))
 }
 
 // For someone who has left. They're signed out and can't sign in, and their rows stay.
@@ -112,9 +111,23 @@ export mutation set_disabled(
   id: Text,
   is_disabled: Bool,
 ) {
-  if is_disabled {
-    members.disable(edit tx, id, members.as_staff(staff), database)
-  } else {
-    members.enable(edit tx, id, members.as_staff(staff), database)
+  decide(staff, edit tx, id, if is_disabled { :disable } else { :enable })
+}
+
+type Decision = give(Role) | disable | enable
+
+// More than one decision can let someone in, so they all come through here.
+fn decide(staff: Staff, edit tx: Tx, id: Str, decision: Decision) {
+  was_in = is_in(tx, id)
+  match decision {
+    :give(role) => members.set_role(edit tx, id, role.rank(), members.as_staff(staff), database)
+    :disable => members.disable(edit tx, id, members.as_staff(staff), database)
+    :enable => members.enable(edit tx, id, members.as_staff(staff), database)
   }
+
+  if is_in(tx, id) and not was_in { notices.tell(edit tx, id, :let_in) }
+}
+
+fn is_in(tx: Tx, id: Str) -> Bool {
+  tx.members.get(id) is some(member) and notices.is_active(member)
 }
