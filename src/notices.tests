@@ -1,11 +1,12 @@
+import calls { Seen }
 import test_tabs
-import server/scenarios { Checkpoint, checkpoint, last_as_reply, wait }
+import server/scenarios { Checkpoint, checkpoint, last_as_reply, set_peer, wait }
 import ./account { joined }
 import ./job_types { add_job }
 import ./main { play }
 import ./people { id_of, invited, member, organizer }
 import ./results { editors, enter_all, peers }
-import ./rounds { close_round, start_round }
+import ./rounds { close_round, start_round, summary_of }
 
 // Returns "" if they've been sent nothing.
 fn newest_mail(name: Str, since: Checkpoint) -> Text {
@@ -24,6 +25,20 @@ test "only current members hear when a round opens and when it's published" with
     close_round(2027)
     expect newest_mail("ann", since).contains("https://app.example/results?year=2027")
     expect newest_mail("mal", since) == "" and newest_mail("bo", since) == ""
+  })
+}
+
+test "nobody is asked to enter a round that has been called off" with scenarios {
+  play(() => {
+    _ = member("ann")
+    set_peer("smtp", :down)
+    start_round(2028)
+    wait(10s)
+    organizer().send(Server.rounds.call_off(Seen.of(summary_of(2028))))
+    since = checkpoint()
+    set_peer("smtp", :ok)
+    wait(20m)
+    expect newest_mail("ann", since) == ""
   })
 }
 
