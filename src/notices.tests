@@ -28,18 +28,43 @@ test "only current members hear when a round opens and when it's published" with
   })
 }
 
-test "nobody is asked to enter a round that has been called off" with scenarios {
+table Meanwhile   | still_true: Str {
+  nothing         | "in open"
+  called_off      | "in"
+  closed          | "in results"
+  deadline_passed | "in results"
+  disabled        | ""
+}
+
+test "mail that was held up is sent only if it's still true" with scenarios {
+  meanwhile = Meanwhile.all[each(0..Meanwhile.all.size)]
   play(() => {
-    _ = member("ann")
+    (_, admin) = (joined("ann"), organizer())
+    id = id_of(admin, "ann")
     set_peer("smtp", :down)
-    start_round(2028)
+    admin.send(Server.people.let_in(id))
+    start_round(2027)
     wait(10s)
-    organizer().send(Server.rounds.call_off(Seen.of(summary_of(2028))))
+    match meanwhile {
+      :nothing => {}
+      :called_off => admin.send(Server.rounds.call_off(Seen.of(summary_of(2027))))
+      :closed => close_round(2027)
+      :deadline_passed => wait(1h)
+      :disabled => admin.send(Server.people.set_disabled(id, true))
+    }
+
     since = checkpoint()
     set_peer("smtp", :ok)
-    wait(20m)
-    expect newest_mail("ann", since) == ""
+    wait(30m)
+    sent = since.outgoing_calls("MAIL ann@example.com")
+    expect sent.map(call => topic(call.body)).sorted().join(" ") == meanwhile.still_true
   })
+}
+
+fn topic(body: Str) -> Text {
+  if body.contains("You can now add your pay") { return "in" }
+  if body.contains("Add your job type") { return "open" }
+  if body.contains("The round has closed") { "results" } else { body }
 }
 
 test "a newcomer hears that they've been let in, and can't be let in twice" with scenarios {
