@@ -9,7 +9,7 @@ import server/mail
 import server/members { Member }
 import ./mail_settings { Mailer }
 import ./roles { Role }
-import ./state { database }
+import ./state { database, Year }
 
 pub type News = let_in | round_opened(Int) | results_published(Int)
 data Notice { member_id: Text, news: News }
@@ -44,7 +44,7 @@ pub fn is_active(member: Member) -> Bool {
 
 fn send(mailer: Mailer, site_url: Href, job: jobs.Job<Notice>) {
   member = database.members().get(job.value.member_id) else return
-  if not is_active(member) { return }
+  if not is_active(member) or not is_still_true(job.value.news) { return }
   address =
     smtp.Address.parse_international(member.name) else fail jobs.give_up(error.other("bad address"))
   (subject, text) = compose(job.value.news, site_url)
@@ -56,6 +56,16 @@ fn send(mailer: Mailer, site_url: Href, job: jobs.Job<Notice>) {
   }
 
   jobs.require_sent(mail.try_send_smtp(mailer.relay, job.idempotency_key, message))
+}
+
+// A notice can wait for days if the relay is down.
+fn is_still_true(news: News) -> Bool {
+  now = Clock.now()
+  match news {
+    :round_opened(year) =>
+      database.state().rounds.get(Year(year)) is some(round) and round.takes_entries(now)
+    :let_in | :results_published(_) => true
+  }
 }
 
 // Returns a subject and a text.
