@@ -40,6 +40,14 @@ test "two job types can't share a title, however it's typed" with scenarios {
   })
 }
 
+test "an extra space doesn't make a new job type" with scenarios {
+  play(() => {
+    _ = add_job("Senior Editor")
+    expect add_job("Senior  Editor") fails e
+      and e.message == "There's already a job type with that title."
+  })
+}
+
 test "a member can't change the job types" with scenarios {
   play(() => {
     (ann, id, chief) = (member("ann"), add_job("Editor"), Wording { title: "Chief" })
