@@ -40,11 +40,22 @@ test "two job types can't share a title, however it's typed" with scenarios {
   })
 }
 
-test "an extra space doesn't make a new job type" with scenarios {
+test "nothing that a reader can't see makes a title new, or makes a title" with scenarios {
   play(() => {
-    _ = add_job("Senior Editor")
-    expect add_job("Senior  Editor") fails e
-      and e.message == "There's already a job type with that title."
+    (admin, other) = (organizer(), Wording { title: "SeniorEditor" })
+    (_, other_id) = (add_job("Senior Editor"), add_job(other.title))
+    for unseen in ["", "\u{ad}", "\u{200b}", "\u{200e}", "\u{2060}"] {
+      for gap in [" ", "  ", "\t", "\n", "\u{a0}", " {unseen} "] {
+        wording = Wording { title: "{unseen} Sen{unseen}ior{gap}Editor" }
+        replies = [
+          admin.post_call(Server.job_types.add(wording)),
+          admin.post_call(Server.job_types.reword(other_id, Edit.of(other, wording))),
+        ]
+        expect replies.all(reply => reply.contains("already a job type with that title"))
+      }
+
+      expect add_job("\u{200b} {unseen}") fails e and e.message == "Enter a title."
+    }
   })
 }
 
