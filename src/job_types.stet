@@ -40,9 +40,25 @@ fn find(db: State, id: Str) -> Job {
   db.jobs.get(id) else fail calls.not_found("There's no such job type.")
 }
 
+// This asks more than the index of titles, which has to accept any that are already saved.
 fn check_title_is_free(db: State, id: Str, title: Str) {
-  if db.jobs.find(it => it.title, unicode.name_key(title)) is some((other_id, _))
-      and other_id != id {
+  wanted = as_read(title)
+  if wanted.is_empty() { fail calls.invalid("Enter a title.", field: "title") }
+  if db.jobs.all()
+      .to_list()
+      .any(((other_id, job)) => other_id != id and as_read(job.title) == wanted) {
     fail calls.invalid("There's already a job type with that title.", field: "title")
   }
+}
+
+// Leaves out a title's case, its spacing and any characters that aren't drawn.
+fn as_read(title: Str) -> Text {
+  var drawn = ""
+  for c in title.chars {
+    if not unicode.is_default_ignorable(c) {
+      drawn.push_char(if c.is_space() { ' ' } else { c })
+    }
+  }
+
+  unicode.name_key(drawn.words().list().join(" "))
 }
