@@ -31,6 +31,11 @@ fn Secret.is_whether_they_entered(self, db: State) -> Bool {
   db.entries.has((@year, @user_id)) != (@entry is not none)
 }
 
+// Whether this round has no entries in just one of the two worlds.
+fn Secret.is_whether_anyone_entered(self, db: State, year: Year) -> Bool {
+  (db.entries.count_under(year) == 0) != (@second_world(db).entries.count_under(year) == 0)
+}
+
 // ## Queries
 
 // Every query that's given the saved data. Add a case for each new one.
@@ -47,7 +52,12 @@ pub fn query_keeps_secret(
   claim result
 
   if secret.user_id == user.id { return proof_only(true) }
-  if query is :turnout and secret.is_whether_they_entered(db) { return proof_only(true) }
+
+  // The claims on `turnout` say just what a member gets. A newcomer's refusal is compared here.
+  if query is :turnout and user.role >= Role.member.rank() and secret.is_whether_they_entered(db) {
+    return proof_only(true)
+  }
+
   match query {
     :me => same_reply(db, secret, world => account.me(user, world))
     :job_types => same_reply(db, secret, world => job_types.list(user, world))
@@ -166,7 +176,7 @@ pub fn calling_off_a_round(trial: Trial, staff: Staff, seen: Seen<RoundSummary>)
     fails nothing {
   claim result
 
-  if trial.secret.is_whether_they_entered(trial.db) { return proof_only(true) }
+  if trial.secret.is_whether_anyone_entered(trial.db, seen.value.year) { return proof_only(true) }
   trial.agrees((db, tx) => rounds.call_off(staff, edit db, edit tx, seen))
 }
 
