@@ -11,6 +11,10 @@ pub table Role.rank(self) -> Int {
   :organizer => 5
 }
 
+// Every claim about who may do what compares ranks, so only this one would notice a mistake in
+// them.
+claim Role.waiting.rank() == 0 and Role.waiting.rank() < Role.member.rank() < Role.organizer.rank()
+
 pub fn with_rank(rank: Int) -> Role {
   Role.all.filter(role => role.rank() <= rank).max_by(role => role.rank()) else :waiting
 }

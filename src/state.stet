@@ -73,7 +73,24 @@ pub type State {
 
 pub State is store.Tables
 
-pub fn State.count_unpublished(self) -> Int { @rounds.count_by(it => it.stage, unpublished) }
+pub fn State.count_unpublished(self) -> Int {
+  // The rule that one round is open and the mutation that keeps it both rely on this count.
+  claim every year: Year {
+    if @awaits_results(year) { result >= 1 }
+  }
+
+  claim every year: Year {
+    every other: Year {
+      if year != other and @awaits_results(year) and @awaits_results(other) { result >= 2 }
+    }
+  }
+
+  @rounds.count_by(it => it.stage, unpublished)
+}
+
+spec fn State.awaits_results(self, year: Year) -> Bool {
+  @rounds.row(year) is some(round) and round.results is none
+}
 
 // For claims, which may look inside any entry since they never run.
 pub spec fn inside(stored: Private<Entry>) -> Entry? {
