@@ -30,7 +30,10 @@ export query current(user: User, db: State, now: Now) -> OpenRound? {
   }
 
   claim if succeeds and result is some(shown) {
-    is_open(db, shown.year, now) and is_saved(db, user, shown.year, shown.entry)
+    is_open(db, shown.year, now)
+      and is_saved(db, user, shown.year, shown.entry)
+      and shown.currency == db.currency
+      and db.rounds.row(shown.year)?.closes_at == shown.closes_at
   }
 
   member = access.member(user)

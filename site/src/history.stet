@@ -22,6 +22,14 @@ pub fn own_year(round: PublishedRound) -> OwnYear? {
     }
   }
 
+  // It's left out only if there's no such band.
+  claim if round.own is some(entry) and result?.median is none {
+    every job in round.jobs {
+      job.job_id != entry.job_id
+        or every theirs in job.bands { not (theirs.from <= entry.years <= theirs.to) }
+    }
+  }
+
   own = try round.own
   band = job_round.all_in(round).filter_map(job => job.own_band()).first()
   OwnYear {

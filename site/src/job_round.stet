@@ -31,6 +31,14 @@ pub fn all_in(round: PublishedRound) -> List<JobRound> {
 
 // Returns the rounds that list this job type, oldest first.
 pub fn all_for(job_id: Str, rounds: [PublishedRound]) -> List<JobRound> {
+  claim every job in result {
+    job.job_id == job_id and any round in rounds { all_in(round).has(job) }
+  }
+
+  claim every round in rounds {
+    every job in all_in(round) { job.job_id != job_id or result.has(job) }
+  }
+
   rounds.flat_map(all_in).filter(it => it.job_id == job_id)
 }
 
