@@ -15,6 +15,7 @@ import server/saved_state
 import ./access
 import ./people
 import ./publishing
+import ./rounds
 import ./routes
 import ./secrecy  // for its proofs
 import ./state { database }
@@ -23,8 +24,9 @@ import ./state { database }
 claim never uses private_rows.read_as except [access.Member.own_entry, publishing.results_of]
 claim never uses private_rows.Private.read_for_index
 
-// Nor can a query work out the bands of a round that's still open.
+// Nor can an export work out the bands of a round that's still open, even on a copy of the data.
 claim never uses publishing.results_of except [publishing.publish, state.State.rules]
+claim never uses publishing.publish except [rounds.close, publishing.publish_when_due]
 
 fn main() {
   system.private_file_modes()  // so that this machine's other users can't read what it saves
