@@ -1,9 +1,13 @@
 # Notes
 
 ## Open questions
+Settle the first two before collecting real pay.
+- **May organizers be trusted not to make false accounts?** Four accounts that agree on what to enter can learn a fifth person's pay to the nearest 1,000. Nine can learn their exact years too, since every band but the last ends at a year that someone entered. An organizer can invite that many addresses of their own, and members can't see who has been let in. For now the page promises them privacy without that caveat. It could warn them, or show them the list of members, or a second organizer could have to approve each.
+- **Should a disabled member's entry count?** For now it does. So if false accounts are found during a round, disabling them doesn't stop the leak above, and nor can the round be called off. Leaving such entries out would mend that, but would let an organizer choose who is in a band. Or a round could be abandoned unpublished.
+- **May a job type be reworded once people have chosen it?** For now it may, so that a slip can be mended. But if "Editor" becomes "Translator", the editors' entries are published as translators', and compared with earlier editors. Titles could be fixed while a round is open.
 - **May members who didn't contribute see the results?** The brief only says what contributors see. For now every member sees every published chart and can compare rounds, and only contributors get a dot.
-- **Is rounding to the nearest 1,000 coarse enough?** The median of an odd number of people is one person's pay, so rounding is all that blurs it. Nothing says whose it is, but four people who agree on what to enter can learn a fifth's pay to the nearest 1,000. So can an organizer who lets in four false accounts. Someone who knows who joined a band between two rounds can also learn roughly where their pay lies. The brief's rules can't stop any of that. To keep strangers from doing it, an organizer has to let each newcomer in.
-- **Is it a secret that someone has entered?** The brief only hides what they entered. The turnout and the refusal to call off a round (rule 14) name nobody, but someone who knows that just one colleague could have entered at that moment may learn that they did. A published band's count of people can tell as much. For now all three stay.
+- **Is rounding to the nearest 1,000 coarse enough?** The median of an odd number of people is one person's pay, and a round salary isn't blurred at all. Nothing says whose it is, but someone who knows who joined a band between two rounds can learn roughly where their pay lies. A step of 5,000 would hide more, and say less.
+- **Is it a secret that someone has entered?** The brief only hides what they entered. The turnout and the refusal to call off a round (rule 14) name nobody, but someone who knows that just one colleague could have entered at that moment may learn that they did. A published band's count of people can tell as much. For now all three stay, though the brief asks for none of them.
 
 ## Who may do what
 - **A visitor** can sign in, or ask to join.

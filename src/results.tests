@@ -6,7 +6,7 @@ import ./account { joined }
 import ./entries { Entry }
 import ./job_types { Wording, add_job }
 import ./main { play }
-import ./people { member, organizer }
+import ./people { id_of, member, organizer }
 import ./rounds { close_round, start_round, summary_of }
 
 // These are years of experience and pay. They make two bands:
@@ -117,6 +117,25 @@ test "an entry or an extension that races with the deadline either counts or is 
     wait(10s)
     accepted = replies[..2].count(reply => reply.status() == 200)
     expect rounds_seen_by(admin)[0].jobs[0].bands[0].people == 5 + accepted
+  })
+}
+
+// The brief's rules allow this, and NOTES.md asks the owner about it.
+test "eight false accounts show one member's years and rounded pay, even once they're disabled"
+    with scenarios {
+  play(() => {
+    (admin, decoys, editor) = (organizer(), peers(8), add_job("Editor"))
+    start_round(2027)
+    enter_all([member("ann")], 2027, editor, [(17, 61_250)])
+    enter_all(decoys, 2027, editor, [(0, 1_000), (0, 1_000), (0, 10_000_000), (0, 10_000_000)])
+    enter_all(decoys[4..] + [admin], 2027, editor, List.filled(5, (Years(60), Pay(50_000))))
+    for i in 0..8 {
+      admin.send(Server.people.set_disabled(id_of(admin, "peer{i}"), true))
+    }
+
+    close_round(2027)
+    expect rounds_seen_by(admin)[0].jobs[0].bands[0]
+      == Band { from: 0, to: 17, people: 5, median: 61_000 }
   })
 }
 
