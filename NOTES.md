@@ -38,12 +38,14 @@ Settle the first two before collecting real pay.
 - The median of an even number of people is halfway between the middle two. It's rounded once, to the nearest 1,000, and a tie goes up.
 - The first band starts at 0 years and the last has no upper end, so neither shows the least or the most experience that anyone entered. Years that nobody entered belong to the next band up.
 - People with the same years of experience are always in the same band.
-- No two job types share a title, whatever its case. One can be reworded or retired, but not deleted.
+- No two job types share a title, whatever its case, its extra spaces or its invisible characters. One can be reworded or retired, but not deleted.
 - A round can be for any year from 2000 to next year, in any order, so last year's pay can be collected in January.
-- The first round sets the currency, and every later one uses it too.
+- The first round sets the currency, and every later one uses it too. If it's called off and opened in another, pay that was typed for the old one has to be typed again.
 - A retired job type takes no new entries. Those that it already has in the open round still count, and can be changed.
 - The entry of a member who is later disabled still counts.
 - A round closes and publishes itself at its deadline. An open round that has no entries can be called off, which frees its year.
 - Results keep each job type's title as it was when the round closed. An unpublished job type doesn't show how many entries it had, and isn't listed if it was retired.
-- "Hide my pay" takes a member's own pay and dot off the screens on that device, apart from the form that changes their entry.
-- Members are mailed when they're let in, when a round opens and when its results are published. No mail has a figure in it, or depends on who has entered.
+- "Hide my pay" takes a member's own pay and dot off the screens on that device, apart from the form for their entry. It lasts until they undo it, even if they sign out.
+- A chart shortens an amount, as in $68K, only where that doesn't round it.
+- If two organizers answer the same newcomer on the waiting list, the first answer stands.
+- Members are mailed when they're let in or enabled again, when a round opens and when its results are published. News of an opening is dropped if the round ends before it can be sent. No mail has a figure in it, or depends on who has entered.

@@ -16,13 +16,13 @@ That needs Node 22.15 or later. Open http://127.0.0.1:8081 and sign in with thos
   - A round has no results until it's frozen, and never reopens, and its results never change. At most one round is open, and all use the same currency.
   - No job type is deleted, and nor is a round that has entries.
   - Only an organizer changes job types, or opens a round or changes when it ends.
-- **What's accepted** (src/entries.stet, src/rounds.stet). Adding, changing or withdrawing an entry, and closing or calling off a round, succeed just when they should. An entry is saved as it was sent.
-- **What a member is sent** (src/results.stet, src/entries.stet). The archive has every published round and no other, each with its saved bands and the member's own entry for that year. The open round comes with their entry in it, and its turnout is its total, rounded down to a multiple of five. A newcomer gets none of these.
-- **Secrecy** (src/secrecy.stet). No reply or refusal depends on what someone else has entered, and no write saves a row that does, apart from a closed round's results. Only those results, the turnout and calling off a round depend on whether they've entered.
-  - This covers the six queries and fifteen mutations that are handed the saved data. A new one has to be added by hand.
+- **What's accepted** (src/entries.stet, src/rounds.stet). Adding, changing or withdrawing an entry, and closing or calling off a round, succeed just when they should. An entry is saved as it was sent, and only in the currency that it was sent in.
+- **What a member is sent** (src/results.stet, src/entries.stet). The archive has every published round and no other, each with its saved bands and the member's own entry for that year. The open round comes with its deadline, its currency and their entry in it, and its turnout is its total, rounded down to a multiple of five. A newcomer gets none of these.
+- **Secrecy** (src/secrecy.stet). No reply or refusal depends on what someone else has entered, and no write saves a row that does, apart from a closed round's results. Only those results, the turnout and calling off a round depend on whether they've entered, and calling off tells only whether anyone has.
+  - This covers the six queries and fifteen mutations that are handed the saved data. A new one has to be added by hand, and src/secrecy.tests fails until it's listed.
   - It leaves out listing, counting and inviting people, joining, signing in and passwords. It doesn't compare mail, accounts or how long a reply takes.
   - The compiler checks that only two functions can look inside an entry: one gives you your own, and the other builds a round's results, for a close. Other code can still count entries or test an exact guess, which is what the proofs rule out.
-- **The page's own sums** (site/src/job_round.stet, scale.stet and history.stet). A job type's chart gets the bands that the server sent, and your figures only if you entered that job type. If it's published, exactly one band is yours, and it covers your years. Its scale has room for every median and dot. A median in your history comes from a band of your job type that covers your years.
+- **The page's own sums** (site/src/job_round.stet, scale.stet and history.stet). Each round of a job type has the bands that the server sent for it, and your figures only if you entered that job type. If it's published, exactly one band is yours, and it covers your years. Its scale has room for every median and dot. A median in your history comes from a band of your job type that covers your years, and is missing only if there's no such band. Which round a screen picks, and hiding your pay, are only tested.
 
 ## What's checked as it runs
 The store checks the rules above again at every change. Two more are only checked there: that only an organizer sets someone else's name, and that no two job types share a title. Years, pay and titles are checked against their limits as a request is read.
@@ -33,8 +33,9 @@ The store checks the rules above again at every change. Two more are only checke
 - That the other valid requests are accepted, such as opening a round or adding a job type.
 - That visitors get nothing, that the routes which the proof of secrecy leaves out give no entry away, and that mail doesn't depend on who has entered.
 - Races. Four are each run in about 200 orders, and random calls that overlap are compared with a plain model (src/routes.tests).
+- That titles which differ only in their spacing or in invisible characters are refused.
 - Stale screens, lost replies, crashes, accounts and mail.
-- What the page draws and says, including turning years and pay into positions. A dot is tried at every year from 0 to 60 against every edge that a band can have, and at the least and the most pay. Each screen that shows your band is read back at the edges of four bands.
+- What the page draws and says, including turning years and pay into positions. A dot is tried at every year from 0 to 60 against every edge that a band can have, and at the least and the most pay. Each screen that shows your band is read back at the edges of four bands. The label of every possible median is read back in American English.
 
 Entries aren't encrypted, so whoever can read the server's files or backups can read them. Its log shows who entered, and when.
 
