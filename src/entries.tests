@@ -198,6 +198,11 @@ test "pay that was typed in dollars isn't taken for pounds" with scenarios, test
     wait(30s)
     expect saved_entry(ann) is none
     expect tab.has_text(css("form"), "In GBP") and tab.value("Annual pay") == ""
+
+    tab.set_network(:ok)
+    fill_in(tab, amount: "48000")
+    tab.click("Add my entry")
+    expect tab.texts(css("dd")) == ["4 years", "£48,000"]
   })
 }
 
