@@ -5,14 +5,11 @@ Settle the first two before collecting real pay.
 - **May organizers be trusted not to make false accounts?** Four accounts that agree on what to enter can learn a fifth person's pay to the nearest 1,000. Nine can learn their exact years too, since every band but the last ends at a year that someone entered. An organizer can invite that many addresses of their own, and members can't see who has been let in. For now the page promises them privacy without that caveat. It could warn them, or show them the list of members, or a second organizer could have to approve each.
 - **Should a disabled member's entry count?** For now it does. So if false accounts are found during a round, disabling them doesn't stop the leak above, and nor can the round be called off. Leaving such entries out would mend that, but would let an organizer choose who is in a band. Or a round could be abandoned unpublished.
 - **May a job type be reworded once people have chosen it?** For now it may, so that a slip can be mended. But if "Editor" becomes "Translator", the editors' entries are published as translators', and compared with earlier editors. Titles could be fixed while a round is open.
-- **May members who didn't contribute see the results?** The brief only says what contributors see. For now every member sees every published chart and can compare rounds, and only contributors get a dot.
-- **Is rounding to the nearest 1,000 coarse enough?** The median of an odd number of people is one person's pay, and a round salary isn't blurred at all. Nothing says whose it is, but someone who knows who joined a band between two rounds can learn roughly where their pay lies. A step of 5,000 would hide more, and say less.
-- **Is it a secret that someone has entered?** The brief only hides what they entered. The turnout and the refusal to call off a round (rule 14) name nobody, but someone who knows that just one colleague could have entered at that moment may learn that they did. A published band's count of people can tell as much. For now all three stay, though the brief asks for none of them.
 
 ## Who may do what
 - **A visitor** can sign in, or ask to join.
 - **A newcomer** waits for an organizer to let them in, and until then sees no job type, round or result.
-- **A member** makes, changes and withdraws their own entry while a round is open. They see the published results, and their own entries.
+- **A member** makes, changes and withdraws their own entry while a round is open. They see their own entries, and the published results whether or not they contributed.
 - **An organizer** is a member who also lets people in, lists the job types, and opens and closes rounds.
 
 ## Rules that always hold
@@ -35,7 +32,8 @@ Settle the first two before collecting real pay.
 
 ## Other rules that a user would notice
 - Experience is in whole years from 0 to 60. Pay is a whole amount from 1,000 to 10,000,000.
-- The median of an even number of people is halfway between the middle two. It's rounded once, to the nearest 1,000, and a tie goes up.
+- The median of an even number of people is halfway between the middle two. It's rounded once, to the nearest 1,000, and a tie goes up. The median of an odd number is one person's pay, so a round salary isn't blurred, though nothing says whose it is.
+- The secret is what someone entered. Nothing names who has entered, but the turnout and each band's count are shown, and someone who knows who could have entered may tell from those.
 - The first band starts at 0 years and the last has no upper end, so neither shows the least or the most experience that anyone entered. Years that nobody entered belong to the next band up.
 - People with the same years of experience are always in the same band.
 - No two job types share a title, whatever its case, its extra spaces or its invisible characters. One can be reworded or retired, but not deleted.
