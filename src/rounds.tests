@@ -1,11 +1,12 @@
 import sim
 import tasks
 import test_tabs { css }
-import server/scenarios { kill, start, wait }
+import server/scenarios { kill, start, stored_rows, wait }
 import ./entries { Entry }
 import ./job_types { add_job }
 import ./main { play }
-import ./people { member, organizer }
+import ./people { id_of, member, organizer }
+import ./results { enter_all, peers }
 
 // Opens a round that closes in an hour.
 pub fn start_round(year: Year) {
@@ -19,6 +20,10 @@ pub fn summary_of(year: Year) -> RoundSummary {
 
 pub fn close_round(year: Year) {
   organizer().send(Server.rounds.close(Seen.of(summary_of(year))))
+}
+
+pub fn call_off_round(year: Year) {
+  organizer().send(Server.rounds.call_off(Seen.of(summary_of(year))))
 }
 
 test "a round needs a deadline that's ahead, and a year that isn't far off" with scenarios {
@@ -89,19 +94,35 @@ test "a round isn't closed by someone who hasn't seen that it was extended" with
   })
 }
 
-test "a round can be called off until someone enters" with scenarios {
+test "a round that false accounts have spoiled is called off, and stays gone" with scenarios {
   play(() => {
-    start_round(2027)
-    organizer().send(Server.rounds.call_off(Seen.of(summary_of(2027))))
-    start_round(2027)
-    member("ann").send(Server.entries.add(2027, :usd, Entry {
-      job_id: add_job("Editor"),
-      years: 4,
-      pay: 61_250,
-    }))
+    (admin, ann, decoys, editor) = (organizer(), member("ann"), peers(4), add_job("Editor"))
+    start_round(2026)
+    enter_all([ann], 2026, editor, [(2, 58_000)])
+    enter_all(decoys, 2026, editor, results.editors[..4])
+    close_round(2026)
+    before = ann.send(Server.results.archive())
+    expect before.rounds.map(round => round.own?.pay else 0) == [58_000]
 
-    expect organizer().send(Server.rounds.call_off(Seen.of(summary_of(2027)))) fails e
-      and e.message.contains("Someone has already entered")
+    start_round(2027)
+    enter_all([ann], 2027, editor, [(3, 61_250)])
+    enter_all(decoys, 2027, editor, [(3, 1_000), (3, 1_000), (3, 10_000_000), (3, 10_000_000)])
+    for i in 0..4 {
+      admin.send(Server.people.set_disabled(id_of(admin, "peer{i}"), true))
+    }
+
+    call_off_round(2027)
+
+    if each(false, true) {
+      kill()
+      start([])
+    }
+
+    wait(each(0s, 2h))
+    expect ann.send(Server.entries.current()) is none
+    expect ann.send(Server.results.archive()) == before
+    expect admin.send(Server.rounds.schedule()).rounds.map(round => round.year) == [2026]
+    expect stored_rows("entries").size == 5
   })
 }
 
