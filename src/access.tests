@@ -86,18 +86,15 @@ test "the results don't give away an entry that's unpublished, or an outlier" wi
   })
 }
 
-// Calling off the round would tell, so that's left out. The turnout is 0 in both worlds.
-test "nothing else shows that Ann was the first to enter" with scenarios {
+// The turnout is 0 in both worlds.
+test "nothing shows that Ann was the first to enter, not even a call-off" with scenarios {
   set_time_limit(5m)
-  two_worlds.run(
-    play_with_open_round,
-    worlds => {
-      outsiders = [invited("bo").0, anonymous(), signed_in("admin")]
-      entry = enter_secretly(edit worlds, outsiders, add_job("Editor"))
-      probe(outsiders, entry, calls_off: false)
-    },
-    except: ["POST /_calls/rounds/call_off"],
-  )
+  calls_off = each(false, true)
+  two_worlds.run(play_with_open_round, worlds => {
+    outsiders = [invited("bo").0, anonymous(), signed_in("admin")]
+    entry = enter_secretly(edit worlds, outsiders, add_job("Editor"))
+    probe(outsiders, entry, calls_off: calls_off)
+  })
 }
 
 // With two translators, the turnout is 5 in both worlds, even if an outsider enters or withdraws.

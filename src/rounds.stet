@@ -74,10 +74,24 @@ export mutation close(_: Staff, edit db: State, edit tx: Tx, seen: Seen<RoundSum
 
 // Frees the year of a round that was opened by mistake.
 export mutation call_off(_: Staff, edit db: State, edit tx: Tx, seen: Seen<RoundSummary>) {
-  // A refusal tells the organizer that someone has entered, and not who or how many.
-  claim succeeds
-    == (is_open_as_seen(old db, seen.value, tx.now)
-      and old db.entries.count_under(seen.value.year) == 0)
+  claim succeeds == is_open_as_seen(old db, seen.value, tx.now)
+
+  // The round and all of its entries go, and every other round and entry stays as it was.
+  claim every other: Year {
+    if succeeds and other == seen.value.year {
+      db.rounds.row(other) is none
+    } else {
+      identical(db.rounds.row(other), old db.rounds.row(other))
+    }
+  }
+
+  claim every key: (Year, Text) {
+    if succeeds and key.0 == seen.value.year {
+      db.entries.row(key) is none
+    } else {
+      identical(db.entries.row(key), old db.entries.row(key))
+    }
+  }
 
   year = seen.value.year
   seen.check_unchanged(summarize(year, open_round(db, year, tx.now)))

@@ -35,8 +35,7 @@ fn Model.allows(self, request: Request) -> Bool {
   match request.step {
     :add => @stage is :open and own_pay == 0 and not @is_retired
     :change | :withdraw => @stage is :open and own_pay == first_pay
-    :close => @stage is :open
-    :call_off => @stage is :open and @entry_count() == 0
+    :close | :call_off => @stage is :open
     :reopen => @stage is :called_off
     :retire | :see_entry | :see_results => true
   }
@@ -51,7 +50,7 @@ fn Model.answer(edit self, request: Request) -> Text {
     :withdraw => @pay[caller] = 0
     :retire => @is_retired = true
     :close => @stage = :closed
-    :call_off => @stage = :called_off
+    :call_off => self = Model { earlier_entries: 0, stage: :called_off, is_retired: @is_retired }
     :reopen => @stage = :open
     :see_entry => return if @stage is :open { "mine is {@pay[caller]}" } else { "nothing" }
     :see_results => {
@@ -112,7 +111,7 @@ fn random_request(caller: Int) -> Request {
 
 test "calls that overlap get the replies that they'd get one at a time" (_order: sim.Seed)
     with scenarios {
-  // With no entries the round can be called off, and with four the next one makes a band.
+  // With four entries, the next one makes a band.
   earlier_entries = each(0, 4)
   play(() => {
     (members, job_id) = (peers(2 + earlier_entries), add_job("Editor"))

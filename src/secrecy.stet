@@ -31,11 +31,6 @@ fn Secret.is_whether_they_entered(self, db: State) -> Bool {
   db.entries.has((@year, @user_id)) != (@entry is not none)
 }
 
-// Whether this round has no entries in just one of the two worlds.
-fn Secret.is_whether_anyone_entered(self, db: State, year: Year) -> Bool {
-  (db.entries.count_under(year) == 0) != (@second_world(db).entries.count_under(year) == 0)
-}
-
 // ## Queries
 
 // Every query that's given the saved data. Add a case for each new one.
@@ -176,7 +171,6 @@ pub fn calling_off_a_round(trial: Trial, staff: Staff, seen: Seen<RoundSummary>)
     fails nothing {
   claim result
 
-  if trial.secret.is_whether_anyone_entered(trial.db, seen.value.year) { return proof_only(true) }
   trial.agrees((db, tx) => rounds.call_off(staff, edit db, edit tx, seen))
 }
 
