@@ -1,21 +1,20 @@
 # Notes
 
 ## Open questions
-Settle the first two before collecting real pay.
+Settle the first before collecting real pay.
 - **May organizers be trusted not to make false accounts?** Four accounts that agree on what to enter can learn a fifth person's pay to the nearest 1,000. Nine can learn their exact years too, since every band but the last ends at a year that someone entered. An organizer can invite that many addresses of their own, and members can't see who has been let in. For now the page promises them privacy without that caveat. It could warn them, or show them the list of members, or a second organizer could have to approve each.
-- **Should a disabled member's entry count?** For now it does. So if false accounts are found during a round, disabling them doesn't stop the leak above, and nor can the round be called off. Leaving such entries out would mend that, but would let an organizer choose who is in a band. Or a round could be abandoned unpublished.
 - **May a job type be reworded once people have chosen it?** For now it may, so that a slip can be mended. But if "Editor" becomes "Translator", the editors' entries are published as translators', and compared with earlier editors. Titles could be fixed while a round is open.
 
 ## Who may do what
 - **A visitor** can sign in, or ask to join.
 - **A newcomer** waits for an organizer to let them in, and until then sees no job type, round or result.
 - **A member** makes, changes and withdraws their own entry while a round is open. They see their own entries, and the published results whether or not they contributed.
-- **An organizer** is a member who also lets people in, lists the job types, and opens and closes rounds.
+- **An organizer** is a member who also lets people in, lists the job types, and opens, closes and calls off rounds.
 
 ## Rules that always hold
 1. No screen or reply shows anyone else's entry, not even to an organizer.
-2. I have at most one entry in a round, and only I can make, change or withdraw it.
-3. Once a round has closed, or its deadline has passed, its entries are frozen.
+2. I have at most one entry in a round, and only I can make, change or withdraw it. Nobody else can remove it, except by calling off its whole open round, which removes every entry in that round and touches no other.
+3. Once a round has closed, or its deadline has passed, its entries are frozen and it can't be called off.
 4. There are no results until the entries are frozen.
 5. A closed round never reopens, and its results never change.
 6. Every published band holds at least five people.
@@ -23,12 +22,10 @@ Settle the first two before collecting real pay.
 8. A job type with fewer than five entries stays unpublished, and every other one is published.
 9. The only pay that's published is each band's median, rounded.
 10. There's at most one round for a year, and at most one is open at a time.
-11. Only an organizer lists job types, opens a round, moves its deadline or closes it early.
+11. Only an organizer lists job types, opens a round, moves its deadline, closes it early or calls it off.
 12. A round's results come from all of that round's entries, and from no others.
-13. Every entry names a job type that exists. No job type is ever deleted, and nor is a round that has entries.
-14. Before the close, just two things depend on whether someone else has entered, and nothing on what they entered.
-    - **The turnout** shows every member the total of entries, rounded down to a multiple of five. Whoever watches it sees when each fifth entry arrives or is withdrawn. By adding and withdrawing their own, they can also tell when the total is one short of that.
-    - **The refusal to call off a round** tells an organizer that it has at least one entry.
+13. Every entry names a job type that exists. No job type is ever deleted, and a round is deleted only by calling it off.
+14. Before the close, only the turnout depends on whether anyone else has entered, and nothing on what they entered. It shows every member the total of entries, rounded down to a multiple of five. Whoever watches it sees when each fifth entry arrives or is withdrawn. By adding and withdrawing their own, they can also tell when the total is one short of that.
 
 ## Other rules that a user would notice
 - Experience is in whole years from 0 to 60. Pay is a whole amount from 1,000 to 10,000,000.
@@ -40,8 +37,9 @@ Settle the first two before collecting real pay.
 - A round can be for any year from 2000 to next year, in any order, so last year's pay can be collected in January.
 - The first round sets the currency, and every later one uses it too. If it's called off and opened in another, pay that was typed for the old one has to be typed again.
 - A retired job type takes no new entries. Those that it already has in the open round still count, and can be changed.
-- The entry of a member who is later disabled still counts.
-- A round closes and publishes itself at its deadline. An open round that has no entries can be called off, which frees its year.
+- The entry of a member who is later disabled still counts, since an organizer mustn't choose who is in a band.
+- A round closes and publishes itself at its deadline.
+- Any open round can be called off. Its entries are deleted, nothing is published, and its year is free. The confirmation and the reply are the same whether or not anyone had entered.
 - Results keep each job type's title as it was when the round closed. An unpublished job type doesn't show how many entries it had, and isn't listed if it was retired.
 - "Hide my pay" takes a member's own pay and dot off the screens on that device, apart from the form for their entry. It lasts until they undo it, even if they sign out.
 - A chart shortens an amount, as in $68K, only where that doesn't round it.

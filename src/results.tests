@@ -18,6 +18,12 @@ pub const editors: List<(Years, Pay)> = [
   (7, 61_000), (8, 66_000), (9, 64_000), (14, 69_000), (22, 88_000), (37, 240_000),
 ]
 
+pub const five_juniors: List<(Years, Pay)> = [
+  (3, 40_000), (3, 42_000), (3, 44_000), (3, 46_000), (3, 48_000),
+]
+
+pub const juniors_band = Band { from: 0, to: 60, people: 5, median: 44_000 }
+
 pub fn peers(count: Size) -> List<TestClient> { List.filled_by(count, i => member("peer{i}")) }
 
 pub fn enter_all(clients: [TestClient], year: Year, job_id: Str, figures: [(Years, Pay)]) {
@@ -117,6 +123,17 @@ test "an entry or an extension that races with the deadline either counts or is 
     wait(10s)
     accepted = replies[..2].count(reply => reply.status() == 200)
     expect rounds_seen_by(admin)[0].jobs[0].bands[0].people == 5 + accepted
+  })
+}
+
+test "a disabled member's entry still counts" with scenarios {
+  play(() => {
+    admin = organizer()
+    start_round(2027)
+    enter_all(peers(5), 2027, add_job("Editor"), five_juniors)
+    admin.send(Server.people.set_disabled(id_of(admin, "peer4"), true))
+    close_round(2027)
+    expect rounds_seen_by(admin)[0].jobs[0].bands == [juniors_band]
   })
 }
 

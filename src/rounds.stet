@@ -72,7 +72,7 @@ export mutation close(_: Staff, edit db: State, edit tx: Tx, seen: Seen<RoundSum
   publishing.publish(edit db, edit tx, year)
 }
 
-// Frees the year of a round that was opened by mistake.
+// Deletes a round that was spoiled or opened by mistake, which frees its year.
 export mutation call_off(_: Staff, edit db: State, edit tx: Tx, seen: Seen<RoundSummary>) {
   claim succeeds == is_open_as_seen(old db, seen.value, tx.now)
 
@@ -95,10 +95,7 @@ export mutation call_off(_: Staff, edit db: State, edit tx: Tx, seen: Seen<Round
 
   year = seen.value.year
   seen.check_unchanged(summarize(year, open_round(db, year, tx.now)))
-  if db.entries.count_under(year) > 0 {
-    fail calls.invalid("Someone has already entered, so this round can't be called off.")
-  }
-
+  _ = db.entries.remove_range(:under(year))
   db.rounds.remove(year)
 }
 

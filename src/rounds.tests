@@ -74,11 +74,12 @@ test "a round is published at its deadline, even if the server was down then" wi
   })
 }
 
-test "a closed round can't be closed again or rerun, and fixes the currency" with scenarios {
+test "a closed round can't be ended again or rerun, and fixes the currency" with scenarios {
   play(() => {
     start_round(2027)
     close_round(2027)
     expect close_round(2027) fails e and e.message.contains("has closed")
+    expect call_off_round(2027) fails e and e.message.contains("has closed")
     expect start_round(2027) fails e and e.message == "There has already been a round for 2027."
     expect organizer().send(Server.rounds.open(2028, Clock.now() + 1h, :eur)) fails e
       and e.message.contains("Earlier rounds were in USD")
@@ -126,6 +127,20 @@ test "a round that false accounts have spoiled is called off, and stays gone" wi
   })
 }
 
+test "at the very moment of its deadline, a round is published and not called off" with scenarios {
+  play(() => {
+    (admin, entrants, editor) = (organizer(), peers(5), add_job("Editor"))
+    start_round(2027)
+    enter_all(entrants, 2027, editor, results.five_juniors)
+    round = summary_of(2027)
+    wait(round.closes_at - Clock.now())
+    expect admin.send(Server.rounds.call_off(Seen.of(round))) fails e
+      and e.message == "The 2027 round has closed, so its entries are frozen."
+    wait(5s)
+    expect admin.send(Server.results.archive()).rounds[0].jobs[0].bands == [results.juniors_band]
+  })
+}
+
 // ## Through the page
 
 test "an organizer opens a round, extends it and closes it" with scenarios, test_tabs {
@@ -151,11 +166,16 @@ test "an organizer opens a round, extends it and closes it" with scenarios, test
   })
 }
 
-test "an organizer calls off a round that they opened by mistake" with scenarios, test_tabs {
+test "calling off a round goes the same way, however many have entered" with scenarios, test_tabs {
+  count = each(0, 1, 12)
   play(() => {
     start_round(2028)
+    enter_all(peers(count), 2028, add_job("Editor"), results.editors[..count])
     tab = organizer().open_tab("/organize/rounds")
     tab.click("Call off")
+    expect tab.texts(css("dialog p")) == [
+      "Any entries will be deleted for good, and nothing will be published. You can then open this year again.",
+    ]
     tab.click("Call it off")
     expect tab.is_visible("Open the round") and tab.is_visible("None yet.")
   })

@@ -35,10 +35,10 @@ pub fn one_round_is_open(before: State, after: State) -> Bool {
   )
 }
 
-pub fn entered_rounds_are_kept(before: State, after: State) -> Bool {
+pub fn removed_rounds_leave_nothing(before: State, after: State) -> Bool {
   after.rounds.all_changes(
     before.rounds,
-    (year, _, new_round) => new_round is not none or before.entries.count_under(year) == 0,
+    (year, _, new_round) => new_round is not none or after.entries.count_under(year) == 0,
   )
 }
 
@@ -72,7 +72,8 @@ pub fn results_are_final(before: State, after: State) -> Bool {
 }
 
 pub fn entries_are_own(before: State, after: State, tx: Tx) -> Bool {
-  after.entries.all_changes(before.entries, ((_, user_id), _, new_entry) => {
+  after.entries.all_changes(before.entries, ((year, user_id), _, new_entry) => {
+    if is_called_off(before, after, year, tx) { return new_entry is none }
     user_id == tx.user_id
       and tx.role >= Role.member.rank()
       and (new_entry is none or new_entry?.owner == user_id)
@@ -80,14 +81,13 @@ pub fn entries_are_own(before: State, after: State, tx: Tx) -> Bool {
 }
 
 pub fn entries_change_in_time(before: State, after: State, tx: Tx) -> Bool {
-  after.entries.all_changes(
-    before.entries,
-    ((year, _), _, _) => is_open(before, year, tx) and is_open(after, year, tx),
-  )
+  after.entries.all_changes(before.entries, ((year, _), _, _) => {
+    is_called_off(before, after, year, tx) or (is_open(before, year, tx) and is_open(after, year, tx))
+  })
 }
 
 // An entry may keep a job type that has since been retired. This looks at just the author's entry,
-// since `entries_are_own` refuses a change to any other.
+// since `entries_are_own` lets them save no other.
 pub fn entries_name_offered_jobs(before: State, after: State, tx: Tx) -> Bool {
   after.entries.all_changes(before.entries, ((year, _), _, _) => {
     author = access.author(tx) else return true
@@ -99,4 +99,8 @@ pub fn entries_name_offered_jobs(before: State, after: State, tx: Tx) -> Bool {
 
 fn is_open(db: State, year: Year, tx: Tx) -> Bool {
   db.rounds.get(year) is some(round) and round.takes_entries(tx.now)
+}
+
+fn is_called_off(before: State, after: State, year: Year, tx: Tx) -> Bool {
+  is_open(before, year, tx) and not after.rounds.has(year)
 }

@@ -148,11 +148,11 @@ pub State is saved_state.Stored {
       tx.keeps_rule("only one round is open at a time", rules.one_round_is_open(before, after))
     proved require kept_one_open
 
-    kept_entered = tx.keeps_rule(
-      "a round that has entries is never removed",
-      rules.entered_rounds_are_kept(before, after),
+    kept_whole = tx.keeps_rule(
+      "a round that's called off takes all of its entries with it",
+      rules.removed_rounds_leave_nothing(before, after),
     )
-    proved require kept_entered
+    proved require kept_whole
 
     kept_currency =
       tx.keeps_rule("every round is in the same currency", rules.currency_is_fixed(before, after))
@@ -181,7 +181,7 @@ pub State is saved_state.Stored {
     proved require kept_final
 
     kept_owners = tx.keeps_rule(
-      "only a member has an entry, and only they can change it",
+      "only a member has an entry, and short of a call-off only they can change it",
       rules.entries_are_own(before, after, tx),
     )
     proved require kept_owners

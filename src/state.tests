@@ -74,13 +74,30 @@ test "only an organizer decides when a round is open" {
   expect not is_allowed_in(nobody_has_entered(), "ann", db => db.rounds.remove(2027))
 }
 
-test "a round that has entries is never removed" {
+test "a round that's called off takes all of its entries with it, and no others" {
   expect is_allowed_in(nobody_has_entered(), "olga", db => db.rounds.remove(2027))
-  expect not is_allowed("olga", db => db.rounds.remove(2027))
-  expect not is_allowed("olga", db => {
-    db.entries.remove((2027, "ann"))
+
+  var before = sample_state()
+  before.entries.insert((2027, "bo"), entry_of("bo"))
+  (takes_ann, takes_bo, takes_earlier) = (each(false, true), each(false, true), each(false, true))
+  is_accepted = is_allowed_in(before, "olga", db => {
     db.rounds.remove(2027)
+    if takes_ann { db.entries.remove((2027, "ann")) }
+    if takes_bo { db.entries.remove((2027, "bo")) }
+    if takes_earlier { db.entries.remove((2026, "ann")) }
   })
+
+  expect is_accepted == (takes_ann and takes_bo and not takes_earlier)
+}
+
+test "only an organizer calls off a round, and only before its deadline" {
+  (name, at, year) = (each("olga", "ann", "bo", ""), each(in_time, deadline), each(2026, 2027))
+  is_accepted = is_allowed(name, at, db => {
+    db.entries.remove((year, "ann"))
+    db.rounds.remove(year)
+  })
+
+  expect is_accepted == (name == "olga" and at == in_time and year == 2027)
 }
 
 test "only one round is open at a time" {
@@ -129,7 +146,7 @@ test "published results never change" {
   })
 }
 
-test "only a member has an entry, and only they can change it" {
+test "only a member has an entry, and short of a call-off only they can change it" {
   expect is_allowed("ann", db => db.entries.put((2027, "ann"), entry_of("ann")))
   expect is_allowed("ann", db => db.entries.remove((2027, "ann")))
   expect not is_allowed("mal", db => db.entries.put((2027, "mal"), entry_of("mal")))

@@ -25,7 +25,7 @@ pub view OpenRoundCard(round: RoundSummary, turnout: Int) {
     </dl>
     <DeadlineForm round={round}/>
     <hr/>
-    <EndingButtons round={round} may_be_empty={turnout == 0}/>
+    <EndingButtons round={round}/>
   </div>
 }
 
@@ -48,7 +48,9 @@ view DeadlineForm(round: RoundSummary) {
 
 const closing_warning = "Entries freeze and the results are published at once. Job types with fewer than five entries stay unpublished. The round can't be reopened, and its year can't be run again."
 
-view EndingButtons(round: RoundSummary, may_be_empty: Bool) {
+const calling_off_warning = "Any entries will be deleted for good, and nothing will be published. You can then open this year again."
+
+view EndingButtons(round: RoundSummary) {
   live decision = calls.deciding_on(round)
 
   fn close() {
@@ -65,8 +67,9 @@ view EndingButtons(round: RoundSummary, may_be_empty: Bool) {
   fn call_off() {
     if await dialog.confirm(
       "Call off the {round.year} round?",
-      detail: "This only works if nobody has entered.",
+      detail: calling_off_warning,
       accept: "Call it off",
+      is_destructive: true,
     ) {
       await Server.rounds.call_off(@decision.seen)
     }
@@ -74,8 +77,6 @@ view EndingButtons(round: RoundSummary, may_be_empty: Bool) {
 
   <div class="row">
     <button class="primary" on.click={await close()}>"Close now"</button>
-    if may_be_empty {
-      <button class="ghost" on.click={await call_off()}>"Call off"</button>
-    }
+    <button class="ghost" on.click={await call_off()}>"Call off"</button>
   </div>
 }
