@@ -44,4 +44,4 @@ Settle the first before collecting real pay.
 - "Hide my pay" takes a member's own pay and dot off the screens on that device, apart from the form for their entry. It lasts until they undo it, even if they sign out.
 - A chart shortens an amount, as in $68K, only where that doesn't round it.
 - If two organizers answer the same newcomer on the waiting list, the first answer stands.
-- Members are mailed when they're let in or enabled again, when a round opens and when its results are published. News of an opening is dropped if the round ends before it can be sent. No mail has a figure in it, or depends on who has entered.
+- Members are mailed when they're let in or enabled again, when a round opens, when it's called off and when its results are published. News of a call-off says that any entries were deleted, and that they must enter afresh if it's run again. News of an opening is dropped if the round ends before it can be sent. No mail has a figure in it, or depends on who has entered.

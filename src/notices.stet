@@ -11,7 +11,7 @@ import ./mail_settings { Mailer }
 import ./roles { Role }
 import ./state { database, Year }
 
-pub type News = let_in | round_opened(Int) | results_published(Int)
+pub type News = let_in | round_opened(Int) | results_published(Int) | round_called_off(Int)
 data Notice { member_id: Text, news: News }
 
 News is Json
@@ -64,7 +64,7 @@ fn is_still_true(news: News) -> Bool {
   match news {
     :round_opened(year) =>
       database.state().rounds.get(Year(year)) is some(round) and round.takes_entries(now)
-    :let_in | :results_published(_) => true
+    :let_in | :results_published(_) | :round_called_off(_) => true
   }
 }
 
@@ -76,6 +76,10 @@ fn compose(news: News, site_url: Href) -> (Text, Text) {
     :round_opened(year) => (
       "The {year} pay round is open",
       "Add your job type, experience and pay. No screen shows your entry to anyone else.\n\n{site_url}\n",
+    )
+    :round_called_off(year) => (
+      "The {year} pay round was called off",
+      "The round was called off, and any entries were deleted.\nIf it's run again, you must enter afresh.\n\n{site_url}\n",
     )
     :results_published(year) => {
       link: Href = "{site_url}/results?year={year}"

@@ -6,7 +6,7 @@ import ./job_types { add_job }
 import ./main { play }
 import ./people { id_of, invited, member, organizer }
 import ./results { editors, enter_all, peers }
-import ./rounds { close_round, start_round, summary_of }
+import ./rounds { call_off_round, close_round, start_round, summary_of }
 
 // Returns "" if they've been sent nothing.
 fn newest_mail(name: Str, since: Checkpoint) -> Text {
@@ -30,7 +30,7 @@ test "only current members hear when a round opens and when it's published" with
 
 table Meanwhile   | still_true: Str {
   nothing         | "in open"
-  called_off      | "in"
+  called_off      | "in off"
   closed          | "in results"
   deadline_passed | "in results"
   disabled        | ""
@@ -47,7 +47,7 @@ test "mail that was held up is sent only if it's still true" with scenarios {
     wait(10s)
     match meanwhile {
       :nothing => {}
-      :called_off => admin.send(Server.rounds.call_off(Seen.of(summary_of(2027))))
+      :called_off => call_off_round(2027)
       :closed => close_round(2027)
       :deadline_passed => wait(1h)
       :disabled => admin.send(Server.people.set_disabled(id, true))
@@ -64,6 +64,7 @@ test "mail that was held up is sent only if it's still true" with scenarios {
 fn topic(body: Str) -> Text {
   if body.contains("You can now add your pay") { return "in" }
   if body.contains("Add your job type") { return "open" }
+  if body.contains("The round was called off") { return "off" }
   if body.contains("The round has closed") { "results" } else { body }
 }
 
@@ -140,5 +141,47 @@ test "the mail is the same whether or not you've entered, and no pay is mailed o
 
     expect since.outgoing_calls("MAIL").size == 7
     for amount in ["71400", "71,400"] { expect since.places_reached(amount) == [] }
+  })
+}
+
+test "a call-off gets the same reply and mails every active member, however many have entered"
+    with scenarios {
+  count = each(0, 1, 12)
+  play(() => {
+    (admin, entrants, _, (_, leaver_id)) = (organizer(), peers(13), joined("mal"), invited("bo"))
+    admin.send(Server.people.set_disabled(leaver_id, true))
+    start_round(2027)
+    enter_all(entrants, 2027, add_job("Editor"), editors[..count])
+    wait(1m)
+    since = checkpoint()
+    reply = admin.post_call(Server.rounds.call_off(Seen.of(summary_of(2027))))
+    expect reply.status() == 200 and reply.body == "null"
+    for name in ["peer0", "peer12", "admin"] {
+      expect newest_mail(name, since).trim().lines() == [
+        "The round was called off, and any entries were deleted.",
+        "If it's run again, you must enter afresh.",
+        "",
+        "https://app.example",
+      ]
+    }
+
+    expect since.outgoing_calls("MAIL").size == 14
+  })
+}
+
+test "news of a call-off is sent even if the year has been opened again by then" with scenarios {
+  play(() => {
+    (_, since) = (member("ann"), checkpoint())
+    start_round(2027)
+    expect topic(newest_mail("ann", since)) == "open"
+    set_peer("smtp", :down)
+    call_off_round(2027)
+    start_round(2027)
+    wait(10s)
+    restored = checkpoint()
+    set_peer("smtp", :ok)
+    wait(30m)
+    sent = restored.outgoing_calls("MAIL ann@example.com")
+    expect sent.map(call => topic(call.body)).sorted() == ["off", "open"]
   })
 }

@@ -97,6 +97,7 @@ export mutation call_off(_: Staff, edit db: State, edit tx: Tx, seen: Seen<Round
   seen.check_unchanged(summarize(year, open_round(db, year, tx.now)))
   _ = db.entries.remove_range(:under(year))
   db.rounds.remove(year)
+  notices.tell_everyone(edit tx, :round_called_off(year))
 }
 
 // Refuses the call unless this round is still taking entries.
