@@ -2,6 +2,8 @@ import test_tabs { css }
 import server/scenarios
 import ./main { play }
 import ./people { member, organizer }
+import ./results { enter_all, five_juniors, peers }
+import ./rounds { call_off_round, start_round }
 
 // Returns the new job type's id.
 pub fn add_job(title: JobTitle) -> Text {
@@ -66,5 +68,26 @@ test "a member can't change the job types" with scenarios {
     expect ann.send(Server.job_types.add(chief)) fails e and e.kind is :forbidden
     expect ann.send(Server.job_types.reword(id, change)) fails e and e.kind is :forbidden
     expect ann.send(Server.job_types.set_retired(id, true)) fails e and e.kind is :forbidden
+  })
+}
+
+const titles_are_fixed =
+  "Titles are fixed while a round is open. You can retire this job type and add another."
+
+test "editors can't be made translators until their round is over" with scenarios, test_tabs {
+  count = each(0, 5)
+  play(() => {
+    editor = add_job("Editor")
+    start_round(2027)
+    enter_all(peers(count), 2027, editor, five_juniors[..count])
+    tab = organizer().open_tab("/organize/jobs")
+    tab.click("Edit Editor")
+    tab.type("New title", "Translator")
+    tab.click("Save")
+    expect tab.is_visible(titles_are_fixed)
+
+    call_off_round(2027)
+    tab.click("Save")
+    expect tab.texts(css("li strong")) == ["Translator"]
   })
 }
