@@ -1,8 +1,8 @@
 // The job types that members choose from. One is retired and never deleted, since refusing to
 // delete one that's in use would tell an organizer what someone has entered.
 import calls { Edit }
-import unicode
 import server/backend { Staff, Tx, User }
+import ../share/titles { as_read }
 import ./access
 import ./state { Job, JobNote, JobTitle, State }
 
@@ -49,16 +49,4 @@ fn check_title_is_free(db: State, id: Str, title: Str) {
       .any(((other_id, job)) => other_id != id and as_read(job.title) == wanted) {
     fail calls.invalid("There's already a job type with that title.", field: "title")
   }
-}
-
-// Leaves out a title's case, its spacing and any characters that aren't drawn.
-fn as_read(title: Str) -> Text {
-  var drawn = ""
-  for c in title.chars {
-    if not unicode.is_default_ignorable(c) {
-      drawn.push_char(if c.is_space() { ' ' } else { c })
-    }
-  }
-
-  unicode.name_key(drawn.words().list().join(" "))
 }

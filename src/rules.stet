@@ -1,5 +1,6 @@
 // The rules that every change has to follow. `State.rules` names each one, and enforces it.
 import server/saved_state { Tx }
+import ../share/titles
 import ./access
 import ./publishing
 import ./roles { Role }
@@ -17,6 +18,14 @@ pub fn organizer_lists_jobs(before: State, after: State, tx: Tx) -> Bool {
 
 pub fn jobs_are_kept(before: State, after: State) -> Bool {
   after.jobs.all_changes(before.jobs, (_, _, new_job) => new_job is not none)
+}
+
+// This lasts past the deadline, since the results take their titles when they're published.
+pub fn titles_are_fixed(before: State, after: State) -> Bool {
+  before.count_unpublished() == 0 or after.jobs.all_changes(before.jobs, (_, old_job, new_job) => {
+    (some(was), some(now)) = (old_job, new_job) else return true
+    titles.read_alike(was.title, now.title)
+  })
 }
 
 pub fn organizer_runs_rounds(before: State, after: State, tx: Tx) -> Bool {

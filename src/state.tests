@@ -66,6 +66,16 @@ test "a job type is never deleted" {
   expect not is_allowed("olga", db => db.jobs.remove("1"))
 }
 
+test "a title reads the same throughout a round" {
+  at = each(in_time, deadline)
+  expect is_allowed("olga", at, db => db.jobs.put("1", Job { title: " translator", note: "Books" }))
+  expect not is_allowed("olga", at, db => db.jobs.put("1", Job { title: "Editor" }))
+
+  var between_rounds = sample_state()
+  between_rounds.rounds.put(2027, published)
+  expect is_allowed_in(between_rounds, "olga", at, db => db.jobs.put("1", Job { title: "Editor" }))
+}
+
 test "only an organizer decides when a round is open" {
   extended = Round { closes_at: deadline + 1h }
   expect is_allowed("olga", db => db.rounds.put(2027, extended))
@@ -139,8 +149,10 @@ test "published results never change" {
   expect not is_allowed("olga", db => db.rounds.remove(2026))
   expect not is_allowed_in(nobody_has_entered(), "olga", db => db.rounds.remove(2026))
   invented = JobResult { ..too_few, title: "Interpreter" }
+  var between_rounds = sample_state()
+  between_rounds.rounds.put(2027, published)
   is_reworded = each(false, true)
-  expect not is_allowed("olga", db => {
+  expect not is_allowed_in(between_rounds, "olga", db => {
     if is_reworded { db.jobs.put("1", Job { title: invented.title }) }
     db.rounds.put(2026, Round { closes_at: Moment.epoch(), results: some([invented]) })
   })
