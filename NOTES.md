@@ -3,7 +3,6 @@
 ## Open questions
 Settle the first before collecting real pay.
 - **May organizers be trusted not to make false accounts?** Four accounts that agree on what to enter can learn a fifth person's pay to the nearest 1,000. Nine can learn their exact years too, since every band but the last ends at a year that someone entered. An organizer can invite that many addresses of their own, and members can't see who has been let in. For now the page promises them privacy without that caveat. It could warn them, or show them the list of members, or a second organizer could have to approve each.
-- **May a job type be reworded once people have chosen it?** For now it may, so that a slip can be mended. But if "Editor" becomes "Translator", the editors' entries are published as translators', and compared with earlier editors. Titles could be fixed while a round is open.
 
 ## Who may do what
 - **A visitor** can sign in, or ask to join.
@@ -26,6 +25,7 @@ Settle the first before collecting real pay.
 12. A round's results come from all of that round's entries, and from no others.
 13. Every entry names a job type that exists. No job type is ever deleted, and a round is deleted only by calling it off.
 14. Before the close, only the turnout depends on whether anyone else has entered, and nothing on what they entered. It shows every member the total of entries, rounded down to a multiple of five. Whoever watches it sees when each fifth entry arrives or is withdrawn. By adding and withdrawing their own, they can also tell when the total is one short of that.
+15. My pay is published under a title that reads as it did when I chose it.
 
 ## Other rules that a user would notice
 - Experience is in whole years from 0 to 60. Pay is a whole amount from 1,000 to 10,000,000.
@@ -33,7 +33,8 @@ Settle the first before collecting real pay.
 - The secret is what someone entered. Nothing names who has entered, but the turnout and each band's count are shown, and someone who knows who could have entered may tell from those.
 - The first band starts at 0 years and the last has no upper end, so neither shows the least or the most experience that anyone entered. Years that nobody entered belong to the next band up.
 - People with the same years of experience are always in the same band.
-- No two job types share a title, whatever its case, its extra spaces or its invisible characters. One can be reworded or retired, but not deleted.
+- No two job types share a title, whatever its case, its extra spaces or its invisible characters. One can be retired, but not deleted.
+- From a round's opening until it's published or called off, no title can be reworded. Its case, extra spaces and invisible characters can still change, but joining or splitting a word counts as rewording. Notes, adding, retiring and restoring are always free.
 - A round can be for any year from 2000 to next year, in any order, so last year's pay can be collected in January.
 - The first round sets the currency, and every later one uses it too. If it's called off and opened in another, pay that was typed for the old one has to be typed again.
 - A retired job type takes no new entries. Those that it already has in the open round still count, and can be changed.

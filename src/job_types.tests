@@ -3,7 +3,7 @@ import server/scenarios
 import ./main { play }
 import ./people { member, organizer }
 import ./results { enter_all, five_juniors, peers }
-import ./rounds { call_off_round, start_round }
+import ./rounds { call_off_round, close_round, start_round }
 
 // Returns the new job type's id.
 pub fn add_job(title: JobTitle) -> Text {
@@ -89,5 +89,44 @@ test "editors can't be made translators until their round is over" with scenario
     call_off_round(2027)
     tab.click("Save")
     expect tab.texts(css("li strong")) == ["Translator"]
+  })
+}
+
+fn reword_job(id: Str, was: JobTitle, title: JobTitle, note: JobNote = "") {
+  wording = Wording { title, note }
+  _ = organizer().send(Server.job_types.reword(id, Edit.of(Wording { title: was }, wording)))
+  expect organizer()
+    .send(Server.job_types.list())
+    .any(job => job.id == id and job.wording == wording)
+}
+
+test "a title is fixed until the close, even if it's new or retired" with scenarios {
+  play(() => {
+    start_round(2027)
+    id = add_job("Therapist")
+    organizer().send(Server.job_types.set_retired(id, each(false, true)))
+    for title in ["Translator", "Therapists", "Thera pist"] {
+      expect reword_job(id, "Therapist", title) fails e and e.message == titles_are_fixed
+    }
+
+    close_round(2027)
+    reword_job(id, "Therapist", "Translator")
+  })
+}
+
+test "during a round, a job type can be changed in any way that leaves its title reading the same"
+    with scenarios {
+  play(() => {
+    (editor, copy_editor) = (add_job("Editor"), add_job("Copy editor"))
+    start_round(2027)
+    reword_job(
+      copy_editor,
+      "Copy editor",
+      each("Copy Editor", " Copy  editor", "Copy edi\u{ad}tor"),
+    )
+    reword_job(editor, "Editor", "Editor", note: "Books and journals")
+    for is_retired in [true, false] {
+      organizer().send(Server.job_types.set_retired(editor, is_retired))
+    }
   })
 }
