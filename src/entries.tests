@@ -3,10 +3,10 @@ import tasks
 import test_tabs { BrowserTab, css }
 import server/scenarios { TestClient, anonymous, wait }
 import ./account { joined }
-import ./job_types { add_job }
+import ./job_types { add_job, reword_job }
 import ./main { play }
 import ./people { member, organizer }
-import ./rounds { close_round, start_round, summary_of }
+import ./rounds { call_off_round, close_round, start_round }
 
 fn saved_entry(client: TestClient) -> Entry? { client.send(Server.entries.current())?.entry }
 
@@ -119,8 +119,8 @@ test "a member who adds and withdraws can tell that the total is one short of fi
 
 // ## Through the page
 
-fn fill_in(tab: BrowserTab, years: Str = "4", amount: Str = "61250") {
-  tab.type("Job type", "Editor")
+fn fill_in(tab: BrowserTab, years: Str = "4", amount: Str = "61250", title: Str = "Editor") {
+  tab.type("Job type", title)
   tab.type("Years of experience", years)
   tab.type("Annual pay", amount)
 }
@@ -192,7 +192,7 @@ test "pay that was typed in dollars isn't taken for pounds" with scenarios, test
 
     tab.hide()
     wait(1s)
-    organizer().send(Server.rounds.call_off(Seen.of(summary_of(2027))))
+    call_off_round(2027)
     organizer().send(Server.rounds.open(2027, Clock.now() + 1h, :gbp))
     tab.show()
     wait(30s)
@@ -203,6 +203,37 @@ test "pay that was typed in dollars isn't taken for pounds" with scenarios, test
     fill_in(tab, amount: "48000")
     tab.click("Add my entry")
     expect tab.texts(css("dd")) == ["4 years", "£48,000"]
+  })
+}
+
+test "an editor isn't entered as a translator when the year is run again"
+    with scenarios, test_tabs {
+  play(() => {
+    (entry, ann, was_sent) = (set_up(), member("ann"), each(true, false))
+    tab = ann.open_tab("/")
+    fill_in(tab)
+    if was_sent {
+      tab.set_network(:late_request(3s))
+      tab.click("Add my entry")
+    }
+
+    tab.hide()
+    wait(1s)
+    call_off_round(2027)
+    reword_job(entry.job_id, "Editor", "Translator")
+    start_round(2027)
+    tab.show()
+    wait(30s)
+    expect saved_entry(ann) is none
+    expect tab.value("Job type") == "" and tab.value("Annual pay") == ""
+
+    tab.set_network(:ok)
+    fill_in(tab, title: "Translator")
+    tab.click("Add my entry")
+    tab.click("Change")
+    tab.type("Annual pay", "64000")
+    tab.click("Save")
+    expect saved_entry(ann) == Entry { ..entry, pay: 64_000 }
   })
 }
 

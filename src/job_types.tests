@@ -92,7 +92,7 @@ test "editors can't be made translators until their round is over" with scenario
   })
 }
 
-fn reword_job(id: Str, was: JobTitle, title: JobTitle, note: JobNote = "") {
+pub fn reword_job(id: Str, was: JobTitle, title: JobTitle, note: JobNote = "") {
   wording = Wording { title, note }
   _ = organizer().send(Server.job_types.reword(id, Edit.of(Wording { title: was }, wording)))
   expect organizer()
