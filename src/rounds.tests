@@ -127,6 +127,30 @@ test "a round that false accounts have spoiled is called off, and stays gone" wi
   })
 }
 
+// The second round has the first one's deadline, and Ann makes the same entry in it.
+test "what was meant for a round that's been called off neither enters nor ends the next"
+    with scenarios {
+  play(() => {
+    (admin, ann, bo) = (organizer(), member("ann"), member("bo"))
+    entry = Entry { job_id: add_job("Editor"), years: 3, pay: 61_250 }
+    start_round(2027)
+    first = summary_of(2027)
+    late_calls = [
+      bo.new_call(Server.entries.add(2027, :usd, entry)),
+      ann.new_call(Server.entries.change(2027, Edit.of(entry, Entry { ..entry, years: 4 }))),
+      admin.new_call(Server.rounds.close(Seen.of(first))),
+      admin.new_call(Server.rounds.call_off(Seen.of(first))),
+    ]
+
+    call_off_round(2027)
+    admin.send(Server.rounds.open(2027, first.closes_at, :usd))
+    enter_all([ann], 2027, entry.job_id, [(entry.years, entry.pay)])
+    before = stored_rows("rounds") + stored_rows("entries")
+    expect 400 <= late_calls[each(0..late_calls.size)].send().status() < 500
+    expect stored_rows("rounds") + stored_rows("entries") == before
+  })
+}
+
 test "at the very moment of its deadline, a round is published and not called off" with scenarios {
   play(() => {
     (admin, entrants, editor) = (organizer(), peers(5), add_job("Editor"))
