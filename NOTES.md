@@ -36,11 +36,12 @@ Settle the first before collecting real pay.
 - No two job types share a title, whatever its case, its extra spaces or its invisible characters. One can be retired, but not deleted.
 - From a round's opening until it's published or called off, no title can be reworded. Its case, extra spaces and invisible characters can still change, but joining or splitting a word counts as rewording. Notes, adding, retiring and restoring are always free.
 - A round can be for any year from 2000 to next year, in any order, so last year's pay can be collected in January.
-- The first round sets the currency, and every later one uses it too. If it's called off and opened in another, pay that was typed for the old one has to be typed again.
+- The first round sets the currency, and every later one uses it too. If it's called off, it can be opened in another.
 - A retired job type takes no new entries. Those that it already has in the open round still count, and can be changed.
 - The entry of a member who is later disabled still counts, since an organizer mustn't choose who is in a band.
 - A round closes and publishes itself at its deadline.
 - Any open round can be called off. Its entries are deleted, nothing is published, and its year is free. The confirmation and the reply are the same whether or not anyone had entered.
+- A year that's opened again starts empty, and so does its form. An entry, a change, a close or a call-off that was meant for the earlier round is refused.
 - Results keep each job type's title as it was when the round closed. An unpublished job type doesn't show how many entries it had, and isn't listed if it was retired.
 - "Hide my pay" takes a member's own pay and dot off the screens on that device, apart from the form for their entry. It lasts until they undo it, even if they sign out.
 - A chart shortens an amount, as in $68K, only where that doesn't round it.

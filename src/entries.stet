@@ -20,7 +20,13 @@ fn Entry.to_saved(self, owner: Str) -> Private<state.Entry> {
   Private(owner, state.Entry { job_id: @job_id, figures: Figures { years: @years, pay: @pay } })
 }
 
-pub data OpenRound { year: Year, closes_at: Moment, currency: Currency, entry: Entry? }
+pub data OpenRound {
+  year: Year,
+  closes_at: Moment,
+  currency: Currency,
+  call_offs: Int,
+  entry: Entry?,
+}
 
 // Returns none between rounds.
 export query current(user: User, db: State, now: Now) -> OpenRound? {
@@ -33,6 +39,7 @@ export query current(user: User, db: State, now: Now) -> OpenRound? {
     is_open(db, shown.year, now)
       and is_saved(db, user, shown.year, shown.entry)
       and shown.currency == db.currency
+      and shown.call_offs == db.call_offs
       and db.rounds.row(shown.year)?.closes_at == shown.closes_at
   }
 
@@ -42,6 +49,7 @@ export query current(user: User, db: State, now: Now) -> OpenRound? {
     year,
     closes_at: round.closes_at,
     currency: db.currency,
+    call_offs: db.call_offs,
     entry: member.own_entry(db, year).map(Entry.from_saved),
   }
 }
@@ -74,11 +82,13 @@ export mutation add(
   year: Year,
   currency: Currency,
   entry: Entry,
+  call_offs: Int = 0,
 ) {
   claim succeeds
     == (is_member(user)
       and is_open(old db, year, tx.now)
       and old db.currency == currency
+      and old db.call_offs == call_offs
       and old db.entries.row((year, user.id)) is none
       and old db.jobs.row(entry.job_id)?.is_retired == false)
   claim if succeeds { is_saved(db, user, year, entry) }
@@ -89,6 +99,7 @@ export mutation add(
     fail calls.invalid("This round is now in {db.currency.code}. Enter your pay in that.")
   }
 
+  check_is_same_round(db, call_offs)
   if db.entries.has((year, member.id)) {
     fail calls.invalid("You already have an entry in this round. You can change that one.")
   }
@@ -103,6 +114,7 @@ export mutation change(
   edit tx: Tx,
   year: Year,
   edited: Edit<Entry>,
+  call_offs: Int = 0,
 ) -> Entry {
   claim if succeeds { is_saved(db, user, year, result) }
   claim every seen: Entry {
@@ -112,6 +124,7 @@ export mutation change(
           and succeeds
             == (is_member(user)
               and is_open(old db, year, tx.now)
+              and old db.call_offs == call_offs
               and is_saved(old db, user, year, seen)
               and (typed.job_id == seen.job_id
                 or old db.jobs.row(typed.job_id)?.is_retired == false))
@@ -120,6 +133,7 @@ export mutation change(
   }
 
   saved = changeable_entry(user, db, year, tx.now)
+  check_is_same_round(db, call_offs)
   entry = edited.over(saved)
   if entry.job_id != saved.job_id { check_job_is_offered(db, entry.job_id) }
   db.entries.put((year, user.id), entry.to_saved(user.id))
@@ -142,6 +156,12 @@ fn changeable_entry(user: User, db: State, year: Year, now: Moment) -> Entry {
   _ = rounds.open_round(db, year, now)
   member.own_entry(db, year).map(Entry.from_saved)
     else fail calls.not_found("You have no entry in this round.")
+}
+
+fn check_is_same_round(db: State, call_offs: Int) {
+  if call_offs != db.call_offs {
+    fail calls.invalid("That round was called off. Enter afresh in the new one.")
+  }
 }
 
 fn check_job_is_offered(db: State, id: Str) {

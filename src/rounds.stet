@@ -7,7 +7,8 @@ import ./notices
 import ./publishing
 import ./state { Round, State, Year }
 
-pub data RoundSummary { key year: Year, closes_at: Moment, is_published: Bool }
+// `call_offs` keeps a late decision from ending a later round of the same year.
+pub data RoundSummary { key year: Year, closes_at: Moment, is_published: Bool, call_offs: Int }
 
 // The newest round comes first.
 pub data Schedule { currency: Currency, rounds: List<RoundSummary> }
@@ -15,7 +16,7 @@ pub data Schedule { currency: Currency, rounds: List<RoundSummary> }
 export query schedule(_: Staff, db: State) -> Schedule {
   Schedule {
     currency: db.currency,
-    rounds: db.rounds.all().reversed().map(row => summarize(row.key(), row.value())),
+    rounds: db.rounds.all().reversed().map(row => summarize(db, row.key(), row.value())),
   }
 }
 
@@ -67,7 +68,7 @@ export mutation close(_: Staff, edit db: State, edit tx: Tx, seen: Seen<RoundSum
   claim if succeeds { db.rounds.row(seen.value.year)?.results is not none }
 
   year = seen.value.year
-  seen.check_unchanged(summarize(year, open_round(db, year, tx.now)))
+  seen.check_unchanged(summarize(db, year, open_round(db, year, tx.now)))
   db.rounds.put(year, Round { closes_at: tx.now })
   publishing.publish(edit db, edit tx, year)
 }
@@ -94,9 +95,10 @@ export mutation call_off(_: Staff, edit db: State, edit tx: Tx, seen: Seen<Round
   }
 
   year = seen.value.year
-  seen.check_unchanged(summarize(year, open_round(db, year, tx.now)))
+  seen.check_unchanged(summarize(db, year, open_round(db, year, tx.now)))
   _ = db.entries.remove_range(:under(year))
   db.rounds.remove(year)
+  db.call_offs += 1
   notices.tell_everyone(edit tx, :round_called_off(year))
 }
 
@@ -110,8 +112,13 @@ pub fn open_round(db: State, year: Year, now: Moment) -> Round {
   round
 }
 
-fn summarize(year: Year, round: Round) -> RoundSummary {
-  RoundSummary { year, closes_at: round.closes_at, is_published: round.is_published() }
+fn summarize(db: State, year: Year, round: Round) -> RoundSummary {
+  RoundSummary {
+    year,
+    closes_at: round.closes_at,
+    is_published: round.is_published(),
+    call_offs: db.call_offs,
+  }
 }
 
 fn check_is_ahead(deadline: Moment, now: Moment) {
@@ -124,4 +131,5 @@ spec fn is_open_as_seen(db: State, seen: RoundSummary, now: Moment) -> Bool {
   db.rounds.row(seen.year) == Round { closes_at: seen.closes_at }
     and now < seen.closes_at
     and not seen.is_published
+    and seen.call_offs == db.call_offs
 }

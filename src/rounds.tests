@@ -2,6 +2,8 @@ import sim
 import tasks
 import test_tabs { css }
 import server/scenarios { kill, start, stored_rows, wait }
+import ../share/bands { Years }
+import ../share/pay { Pay }
 import ./entries { Entry }
 import ./job_types { add_job }
 import ./main { play }
@@ -95,6 +97,9 @@ test "a round isn't closed by someone who hasn't seen that it was extended" with
   })
 }
 
+// Whoever enters beside these four is the median.
+const false_figures: List<(Years, Pay)> = [(3, 1_000), (3, 1_000), (3, 10_000_000), (3, 10_000_000)]
+
 test "a round that false accounts have spoiled is called off, and stays gone" with scenarios {
   play(() => {
     (admin, ann, decoys, editor) = (organizer(), member("ann"), peers(4), add_job("Editor"))
@@ -107,7 +112,7 @@ test "a round that false accounts have spoiled is called off, and stays gone" wi
 
     start_round(2027)
     enter_all([ann], 2027, editor, [(3, 61_250)])
-    enter_all(decoys, 2027, editor, [(3, 1_000), (3, 1_000), (3, 10_000_000), (3, 10_000_000)])
+    enter_all(decoys, 2027, editor, false_figures)
     for i in 0..4 {
       admin.send(Server.people.set_disabled(id_of(admin, "peer{i}"), true))
     }
@@ -144,7 +149,7 @@ test "what was meant for a round that's been called off neither enters nor ends 
 
     call_off_round(2027)
     admin.send(Server.rounds.open(2027, first.closes_at, :usd))
-    enter_all([ann], 2027, entry.job_id, [(entry.years, entry.pay)])
+    enter_all([ann], 2027, entry.job_id, [(entry.years, entry.pay)], call_offs: 1)
     before = stored_rows("rounds") + stored_rows("entries")
     expect 400 <= late_calls[each(0..late_calls.size)].send().status() < 500
     expect stored_rows("rounds") + stored_rows("entries") == before
@@ -202,5 +207,51 @@ test "calling off a round goes the same way, however many have entered" with sce
     ]
     tab.click("Call it off")
     expect tab.is_visible("Open the round") and tab.is_visible("None yet.")
+  })
+}
+
+test "a year that's opened again starts empty, even for a tab that shows an old entry"
+    with scenarios, test_tabs {
+  play(() => {
+    (ann, others, editor) = (member("ann"), peers(5), add_job("Editor"))
+    start_round(2027)
+    enter_all([ann], 2027, editor, [(3, 61_250)])
+    enter_all(others, 2027, editor, false_figures)
+    stale = ann.open_tab("/")
+    stale.click("Change")
+    stale.type("Annual pay", "62000")
+    stale.set_network(:late_request(5s))
+    stale.click("Save")
+    call_off_round(2027)
+    start_round(2027)
+    wait(20s)
+    expect stale.has_text(css("body"), "You have no entry in this round.")
+
+    tab = ann.open_tab("/", browser: "phone")
+    expect tab.is_visible("Fewer than 5 entries so far") and tab.value("Annual pay") == ""
+    enter_all(others, 2027, editor, results.five_juniors, call_offs: 1)
+    close_round(2027)
+    tab.visit("/results/{editor}")
+    expect tab.texts(css("td")) == ["0+ years", "5", "$44,000"] and tab.count(css(".dot")) == 0
+  })
+}
+
+test "a confirmation that was left open doesn't call off the next round" with scenarios, test_tabs {
+  play(() => {
+    start_round(2027)
+    (tab, first) = (organizer().open_tab("/organize/rounds"), summary_of(2027))
+    tab.click("Call off")
+    tab.hide()
+    wait(1s)
+    call_off_round(2027)
+    organizer().send(Server.rounds.open(2027, first.closes_at, :usd))
+    tab.show()
+    wait(30s)
+    expect not tab.is_visible("Call it off")
+    expect summary_of(2027) == RoundSummary { ..first, call_offs: 1 }
+
+    tab.click("Call off")
+    tab.click("Call it off")
+    expect tab.is_visible("Open the round")
   })
 }

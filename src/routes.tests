@@ -14,13 +14,14 @@ import ./rounds { RoundSummary, start_round, summary_of }
 type Step = add | change | withdraw | retire | close | call_off | reopen | see_entry | see_results
 
 // Callers 0 and 1 are members, and caller 2 is the organizer.
-data Request { caller: Int, step: Step }
+data Request { caller: Int, step: Step, call_offs: Int = 0 }
 
 type Stage = open | closed | called_off
 
 data Model {
   earlier_entries: Int,
   stage: Stage = :open,
+  call_offs: Int = 0,
   is_retired: Bool = false,
   pay: List<Int> = [0, 0, 0],  // by caller, where 0 is no entry
 }
@@ -32,10 +33,12 @@ fn Model.entry_count(self) -> Int { @earlier_entries + @pay.count(amount => amou
 
 fn Model.allows(self, request: Request) -> Bool {
   own_pay = @pay[request.caller]
+  is_for_open_round = @stage is :open and request.call_offs == @call_offs
   match request.step {
-    :add => @stage is :open and own_pay == 0 and not @is_retired
-    :change | :withdraw => @stage is :open and own_pay == first_pay
-    :close | :call_off => @stage is :open
+    :add => is_for_open_round and own_pay == 0 and not @is_retired
+    :change => is_for_open_round and own_pay == first_pay
+    :withdraw => @stage is :open and own_pay == first_pay
+    :close | :call_off => is_for_open_round
     :reopen => @stage is :called_off
     :retire | :see_entry | :see_results => true
   }
@@ -50,7 +53,12 @@ fn Model.answer(edit self, request: Request) -> Text {
     :withdraw => @pay[caller] = 0
     :retire => @is_retired = true
     :close => @stage = :closed
-    :call_off => self = Model { earlier_entries: 0, stage: :called_off, is_retired: @is_retired }
+    :call_off => self = Model {
+      earlier_entries: 0,
+      stage: :called_off,
+      call_offs: @call_offs + 1,
+      is_retired: @is_retired,
+    }
     :reopen => @stage = :open
     :see_entry => return if @stage is :open { "mine is {@pay[caller]}" } else { "nothing" }
     :see_results => {
@@ -69,13 +77,15 @@ fn Association.answer(self, request: Request) -> Text {
   client = @clients[request.caller]
   entry = Entry { job_id: @job_id, years: 4, pay: first_pay }
   raise = Edit.of(entry, Entry { ..entry, pay: changed_pay })
+  call_offs = request.call_offs
+  seen = Seen.of(RoundSummary { ..@round, call_offs })
   match request.step {
-    :add => verdict(client.post_call(Server.entries.add(2027, :usd, entry)))
-    :change => verdict(client.post_call(Server.entries.change(2027, raise)))
+    :add => verdict(client.post_call(Server.entries.add(2027, :usd, entry, call_offs: call_offs)))
+    :change => verdict(client.post_call(Server.entries.change(2027, raise, call_offs: call_offs)))
     :withdraw => verdict(client.post_call(Server.entries.withdraw(2027, Seen.of(entry))))
     :retire => verdict(client.post_call(Server.job_types.set_retired(@job_id, true)))
-    :close => verdict(client.post_call(Server.rounds.close(Seen.of(@round))))
-    :call_off => verdict(client.post_call(Server.rounds.call_off(Seen.of(@round))))
+    :close => verdict(client.post_call(Server.rounds.close(seen)))
+    :call_off => verdict(client.post_call(Server.rounds.call_off(seen)))
     :reopen => verdict(client.post_call(Server.rounds.open(2027, @round.closes_at, :usd)))
     :see_entry => {
       round = client.send(Server.entries.current()) else return "nothing"
@@ -106,7 +116,7 @@ fn random_request(caller: Int) -> Request {
     [:add, :add, :change, :withdraw, :see_entry, :see_results]
   }
 
-  Request { caller, step: sim.one_of(steps) }
+  Request { caller, step: sim.one_of(steps), call_offs: sim.one_of([0, 0, 0, 1]) }
 }
 
 test "calls that overlap get the replies that they'd get one at a time" (_order: sim.Seed)

@@ -51,6 +51,11 @@ pub fn removed_rounds_leave_nothing(before: State, after: State) -> Bool {
   )
 }
 
+pub fn call_offs_are_counted(before: State, after: State) -> Bool {
+  if after.call_offs != before.call_offs { return after.call_offs > before.call_offs }
+  after.rounds.all_changes(before.rounds, (_, _, new_round) => new_round is not none)
+}
+
 pub fn currency_is_fixed(before: State, after: State) -> Bool {
   after.currency == before.currency or before.rounds.size() == 0
 }

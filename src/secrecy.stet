@@ -82,11 +82,12 @@ pub fn adding_an_entry(
   year: Year,
   currency: Currency,
   entry: Entry,
+  call_offs: Int,
 ) -> ProofOnly<Bool> fails nothing {
   claim result
 
   if trial.secret.user_id == user.id { return proof_only(true) }
-  trial.agrees((db, tx) => entries.add(user, edit db, edit tx, year, currency, entry))
+  trial.agrees((db, tx) => entries.add(user, edit db, edit tx, year, currency, entry, call_offs: call_offs))
 }
 
 pub fn changing_an_entry(
@@ -94,11 +95,12 @@ pub fn changing_an_entry(
   user: User,
   year: Year,
   edited: Edit<Entry>,
+  call_offs: Int,
 ) -> ProofOnly<Bool> fails nothing {
   claim result
 
   if trial.secret.user_id == user.id { return proof_only(true) }
-  trial.agrees((db, tx) => entries.change(user, edit db, edit tx, year, edited))
+  trial.agrees((db, tx) => entries.change(user, edit db, edit tx, year, edited, call_offs: call_offs))
 }
 
 pub fn withdrawing_an_entry(

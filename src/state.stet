@@ -67,6 +67,10 @@ pub type State {
   pub rounds: store.Table<Year, Round, store.InMemory, RoundIndexes> = store.Table(),
   pub currency: Currency = :usd,
 
+  // How many rounds have been called off. A year can then be run again with other titles, so a
+  // request says which round it's for by this count as well as by the year.
+  pub call_offs: Int = 0,
+
   // The key is the year and the user's id, so nobody has two entries in a round.
   pub entries: store.Table<(Year, Text), Private<Entry>> = store.Table(),
 }
@@ -122,7 +126,7 @@ pub State is saved_state.Stored {
   // nothing is saved. Each `proved require` shows that none of them can break it.
   fn rules(before: State, after: State, edit tx: saved_state.Tx) {
     // A new table won't compile until it's listed here, as a reminder to give it a rule.
-    State { names: _, jobs: _, rounds: _, currency: _, entries: _ } = after
+    State { names: _, jobs: _, rounds: _, currency: _, call_offs: _, entries: _ } = after
 
     tx.guard_rule(
       "only an organizer sets someone else's name",
@@ -159,6 +163,10 @@ pub State is saved_state.Stored {
       rules.removed_rounds_leave_nothing(before, after),
     )
     proved require kept_whole
+
+    kept_count =
+      tx.keeps_rule("every call-off is counted", rules.call_offs_are_counted(before, after))
+    proved require kept_count
 
     kept_currency =
       tx.keeps_rule("every round is in the same currency", rules.currency_is_fixed(before, after))

@@ -28,6 +28,11 @@ fn entry_of(owner: Str, years: Int = 4, job_id: Str = "1") -> Private<Entry> {
   Private(owner, Entry { job_id, figures: Figures { years, pay: 50_000 } })
 }
 
+fn remove_round(edit db: State, year: Year) {
+  db.rounds.remove(year)
+  db.call_offs += 1
+}
+
 table role_of(user_id: Str) -> Role {
   "olga"        => :organizer
   "ann" or "bo" => :member
@@ -80,18 +85,18 @@ test "only an organizer decides when a round is open" {
   extended = Round { closes_at: deadline + 1h }
   expect is_allowed("olga", db => db.rounds.put(2027, extended))
   expect not is_allowed(each("ann", ""), db => db.rounds.put(2027, extended))
-  expect not is_allowed("ann", db => db.rounds.remove(2027))
-  expect not is_allowed_in(nobody_has_entered(), "ann", db => db.rounds.remove(2027))
+  expect not is_allowed("ann", db => remove_round(edit db, 2027))
+  expect not is_allowed_in(nobody_has_entered(), "ann", db => remove_round(edit db, 2027))
 }
 
 test "a round that's called off takes all of its entries with it, and no others" {
-  expect is_allowed_in(nobody_has_entered(), "olga", db => db.rounds.remove(2027))
+  expect is_allowed_in(nobody_has_entered(), "olga", db => remove_round(edit db, 2027))
 
   var before = sample_state()
   before.entries.insert((2027, "bo"), entry_of("bo"))
   (takes_ann, takes_bo, takes_earlier) = (each(false, true), each(false, true), each(false, true))
   is_accepted = is_allowed_in(before, "olga", db => {
-    db.rounds.remove(2027)
+    remove_round(edit db, 2027)
     if takes_ann { db.entries.remove((2027, "ann")) }
     if takes_bo { db.entries.remove((2027, "bo")) }
     if takes_earlier { db.entries.remove((2026, "ann")) }
@@ -104,10 +109,15 @@ test "only an organizer calls off a round, and only before its deadline" {
   (name, at, year) = (each("olga", "ann", "bo", ""), each(in_time, deadline), each(2026, 2027))
   is_accepted = is_allowed(name, at, db => {
     db.entries.remove((year, "ann"))
-    db.rounds.remove(year)
+    remove_round(edit db, year)
   })
 
   expect is_accepted == (name == "olga" and at == in_time and year == 2027)
+}
+
+test "every call-off is counted" {
+  expect not is_allowed_in(nobody_has_entered(), "olga", db => db.rounds.remove(2027))
+  expect not is_allowed("olga", db => { db.call_offs -= 1 })
 }
 
 test "only one round is open at a time" {
@@ -146,8 +156,8 @@ test "a round's results come from its own entries" {
 }
 
 test "published results never change" {
-  expect not is_allowed("olga", db => db.rounds.remove(2026))
-  expect not is_allowed_in(nobody_has_entered(), "olga", db => db.rounds.remove(2026))
+  expect not is_allowed("olga", db => remove_round(edit db, 2026))
+  expect not is_allowed_in(nobody_has_entered(), "olga", db => remove_round(edit db, 2026))
   invented = JobResult { ..too_few, title: "Interpreter" }
   var between_rounds = sample_state()
   between_rounds.rounds.put(2027, published)

@@ -14,7 +14,7 @@ pub view EntryCard(round: OpenRound, jobs: List<JobType>) {
   } else if jobs.all(job => job.is_retired) {
     <p class="empty">"You can enter as soon as an organizer has listed the job types."</p>
   } else {
-    <NewEntryForm key={round.currency} round={round} jobs={jobs.filter(job => not job.is_retired)}/>
+    <NewEntryForm round={round} jobs={jobs.filter(job => not job.is_retired)}/>
   }
 }
 
@@ -26,7 +26,7 @@ view NewEntryForm(round: OpenRound, jobs: List<JobType>) {
     data-never-store=""
     edits={edit @draft}
     key={round.year}
-    on.submit={await Server.entries.add(round.year, round.currency, form)}
+    on.submit={await Server.entries.add(round.year, round.currency, form, call_offs: round.call_offs)}
   >
     <h2>"Add your pay to the pool"</h2>
     <EntryFields entry={edit @draft} jobs={jobs} currency_code={round.currency.code}/>
@@ -86,7 +86,7 @@ view EntryEditor(round: OpenRound, entry: Entry, jobs: List<JobType>, on.close) 
     edits={edit @draft}
     key={round.year}
     on.submit={
-      await Server.entries.change(round.year, form)
+      await Server.entries.change(round.year, form, call_offs: round.call_offs)
       on.close()
     }
   >

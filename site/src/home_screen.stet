@@ -28,7 +28,7 @@ view HomeScreen() at "/" in Shell {
   <div class="columns">
     <div class="wide stack">
       if @current is some(round) {
-        <EntryCard key={round.year} round={round} jobs={@jobs}/>
+        <EntryCard key={(round.year, round.call_offs)} round={round} jobs={@jobs}/>
       } else {
         <BetweenRounds is_organizer={@me.is_organizer}/>
       }

@@ -23,7 +23,7 @@ view RoundsScreen() at "/organize/rounds" in OrganizerLayout {
   <div class="columns">
     <div class="wide">
       if @schedule.rounds.first_where(it => not it.is_published) is some(round) {
-        <OpenRoundCard key={round.year} round={round} turnout={@turnout}/>
+        <OpenRoundCard key={(round.year, round.call_offs)} round={round} turnout={@turnout}/>
       } else {
         <NewRoundForm schedule={@schedule}/>
       }
