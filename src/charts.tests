@@ -5,10 +5,10 @@ import server/scenarios { TestClient }
 import ../share/bands { Years }
 import ../share/pay { Pay }
 import ./account { sign_in_by_form }
-import ./job_types { add_job }
+import ./job_types { add_job, reword_job }
 import ./main { play }
 import ./people { organizer }
-import ./results { editors, enter_all, peers }
+import ./results { editors, enter_all, five_juniors, peers }
 import ./rounds { close_round, start_round }
 
 data Association { members: List<TestClient>, editor: Text, translator: Text }
@@ -200,6 +200,32 @@ test "a contributor lays an earlier round over the latest, and then switches to 
     tab.type("Round", "2026")
     expect tab.is_visible("Editor pay in 2026") and tab.is_visible("$10,000 above the median")
     expect tab.count(css(".other")) == 0 and tab.value("Compare with") == ""
+  })
+}
+
+test "a comparison gives the other round's title, if that read differently"
+    with scenarios, test_tabs {
+  cases: List<(Text, Text, Text)> = [
+    ("Senior editor", "2026 (Editor)", "2027 (Senior editor)"),
+    ("Editor", "2026", "2027"),
+    (" editor", "2026", "2027"),
+  ]
+  (later_title, earlier_name, later_name) = cases[each(0..cases.size)]
+  play(() => {
+    (members, editor) = (peers(5), add_job("Editor"))
+    for year in 2026..=2027 {
+      if year == 2027 { reword_job(editor, "Editor", later_title) }
+      start_round(year)
+      enter_all(members, year, editor, five_juniors)
+      close_round(year)
+    }
+
+    for (year, against, name) in [(2027, 2026, earlier_name), (2026, 2027, later_name)] {
+      tab = members[0].open_tab("/results/{editor}?year={year}&against={against}")
+      expect tab.texts(css(".legend .other")) == ["Median in {name}", "You in {name}"]
+      expect tab.texts(css(".band-table h2")) == ["The bands in {year}", "The bands in {name}"]
+      tab.close()
+    }
   })
 }
 

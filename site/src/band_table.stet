@@ -10,7 +10,7 @@ data Line { band: Band }
 
 Line is fields.Fields
 
-pub view BandTable(round: JobRound, currency: Currency) {
+pub view BandTable(round: JobRound, name: Str, currency: Currency) {
   live columns = [
     data_table.column("experience", "Experience", width: 160, has_data: false),
     data_table.column("band.people", "People", sortable: false, width: 80),
@@ -24,8 +24,8 @@ pub view BandTable(round: JobRound, currency: Currency) {
   )
 
   <div class="stack band-table">
-    <h2>"The bands in {round.year}"</h2>
-    <data_table.Table table={@table} label="The bands in {round.year}" cards={false}>
+    <h2>"The bands in {name}"</h2>
+    <data_table.Table table={@table} label="The bands in {name}" cards={false}>
       view cell(line, field) {
         match field {
           "experience" => {

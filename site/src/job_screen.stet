@@ -62,8 +62,8 @@ view Published(round: JobRound, others: List<JobRound>, edit against: Int?, curr
       <BandChart round={round} compared={@compared} currency={currency}/>
     </div>
     <div class="columns">
-      <BandTable round={round} currency={currency}/>
-      if @compared is some(other) { <BandTable round={other} currency={currency}/> }
+      <BandTable round={round} name="{round.year}" currency={currency}/>
+      if @compared is some(other) { <BandTable round={other} name={other.name_beside(round)} currency={currency}/> }
     </div>
   </div>
 }
@@ -85,8 +85,8 @@ view Legend(round: JobRound, compared: JobRound?) {
     <li class="median-key">"Rounded median, from {round.people()} people"</li>
     if round.own is not none { <li class="own-key">"You (nobody else sees this)"</li> }
     if compared is some(other) {
-      <li class="median-key other">"Median in {other.year}"</li>
-      if other.own is not none { <li class="own-key other">"You in {other.year}"</li> }
+      <li class="median-key other">"Median in {other.name_beside(round)}"</li>
+      if other.own is not none { <li class="own-key other">"You in {other.name_beside(round)}"</li> }
     }
   </ul>
 }
