@@ -1,6 +1,6 @@
 import sim
 import tasks
-import test_tabs { BrowserTab, css }
+import test_tabs { BrowserTab, css, open_tab }
 import server/scenarios { TestClient, anonymous, wait }
 import ./account { joined }
 import ./job_types { add_job, reword_job }
@@ -141,6 +141,16 @@ test "a member adds, changes and withdraws their entry" with scenarios, test_tab
     tab.click("Withdraw")
     tab.click("Withdraw it")
     expect tab.is_visible("Add my entry") and tab.value("Annual pay") == ""
+  })
+}
+
+test "a visitor, and a member who is about to enter, are told the limit of their privacy"
+    with scenarios, test_tabs {
+  warning = "Your privacy also depends on the others being real colleagues. People who agree on what to enter, or an organizer with false accounts, could work out your rounded pay and your years of experience from the results."
+  play(() => {
+    expect open_tab("/").is_visible(warning)
+    (_, tab) = (set_up(), member("ann").open_tab("/"))
+    expect tab.texts(css("form p, form button")) == [warning, "Add my entry"]
   })
 }
 
