@@ -1,8 +1,7 @@
 # Notes
 
 ## Open questions
-Settle the first before collecting real pay.
-- **May organizers be trusted not to make false accounts?** Four accounts that agree on what to enter can learn a fifth person's pay to the nearest 1,000. Nine can learn their exact years too, since every band but the last ends at a year that someone entered. An organizer can invite that many addresses of their own, and members can't see who has been let in. For now the page promises them privacy without that caveat. It could warn them, or show them the list of members, or a second organizer could have to approve each.
+None.
 
 ## Who may do what
 - **A visitor** can sign in, or ask to join.
@@ -30,6 +29,7 @@ Settle the first before collecting real pay.
 ## Other rules that a user would notice
 - Experience is in whole years from 0 to 60. Pay is a whole amount from 1,000 to 10,000,000.
 - The median of an even number of people is halfway between the middle two. It's rounded once, to the nearest 1,000, and a tie goes up. The median of an odd number is one person's pay, so a round salary isn't blurred, though nothing says whose it is.
+- Organizers are trusted, since the app can't tell false accounts from real ones. Four accounts that agree on what to enter can learn a fifth person's rounded pay, and nine can learn their exact years too. The welcome page and the form that adds an entry warn of that.
 - The secret is what someone entered. Nothing names who has entered, but the turnout and each band's count are shown, and someone who knows who could have entered may tell from those.
 - The first band starts at 0 years and the last has no upper end, so neither shows the least or the most experience that anyone entered. Years that nobody entered belong to the next band up.
 - People with the same years of experience are always in the same band.

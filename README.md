@@ -2,6 +2,8 @@
 
 Members of a professional association pool their pay once a year. When a round closes, neighboring years of experience are merged until each band has five people, and each band's rounded median is charted. Contributors see their own pay as a private dot, lay one round over another, and follow their pay from year to year. [NOTES.md](NOTES.md) has the rules, and what they can't protect against.
 
+**Your privacy also depends on the others being real colleagues.** People who agree on what to enter, or an organizer with false accounts, could work out your rounded pay and your years of experience from the results. The app can't tell false accounts from real ones, so organizers are trusted. One who finds that a round has been spoiled can call it off, which deletes its entries.
+
 ## Starting it
     ADMIN_EMAIL=you@example.com ADMIN_PASSWORD=a-long-password stet run --watch
 

@@ -138,7 +138,7 @@ test "a disabled member's entry still counts" with scenarios {
   })
 }
 
-// The brief's rules allow this, and NOTES.md asks the owner about it.
+// The brief's rules allow this, and the page warns members of it.
 test "eight false accounts show one member's years and rounded pay, even once they're disabled"
     with scenarios {
   play(() => {

@@ -6,6 +6,7 @@ import widgets/dialog
 import ../../src/entries { Entry, OpenRound }
 import ../../src/job_types { JobType }
 import ./discretion
+import ./privacy_warning { PrivacyWarning }
 import ./wording
 
 pub view EntryCard(round: OpenRound, jobs: List<JobType>) {
@@ -30,6 +31,7 @@ view NewEntryForm(round: OpenRound, jobs: List<JobType>) {
   >
     <h2>"Add your pay to the pool"</h2>
     <EntryFields entry={edit @draft} jobs={jobs} currency_code={round.currency.code}/>
+    <PrivacyWarning/>
     <footer><button class="primary">"Add my entry"</button></footer>
   </form>
 }

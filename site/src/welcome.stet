@@ -1,6 +1,7 @@
 // What people see before they're members.
 import icons { Icon }
 import ./explainer { Explainer }
+import ./privacy_warning { PrivacyWarning }
 import ./sign_in { SignInForm }
 
 pub view Welcome() {
@@ -11,6 +12,7 @@ pub view Welcome() {
       <p class="lead">
         "Once a year, members pool their pay. No screen shows your entry to anyone else, not even the organizer, and every published figure stands for at least five people."
       </p>
+      <PrivacyWarning/>
     </div>
     <SignInForm/>
     <Explainer/>
