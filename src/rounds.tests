@@ -255,3 +255,12 @@ test "a confirmation that was left open doesn't call off the next round" with sc
     expect tab.is_visible("Open the round")
   })
 }
+
+test "the button that moves the deadline lines up with its field" with scenarios, test_tabs {
+  play(() => {
+    start_round(2027)
+    tab = organizer().open_tab("/organize/rounds")
+    (field, button) = (tab.bounding_box(css("form input")), tab.bounding_box("Move the deadline"))
+    expect (field.y - button.y).abs() < 1.0
+  })
+}
