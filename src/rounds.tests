@@ -260,7 +260,19 @@ test "the button that moves the deadline lines up with its field" with scenarios
   play(() => {
     start_round(2027)
     tab = organizer().open_tab("/organize/rounds")
-    (field, button) = (tab.bounding_box(css("form input")), tab.bounding_box("Move the deadline"))
-    expect (field.y - button.y).abs() < 1.0
+
+    // The first is accepted, the second gets the field's message, and the third gets the form's.
+    for typed in ["2027-04-15T18:00", "", "2027-02-28T18:00"] {
+      tab.type("New deadline", typed)
+      tab.press_in("New deadline", "enter")
+      for width in [1280, 700, 390] {
+        tab.resize(width, 800)
+        (field, button) =
+          (tab.bounding_box(css("form input")), tab.bounding_box("Move the deadline"))
+        is_level = (field.y - button.y).abs() < 1.0 and (field.height - button.height).abs() < 1.0
+        is_under = button.x == field.x and button.y >= field.y + field.height
+        expect is_level or (width == 390 and is_under)
+      }
+    }
   })
 }
