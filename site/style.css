@@ -11,7 +11,9 @@
 .eyebrow { color: var(--primary-text); font-size: .8rem; font-weight: 600; letter-spacing: .08em; text-transform: uppercase }
 .lead { color: var(--muted-foreground); font-size: 1.1rem; max-width: 42rem }
 .columns { align-items: start; gap: 2.25rem; --column-width: 20rem }
-.deadline-form { align-items: end }
+.deadline-form > label { min-width: 14rem }
+.deadline-form > button { align-self: end }
+.deadline-form > .field-error { order: 1; flex-basis: 100% }
 td .badge { margin-inline-start: .4rem }
 .roomy { gap: 1.75rem }
 .inline-field { display: flex; align-items: center; gap: .6rem; white-space: nowrap }

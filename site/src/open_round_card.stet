@@ -5,7 +5,6 @@ import locale
 import widgets/dialog
 import widgets/toasts
 import ../../src/rounds { RoundSummary }
-import ./layout { Field }
 import ./wording
 
 pub view OpenRoundCard(round: RoundSummary, turnout: Int) {
@@ -41,7 +40,7 @@ view DeadlineForm(round: RoundSummary) {
       toasts.show("The deadline has been moved.", kind: :success)
     }
   >
-    <Field label="New deadline" type="datetime-local" value={edit @draft} required/>
+    <label>"New deadline" <input type="datetime-local" value={edit @draft} required/></label>
     <button>"Move the deadline"</button>
   </form>
 }
