@@ -166,6 +166,19 @@ test "a mistake is explained, and what's typed isn't kept on the device" with sc
   })
 }
 
+test "pay with a currency sign is refused, and the form says to leave that out"
+    with scenarios, test_tabs {
+  play(() => {
+    (_, ann) = (set_up(), member("ann"))
+    tab = ann.open_tab("/")
+    fill_in(tab, amount: "$65,000")
+    tab.click("Add my entry")
+    expect tab.texts(css(".field-error"))
+      == ["Enter a whole number, and leave out the currency sign."]
+    expect saved_entry(ann) is none
+  })
+}
+
 test "an entry goes through whatever the network does" with scenarios, test_tabs {
   play(() => {
     (_, tab) = (set_up(), member("ann").open_tab("/"))
