@@ -171,11 +171,29 @@ test "pay with a currency sign is refused, and the form says to leave that out"
   play(() => {
     (_, ann) = (set_up(), member("ann"))
     tab = ann.open_tab("/")
-    fill_in(tab, amount: "$65,000")
-    tab.click("Add my entry")
-    expect tab.texts(css(".field-error"))
-      == ["Enter a whole number, and leave out the currency sign."]
-    expect saved_entry(ann) is none
+    fill_in(tab)
+    for (button, amount) in [("Add my entry", "65,000"), ("Save", "66,000")] {
+      saved = saved_entry(ann)
+      signs: List<Text> = ["$", "€", "£", "CA$", "Fr. ", "chf"]
+      for sign in signs + Currency.all.map(it => " {it.code} ") {
+        for typed in ["{sign}{amount}", "{amount}{sign}"] {
+          tab.type("Annual pay", typed)
+          tab.click(button)
+          expect tab.texts(css(".field-error"))
+            == ["Enter a whole number, and leave out the currency sign."]
+        }
+      }
+
+      tab.type("Annual pay", "{amount}.50")
+      tab.click(button)
+      expect tab.texts(css(".field-error")) == ["Enter a whole number."]
+      expect saved_entry(ann) == saved
+
+      tab.type("Annual pay", amount)
+      tab.click(button)
+      expect tab.texts(css("dd")) == ["4 years", "${amount}"]
+      tab.click("Change")
+    }
   })
 }
 
