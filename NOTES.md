@@ -27,7 +27,7 @@ None.
 15. My pay is published under a title that reads as it did when I chose it.
 
 ## Other rules that a user would notice
-- Experience is in whole years from 0 to 60. Pay is a whole amount from 1,000 to 10,000,000.
+- Experience is in whole years from 0 to 60. Pay is a whole amount from 1,000 to 10,000,000. If it's typed with a currency's sign or code, the form refuses it and says to leave that out.
 - The median of an even number of people is halfway between the middle two. It's rounded once, to the nearest 1,000, and a tie goes up. The median of an odd number is one person's pay, so a round salary isn't blurred, though nothing says whose it is.
 - Organizers are trusted, since the app can't tell false accounts from real ones. Four accounts that agree on what to enter can learn a fifth person's rounded pay, and nine can learn their exact years too. The welcome page and the form that adds an entry warn of that.
 - The secret is what someone entered. Nothing names who has entered, but the turnout and each band's count are shown, and someone who knows who could have entered may tell from those.

@@ -8,3 +8,10 @@ pub table Currency | code: Str | label: Str {
   aud              | "AUD"     | "Australian dollars"
   nzd              | "NZD"     | "New Zealand dollars"
 }
+
+// Whether an amount was typed with the sign or the code of any of them.
+pub fn is_marked_in(amount: Str) -> Bool {
+  typed = amount.upper_ascii()
+  ["$", "€", "£", "FR"].any(sign => typed.contains(sign))
+    or Currency.all.any(currency => typed.contains(currency.code))
+}

@@ -3,6 +3,7 @@
 import calls
 import editing { Draft }
 import widgets/dialog
+import ../../share/currency
 import ../../src/entries { Entry, OpenRound }
 import ../../src/job_types { JobType }
 import ./discretion
@@ -126,6 +127,7 @@ view EntryFields(edit entry: Draft<Entry>, jobs: List<JobType>, currency_code: S
       label="Annual pay"
       hint="In {currency_code}, before tax, as if full time"
       value={edit @entry.pay}
+      form-problem={if currency.is_marked_in(@entry.pay.text()) { "Enter a whole number, and leave out the currency sign." }}
     />
   </div>
 }
