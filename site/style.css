@@ -39,7 +39,7 @@ form:has(> .fields) { max-width: none }
 
 /* Charts */
 .chart { padding: .75rem .5rem 0 3.4rem; direction: ltr; container-type: inline-size }
-@container (width < 50rem) { .cramped { display: none } }
+@container (width < 50rem) { .cramped text { display: none } }
 .chart svg { display: block; width: 100%; height: clamp(15rem, 38vw, 21rem); overflow: visible }
 .chart text { text-anchor: middle; pointer-events: none }
 .chart .tick { fill: var(--muted-foreground); font-size: .8rem }

@@ -1,0 +1,55 @@
+// These scenes measure a chart's labels in a real browser.
+import test_tabs { BoundingBox, BrowserTab, css }
+import server/scenarios { TestClient }
+import ../share/bands { Years }
+import ../share/pay { Pay }
+import ./job_types { add_job }
+import ./main { play }
+import ./people { member }
+import ./results { enter_all, peers }
+import ./rounds { close_round, start_round }
+
+// Returns the members who entered these figures, and the address of their chart.
+fn publish(figures: [(Years, Pay)]) -> (List<TestClient>, Text) {
+  (members, editor) = (peers(figures.size), add_job("Editor"))
+  start_round(2027)
+  enter_all(members, 2027, editor, figures)
+  close_round(2027)
+  (members, "/results/{editor}")
+}
+
+// Returns the median and the years of each band whose label shows.
+fn band_labels(tab: BrowserTab) -> List<Text> {
+  (medians, years) = (tab.texts(css(".median")), tab.texts(css(".median + text")))
+  List.filled_by(medians.size, i => "{medians[i]} {years[i]}")
+}
+
+fn are_apart(boxes: [BoundingBox]) -> Bool {
+  boxes.all(box => boxes.count(other => other.overlaps(box)) == 1)
+}
+
+fn drawing(tab: BrowserTab) -> (List<Text>, List<BoundingBox>) {
+  (tab.texts(css(".chart text")), tab.bounding_boxes(css(".chart, .chart *")))
+}
+
+test "on a phone, a member's band is labeled, and isn't marked once they hide their pay"
+    with scenarios, test_tabs {
+  set_time_limit(2m)
+  var figures: List<(Years, Pay)> = [(7, 66_500)]
+  for (years, amount) in [
+    (4, 48_000), (8, 64_000), (13, 71_000), (17, 79_000), (21, 86_000), (25, 95_000),
+  ] {
+    figures.grow_by(5, (Years(years), Pay(amount)))
+  }
+
+  play(() => {
+    (members, address) = publish(figures)
+    (tab, outsider) = (members[0].open_tab(address), member("bo").open_tab(address))
+    for phone in [tab, outsider] { phone.resize(390, 800) }
+    expect tab.count(css(".band")) == 6 and band_labels(tab).has("$64K 5–8")
+    expect are_apart(tab.bounding_boxes(css(".chart text")))
+
+    tab.click("Hide my pay")
+    expect drawing(tab) == drawing(outsider) and tab.count(css(".own, .dot")) == 0
+  })
+}
