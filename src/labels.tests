@@ -53,3 +53,40 @@ test "on a phone, a member's band is labeled, and isn't marked once they hide th
     expect drawing(tab) == drawing(outsider) and tab.count(css(".own, .dot")) == 0
   })
 }
+
+// The bands of one year have the longest labels, and are at each end and between two wide bands.
+// The middle band's dot is at the foot of the chart, and those at the ends are near its top.
+const awkward: List<(Years, Pay, Text)> = [
+  (0, 9_999_000, "$9,999,000 0"),
+  (29, 1_000, "$1K 1–29"),
+  (30, 1_049_000, "$1,049,000 30"),
+  (59, 60_000, "$60K 31–59"),
+  (60, 9_999_000, "$9,999,000 60+"),
+]
+
+test "whatever its size and place, a member's band has a label that nothing covers or cuts off"
+    with scenarios, test_tabs {
+  set_time_limit(2m)
+  play(() => {
+    (members, address) =
+      publish(awkward.flat_map(((years, amount, _)) => List.filled(5, (years, amount))))
+    for i, (_, _, label) in awkward {
+      tab = members[5 * i].open_tab(address)
+      for width in [320, 390, 1280] {
+        tab.resize(width, 800)
+        expect band_labels(tab).has(label)
+        expect are_apart(tab.bounding_boxes(css(".chart text")))
+
+        at = band_labels(tab).find(label) else panic("it was just there")
+        (card, dot) = (tab.bounding_box(css(".card:has(.chart)")), tab.bounding_box(css(".dot")))
+        for part in [".median", ".median + text"] {
+          box = tab.bounding_boxes(css(part))[at]
+          expect card.x <= box.x and box.x + box.width <= card.x + card.width
+          expect are_apart([box, dot, tab.bounding_box(css(".legend"))])
+        }
+      }
+
+      tab.close()
+    }
+  })
+}
