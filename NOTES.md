@@ -45,6 +45,7 @@ None.
 - Results keep each job type's title as it was when the round closed. An unpublished job type doesn't show how many entries it had, and isn't listed if it was retired.
 - A comparison gives the other round's title beside its year, in the legend and above its table, unless the two differ only in case, extra spaces or invisible characters.
 - "Hide my pay" takes a member's own pay and dot off the screens on that device, apart from the form for their entry. It lasts until they undo it, even if they sign out.
+- A member's own band always has its median and years on a job type's chart, above its bar. Another band that's too narrow leaves those to its tooltip and the table. With "Hide my pay" on, the chart is the one that a member who didn't enter sees.
 - A chart shortens an amount, as in $68K, only where that doesn't round it.
 - If two organizers answer the same newcomer on the waiting list, the first answer stands.
 - Members are mailed when they're let in or enabled again, when a round opens, when it's called off and when its results are published. News of a call-off says that any entries were deleted, and that they must enter afresh if it's run again. News of an opening is dropped if the round ends before it can be sent. No mail has a figure in it, or depends on who has entered.

@@ -45,6 +45,9 @@ form:has(> .fields) { max-width: none }
 .chart .tick { fill: var(--muted-foreground); font-size: .8rem }
 .chart .tick.pay { text-anchor: end }
 .chart .median { fill: var(--primary-text); font-size: .85rem; font-weight: 600 }
+.chart:has(.own-label) { padding-top: 3rem }
+.own-label.at-end text { text-anchor: end }
+.own-label line { stroke: var(--primary-text); stroke-dasharray: 2 3 }
 .axis-title { margin-top: 1.75rem; color: var(--muted-foreground); font-size: .8rem; text-align: center; max-width: none }
 .grid-line { stroke: var(--border) }
 .band rect { fill: var(--primary-text); fill-opacity: .13; stroke: var(--card); stroke-width: 2 }

@@ -50,7 +50,7 @@ test "on a phone, a member's band is labeled, and isn't marked once they hide th
     expect are_apart(tab.bounding_boxes(css(".chart text")))
 
     tab.click("Hide my pay")
-    expect drawing(tab) == drawing(outsider) and tab.count(css(".own, .dot")) == 0
+    expect drawing(tab) == drawing(outsider) and tab.count(css(".own, .own-label, .dot")) == 0
   })
 }
 

@@ -21,7 +21,11 @@ pub view BandChart(round: JobRound, compared: JobRound? = none, currency: Curren
           scale={@scale}
           data-tip={wording.band_summary(band, currency)}
         />
-        <BandLabel band={band} scale={@scale} currency={currency}/>
+        if round.own_band() == band {
+          <OwnLabel band={band} scale={@scale} currency={currency}/>
+        } else {
+          <BandLabel band={band} scale={@scale} currency={currency}/>
+        }
       }
       if compared is some(other) {
         <Outline round={other} scale={@scale} currency={currency}/>
@@ -98,6 +102,17 @@ view BandLabel(band: Band, scale: Scale, currency: Currency) {
       <text class="tick" x="{center}%" y="100%" dy="-10">{wording.year_range(band)}</text>
     </g>
   }
+}
+
+// This goes above the chart, where there's room however narrow the band is, and no dot can cover it.
+view OwnLabel(band: Band, scale: Scale, currency: Currency) {
+  center = (scale.left(band) + scale.right(band)) / 2.0
+
+  <g class="own-label" class.at-end={center > 85.0}>
+    <line x1="{center}%" x2="{center}%" y1="-8" y2="{scale.pay.y(band.median)}%"/>
+    <text class="median" x="{center}%" y="-30">{wording.short_money(band.median, currency)}</text>
+    <text class="tick" x="{center}%" y="-14">{wording.year_range(band)}</text>
+  </g>
 }
 
 view Dot(figures: Figures, scale: Scale, ...circle) {
