@@ -62,7 +62,7 @@ form:has(> .fields) { max-width: none }
 
 .legend { display: flex; flex-wrap: wrap; gap: .4rem 1.5rem; margin: 0; padding: 0; color: var(--muted-foreground); font-size: .85rem }
 .legend li { display: flex; align-items: center; gap: .4rem }
-.legend li::before { content: "" }
+.legend li::before { content: ""; flex: none }
 .median-key::before { width: 1.25rem; border-top: 3px solid var(--primary-text) }
 .own-key::before { width: .75rem; height: .75rem; border-radius: 50%; background: var(--own) }
 .median-key.other::before { border-top: 2px dashed var(--muted-foreground) }
