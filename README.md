@@ -16,11 +16,12 @@ That needs Node 22.15 or later. Open http://127.0.0.1:8081 and sign in with thos
 - **Every change to the saved data** (src/rules.stet). This doesn't cover rows that an earlier release saved.
   - Only a member can make an entry, only they can change it, and only while its round is open. It can only be given a job type that exists and isn't retired.
   - A round has no results until it's frozen, and never reopens, and its results never change. At most one round is open, and all use the same currency.
-  - No job type is deleted, and nor is a round that has entries.
-  - Only an organizer changes job types, or opens a round or changes when it ends.
-- **What's accepted** (src/entries.stet, src/rounds.stet). Adding, changing or withdrawing an entry, and closing or calling off a round, succeed just when they should. An entry is saved as it was sent, and only in the currency that it was sent in.
+  - The one way to lose an entry to someone else is a call-off, which removes a round that's still open together with all of its entries.
+  - No job type is deleted. From a round's opening until it's published or called off, every title reads the same. Which titles read the same is only tested.
+  - Only an organizer changes job types, opens a round, changes when it ends or calls it off.
+- **What's accepted** (src/entries.stet, src/rounds.stet). Adding, changing or withdrawing an entry, and closing or calling off a round, succeed just when they should. An entry is saved as it was sent, and only in the currency that it was sent in. A call-off touches no other round. After it, a request that was made for that round can't add or change an entry in a later one, or end it.
 - **What a member is sent** (src/results.stet, src/entries.stet). The archive has every published round and no other, each with its saved bands and the member's own entry for that year. The open round comes with its deadline, its currency and their entry in it, and its turnout is its total, rounded down to a multiple of five. A newcomer gets none of these.
-- **Secrecy** (src/secrecy.stet). No reply or refusal depends on what someone else has entered, and no write saves a row that does, apart from a closed round's results. Only those results, the turnout and calling off a round depend on whether they've entered, and calling off tells only whether anyone has.
+- **Secrecy** (src/secrecy.stet). No reply or refusal depends on what someone else has entered, and no write saves a row that does, apart from a closed round's results. Only those results and the turnout depend on whether they've entered.
   - This covers the six queries and fifteen mutations that are handed the saved data. A new one has to be added by hand, and src/secrecy.tests fails until it's listed.
   - It leaves out listing, counting and inviting people, joining, signing in and passwords. It doesn't compare mail, accounts or how long a reply takes.
   - The compiler checks that only two functions can look inside an entry: one gives you your own, and the other builds a round's results, for a close. Other code can still count entries or test an exact guess, which is what the proofs rule out.
@@ -35,11 +36,11 @@ The store checks the rules above again at every change. Two more are only checke
 - That the other valid requests are accepted, such as opening a round or adding a job type.
 - That visitors get nothing, that the routes which the proof of secrecy leaves out give no entry away, and that mail doesn't depend on who has entered.
 - Races. Four are each run in about 200 orders, and random calls that overlap are compared with a plain model (src/routes.tests).
-- That titles which differ only in their spacing or in invisible characters are refused.
+- That titles read the same if they differ only in case, spacing or invisible characters. Two job types can't have such a pair, and a change from one to the other is accepted during a round.
 - Stale screens, lost replies, crashes, accounts and mail.
-- What the page draws and says, including turning years and pay into positions. A dot is tried at every year from 0 to 60 against every edge that a band can have, and at the least and the most pay. Each screen that shows your band is read back at the edges of four bands. The label of every possible median is read back in American English.
+- What the page draws and says, including turning years and pay into positions. A dot is tried at every year from 0 to 60 against every edge that a band can have, and at the least and the most pay. Each screen that shows your band is read back at the edges of four bands. The label of every possible median is read back in American English. Your own band's label is measured at widths of 320, 390 and 1,280 pixels, for the narrowest bands and the longest dollar amounts.
 
-Entries aren't encrypted, so whoever can read the server's files or backups can read them. Its log shows who entered, and when.
+Entries aren't encrypted, so whoever can read the server's files or backups can read them. Its log shows who entered, and when. An entry that's withdrawn or called off leaves the app at once, but can stay in those files for a while (`stet doc STORE.erasing`), and stays in earlier backups.
 
 ## The code
 Start at src/state.stet, which has the data, and src/access.stet, which says who sees what. The other files in src/ export what the screens in site/src/ call. Both sides use share/.
