@@ -46,6 +46,7 @@ test "only organizers can tell what a member's email address is" with scenarios 
 
 test "nobody can tell what Ann entered, not even an organizer" with scenarios {
   set_time_limit(5m)
+  calls_off = each(false, true)
   two_worlds.run(play_with_open_round, worlds => {
     (ann, outsiders) = (invited("ann").0, [invited("bo").0, anonymous(), signed_in("admin")])
     junior = entries.Entry { job_id: add_job("Editor"), years: 4, pay: 61_250 }
@@ -56,7 +57,8 @@ test "nobody can tell what Ann entered, not even an organizer" with scenarios {
       () => ann.post_call(Server.entries.add(2027, :usd, junior)),
       () => ann.post_call(Server.entries.add(2027, :usd, senior)),
     )
-    probe(outsiders, junior)
+    _ = ann.send(Server.entries.current())
+    probe(outsiders, junior, calls_off: calls_off)
   })
 }
 
@@ -101,6 +103,7 @@ test "nothing shows that Ann was the first to enter, not even a call-off" with s
 // Closing the round is left out, since that's meant to publish the five.
 test "until the close, nothing shows that Ann is her job type's fifth" with scenarios {
   set_time_limit(5m)
+  calls_off = each(false, true)
   two_worlds.run(
     play_with_open_round,
     worlds => {
@@ -108,7 +111,7 @@ test "until the close, nothing shows that Ann is her job type's fifth" with scen
       enter_all(others, 2027, editor, editors[..4])
       enter_all(others[4..], 2027, add_job("Translator"), editors[..2])
       outsiders = [copy others[0], signed_in("admin")]
-      probe(outsiders, enter_secretly(edit worlds, outsiders, editor))
+      probe(outsiders, enter_secretly(edit worlds, outsiders, editor), calls_off: calls_off)
     },
     except: ["POST /_calls/rounds/close"],
   )
@@ -136,10 +139,12 @@ fn enter_secretly(
     outsiders: outsiders,
     () => ann.post_call(Server.entries.add(2027, :usd, entry)),
   )
+  _ = ann.send(Server.entries.current())
   entry
 }
 
-// Sends the writes for which two_worlds can't make up arguments.
+// Sends the writes for which two_worlds can't make up arguments. Calling off an open round deletes
+// its secret, so have the owner read that first, and also play the scene without a call-off.
 fn probe(outsiders: [TestClient], guess: entries.Entry, calls_off: Bool = true) {
   round = summary_of(2027)
   closes_at = round.closes_at
