@@ -42,7 +42,7 @@ None.
 - A round closes and publishes itself at its deadline.
 - Any open round can be called off. Its entries are deleted, nothing is published, and its year is free. The confirmation and the reply are the same whether or not anyone had entered.
 - A year that's opened again starts empty, and so does its form. An entry, a change, a close or a call-off that was meant for the earlier round is refused.
-- Results keep each job type's title as it was when the round closed. An unpublished job type doesn't show how many entries it had, and isn't listed if it was retired.
+- Results keep each job type's title as it was when the round closed. An unpublished job type doesn't show how many entries it had, and isn't listed if it was retired. "My pay" then shows an entry in it under its present title.
 - A comparison gives the other round's title beside its year, in the legend and above its table, unless the two differ only in case, extra spaces or invisible characters.
 - "Hide my pay" takes a member's own pay and dot off the screens on that device, apart from the form for their entry. It lasts until they undo it, even if they sign out.
 - A member's own band always has its median and years on a job type's chart, above its bar. Another band that's too narrow leaves those to its tooltip and the table. With "Hide my pay" on, the chart is the one that a member who didn't enter sees.
