@@ -26,7 +26,13 @@ pub const juniors_band = Band { from: 0, to: 60, people: 5, median: 44_000 }
 
 pub fn peers(count: Size) -> List<TestClient> { List.filled_by(count, i => member("peer{i}")) }
 
-pub fn enter_all(clients: [TestClient], year: Year, job_id: Str, figures: [(Years, Pay)], call_offs: Int = 0) {
+pub fn enter_all(
+  clients: [TestClient],
+  year: Year,
+  job_id: Str,
+  figures: [(Years, Pay)],
+  call_offs: Int = 0,
+) {
   for i, (years, amount) in figures {
     entry = Entry { job_id, years, pay: amount }
     clients[i].send(Server.entries.add(year, :usd, entry, call_offs: call_offs))

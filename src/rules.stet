@@ -96,7 +96,8 @@ pub fn entries_are_own(before: State, after: State, tx: Tx) -> Bool {
 
 pub fn entries_change_in_time(before: State, after: State, tx: Tx) -> Bool {
   after.entries.all_changes(before.entries, ((year, _), _, _) => {
-    is_called_off(before, after, year, tx) or (is_open(before, year, tx) and is_open(after, year, tx))
+    is_called_off(before, after, year, tx)
+      or (is_open(before, year, tx) and is_open(after, year, tx))
   })
 }
 

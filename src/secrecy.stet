@@ -87,7 +87,9 @@ pub fn adding_an_entry(
   claim result
 
   if trial.secret.user_id == user.id { return proof_only(true) }
-  trial.agrees((db, tx) => entries.add(user, edit db, edit tx, year, currency, entry, call_offs: call_offs))
+  trial.agrees(
+    (db, tx) => entries.add(user, edit db, edit tx, year, currency, entry, call_offs: call_offs)
+  )
 }
 
 pub fn changing_an_entry(
@@ -100,7 +102,9 @@ pub fn changing_an_entry(
   claim result
 
   if trial.secret.user_id == user.id { return proof_only(true) }
-  trial.agrees((db, tx) => entries.change(user, edit db, edit tx, year, edited, call_offs: call_offs))
+  trial.agrees(
+    (db, tx) => entries.change(user, edit db, edit tx, year, edited, call_offs: call_offs)
+  )
 }
 
 pub fn withdrawing_an_entry(

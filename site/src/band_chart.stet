@@ -104,7 +104,8 @@ view BandLabel(band: Band, scale: Scale, currency: Currency) {
   }
 }
 
-// This goes above the chart, where there's room however narrow the band is, and no dot can cover it.
+// This goes above the chart, where there's room however narrow the band is, and no dot can cover
+// it.
 view OwnLabel(band: Band, scale: Scale, currency: Currency) {
   center = (scale.left(band) + scale.right(band)) / 2.0
 

@@ -28,7 +28,9 @@ view NewEntryForm(round: OpenRound, jobs: List<JobType>) {
     data-never-store=""
     edits={edit @draft}
     key={round.year}
-    on.submit={await Server.entries.add(round.year, round.currency, form, call_offs: round.call_offs)}
+    on.submit={
+      await Server.entries.add(round.year, round.currency, form, call_offs: round.call_offs)
+    }
   >
     <h2>"Add your pay to the pool"</h2>
     <EntryFields entry={edit @draft} jobs={jobs} currency_code={round.currency.code}/>
@@ -127,7 +129,11 @@ view EntryFields(edit entry: Draft<Entry>, jobs: List<JobType>, currency_code: S
       label="Annual pay"
       hint="In {currency_code}, before tax, as if full time"
       value={edit @entry.pay}
-      form-problem={if currency.is_marked_in(@entry.pay.text()) { "Enter a whole number, and leave out the currency sign." }}
+      form-problem={
+        if currency.is_marked_in(@entry.pay.text()) {
+          "Enter a whole number, and leave out the currency sign."
+        }
+      }
     />
   </div>
 }

@@ -63,7 +63,9 @@ view Published(round: JobRound, others: List<JobRound>, edit against: Int?, curr
     </div>
     <div class="columns">
       <BandTable round={round} name="{round.year}" currency={currency}/>
-      if @compared is some(other) { <BandTable round={other} name={other.name_beside(round)} currency={currency}/> }
+      if @compared is some(other) {
+        <BandTable round={other} name={other.name_beside(round)} currency={currency}/>
+      }
     </div>
   </div>
 }
@@ -86,7 +88,9 @@ view Legend(round: JobRound, compared: JobRound?) {
     if round.own is not none { <li class="own-key">"You (nobody else sees this)"</li> }
     if compared is some(other) {
       <li class="median-key other">"Median in {other.name_beside(round)}"</li>
-      if other.own is not none { <li class="own-key other">"You in {other.name_beside(round)}"</li> }
+      if other.own is not none {
+        <li class="own-key other">"You in {other.name_beside(round)}"</li>
+      }
     }
   </ul>
 }

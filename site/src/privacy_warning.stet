@@ -1,4 +1,5 @@
-// The app can't tell false accounts from real ones, and members have to know that before they enter.
+// The app can't tell false accounts from real ones, and members have to know that before they
+// enter.
 import icons { Icon }
 
 pub view PrivacyWarning() {
