@@ -1,6 +1,5 @@
 // One job type in one round, which is what a chart shows.
 import ../../share/bands { Band, Figures }
-import ../../share/titles
 import ../../src/results { PublishedRound }
 import ./scale { Scale }
 
@@ -46,11 +45,6 @@ pub fn all_for(job_id: Str, rounds: [PublishedRound]) -> List<JobRound> {
 pub fn JobRound.is_published(self) -> Bool { not @bands.is_empty() }
 
 pub fn JobRound.people(self) -> Int { @bands.sum(band => band.people) }
-
-// A job type can be reworded between rounds, and its figures mustn't pass for the other title's.
-pub fn JobRound.name_beside(self, shown: JobRound) -> Text {
-  if titles.read_alike(@title, shown.title) { "{@year}" } else { "{@year} ({@title})" }
-}
 
 pub fn JobRound.band_at(self, years: Int) -> Band? {
   @bands.first_where(band => band.covers(years))

@@ -1,6 +1,7 @@
 // One job type's results, by themselves or beside those of another round.
 import icons { Icon }
 import ../../share/currency { Currency }
+import ../../share/titles
 import ../../src/results
 import ./band_chart { BandChart }
 import ./band_table { BandTable }
@@ -64,7 +65,7 @@ view Published(round: JobRound, others: List<JobRound>, edit against: Int?, curr
     <div class="columns">
       <BandTable round={round} name="{round.year}" currency={currency}/>
       if @compared is some(other) {
-        <BandTable round={other} name={other.name_beside(round)} currency={currency}/>
+        <BandTable round={other} name={name_beside(other, round)} currency={currency}/>
       }
     </div>
   </div>
@@ -87,10 +88,16 @@ view Legend(round: JobRound, compared: JobRound?) {
     <li class="median-key">"Rounded median, from {round.people()} people"</li>
     if round.own is not none { <li class="own-key">"You (nobody else sees this)"</li> }
     if compared is some(other) {
-      <li class="median-key other">"Median in {other.name_beside(round)}"</li>
+      <li class="median-key other">"Median in {name_beside(other, round)}"</li>
       if other.own is not none {
-        <li class="own-key other">"You in {other.name_beside(round)}"</li>
+        <li class="own-key other">"You in {name_beside(other, round)}"</li>
       }
     }
   </ul>
+}
+
+// A job type can be reworded between rounds, and its figures mustn't pass for the other title's.
+fn name_beside(other: JobRound, shown: JobRound) -> Text {
+  if titles.read_alike(other.title, shown.title) { return "{other.year}" }
+  "{other.year} ({other.title})"
 }
