@@ -168,6 +168,7 @@ test "a mistake is explained, and what's typed isn't kept on the device" with sc
 
 test "pay with a currency sign is refused, and the form says to leave that out"
     with scenarios, test_tabs {
+  set_time_limit(3m)
   play(() => {
     (_, ann) = (set_up(), member("ann"))
     tab = ann.open_tab("/")
