@@ -20,7 +20,7 @@ td .badge { margin-inline-start: .4rem }
 .inline-field select { width: auto }
 .spread { justify-content: space-between }
 .fields { display: grid; gap: 1rem; grid-template-columns: repeat(auto-fit, minmax(12rem, 1fr)); align-items: start }
-form:has(> .fields) { max-width: none }
+form:has(> .fields), form > .alert { max-width: none }
 
 .promises { display: grid; gap: 1.5rem; align-content: start; margin: 0; padding: .5rem 0; list-style: none }
 .promises li { display: grid; grid-template-columns: auto 1fr; gap: .2rem .9rem }
