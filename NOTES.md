@@ -18,17 +18,23 @@ None.
 6. Every published band holds at least five people.
 7. Bands are built from the least experience upward. Each ends at the first year that brings it to five people, and a short final band joins the one before it.
 8. A job type with fewer than five entries stays unpublished, and every other one is published.
-9. The only pay that's published is each band's median, rounded.
+9. The only pay that's published is each band's rounded median and its usual range. The percentages behind a range are never shown or sent.
 10. There's at most one round for a year, and at most one is open at a time.
 11. Only an organizer lists job types, opens a round, moves its deadline, closes it early or calls it off.
 12. A round's results come from all of that round's entries, and from no others.
 13. Every entry names a job type that exists. No job type is ever deleted, and a round is deleted only by calling it off.
 14. Before the close, only the turnout depends on whether anyone else has entered, and nothing on what they entered. It shows every member the total of entries, rounded down to a multiple of five. Whoever watches it sees when each fifth entry arrives or is withdrawn. By adding and withdrawing their own, they can also tell when the total is one short of that.
 15. My pay is published under a title that reads as it did when I chose it.
+16. A round that was opened before there were usual ranges promised medians only, and never gets ranges, even if its deadline is moved. Every round opened since does, including a year that's called off and opened again.
+17. In such a later round, every band of a job type with at least 20 entries has a range. No range comes from fewer.
+18. Where a job type has ranges, fewer than a quarter of its entries are below their band's range, fewer than a quarter are above, and each range includes its median.
 
 ## Other rules that a user would notice
 - Experience is in whole years from 0 to 60. Pay is a whole amount from 1,000 to 10,000,000. If it's typed with a currency's sign or code, the form refuses it and says to leave that out.
 - The median of an even number of people is halfway between the middle two. It's rounded once, to the nearest 1,000, and a tie goes up. The median of an odd number is one person's pay, so a round salary isn't blurred, though nothing says whose it is.
+- Ranges come from the same entries as the medians. Each entry's pay is taken as an exact percentage of its own band's rounded median, and k is a quarter of the job type's entries, rounded up. The low percentage is the kth lowest, rounded down to a whole percent, and at most 100. The high one is the kth highest, rounded up, and at least 100.
+- A band's range runs from its median times the low percentage, rounded down to a multiple of 1,000, to its median times the high one, rounded up to a multiple of 1,000. It never goes under 1,000 or over 10,000,000.
+- The words beside the entry form say what that round will publish. Between rounds, they say what the next one will.
 - Organizers are trusted, since the app can't tell false accounts from real ones. Four accounts that agree on what to enter can learn a fifth person's rounded pay, and nine can learn their exact years too. The welcome page and the form that adds an entry warn of that.
 - The secret is what someone entered. Nothing names who has entered, but the turnout and each band's count are shown, and someone who knows who could have entered may tell from those.
 - The first band starts at 0 years and the last has no upper end, so neither shows the least or the most experience that anyone entered. Years that nobody entered belong to the next band up.
@@ -44,7 +50,10 @@ None.
 - A year that's opened again starts empty, and so does its form. An entry, a change, a close or a call-off that was meant for the earlier round is refused.
 - Results keep each job type's title as it was when the round closed. An unpublished job type doesn't show how many entries it had, and isn't listed if it was retired. "My pay" then shows an entry in it under its present title.
 - A comparison gives the other round's title beside its year, in the legend and above its table, unless the two differ only in case, extra spaces or invisible characters.
-- "Hide my pay" takes a member's own pay and dot off the screens on that device, apart from the form for their entry. It lasts until they undo it, even if they sign out.
+- A job type's chart, its tooltips and its table give each band's range, and the words under the chart say what the ranges are, or why there are none. In a comparison, each table has its own round's ranges, and the chart draws only the shown round's. The small charts on cards and the chart in "My pay" draw none.
+- A contributor is told that they're within their band's range, which includes both ends, or how far outside it they are. That's on their job type's screen, on "Where you stood" and in "My pay", whose table also gives the range. With no range, those say nothing of it.
+- The overview gives a job type's lowest and highest median as "Medians from $40,000 to $80,000", or as "Median $46,000" if they're the same.
+- "Hide my pay" takes a member's own pay, their dot and how they stand against the range off the screens on that device, apart from the form for their entry. It lasts until they undo it, even if they sign out.
 - A member's own band always has its median and years on a job type's chart, above its bar. Another band that's too narrow leaves those to its tooltip and the table. With "Hide my pay" on, the chart is the one that a member who didn't enter sees.
 - A chart shortens an amount, as in $68K, only where that doesn't round it.
 - If two organizers answer the same newcomer on the waiting list, the first answer stands.
