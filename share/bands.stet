@@ -1,5 +1,5 @@
 // Merges neighboring years of experience into bands that are large enough to publish.
-import ./pay { Pay, RoundedPay, rounded_median }
+import ./pay { Pay, RoundedPay, UsualRange, rounded_median }
 
 pub const min_people = 5
 pub const max_years = 60
@@ -10,12 +10,12 @@ pub type Years = Int where 0 <= it <= max_years, "Enter whole years, from 0 to 6
 pub data Figures { years: Years, pay: Pay }
 
 // Both ends are included. A band of fewer than five people can't be made, saved or sent.
-pub data Band { from: Years, to: Years, people: Size, median: RoundedPay }
+pub data Band { from: Years, to: Years, people: Size, median: RoundedPay, range: UsualRange? = none }
   where from <= to and people >= min_people
 
 pub fn Band.covers(self, years: Int) -> Bool { @from <= years <= @to }
 
-// Returns one job type's bands, from the least experience upward.
+// Returns one job type's bands, from the least experience upward. They have no ranges yet.
 pub fn build(entries: [Figures]) -> List<Band> {
   claim never panics
   claim result.is_empty() == (entries.size < 5)

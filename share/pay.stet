@@ -1,4 +1,4 @@
-// Annual pay, and the rounded median that's published in its place.
+// Annual pay, and the rounded figures that are published in its place.
 
 pub const rounding_step = 1_000
 
@@ -6,6 +6,9 @@ pub type Pay = Int
   where 1_000 <= it <= 10_000_000, "Enter a whole year's pay, from 1,000 to 10,000,000."
 
 pub type RoundedPay = Pay where it % rounding_step == 0
+
+// Both ends are included.
+pub data UsualRange { low: RoundedPay, high: RoundedPay } where low <= high
 
 // For an odd number of people, `lower` and `upper` are the same person's pay.
 pub fn rounded_median(pays: [Pay]) -> RoundedPay {
