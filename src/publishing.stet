@@ -5,6 +5,7 @@ import server/backend { Tx }
 import server/jobs
 import server/private_rows { Private }
 import ../share/bands { Figures }
+import ../share/ranges
 import ./notices
 import ./state { database, Entry, Job, JobResult, Round, State, Year }
 
@@ -21,16 +22,19 @@ pub fn publish(edit db: State, edit tx: Tx, year: Year) {
 
   round = db.rounds.get(year) else return
   if round.takes_entries(tx.now) or round.is_published() { return }
-  db.rounds.put(year, Round { ..round, results: results_of(db, year) })
+  db.rounds.put(year, Round { ..round, results: results_of(db, year, round.publishes_ranges) })
   notices.tell_everyone(edit tx, :results_published(year))
 }
 
 // This reads every entry in the round, and lets nothing out but bands.
-pub fn results_of(db: State, year: Year) -> List<JobResult> {
+pub fn results_of(db: State, year: Year, publishes_ranges: Bool) -> List<JobResult> {
   // Whatever is listed has its present title, and the bands of its own entries in this round.
   claim every listed in result {
     db.jobs.row(listed.job_id)?.title == listed.title
-      and listed.bands == bands.build(figures_for(listed.job_id, entries_in(db, year)))
+      and listed.bands == ranges.published_bands(
+        figures_for(listed.job_id, entries_in(db, year)),
+        publishes_ranges,
+      )
   }
 
   // A job type is left out just when it's retired and has too few entries, and none comes twice.
@@ -43,7 +47,7 @@ pub fn results_of(db: State, year: Year) -> List<JobResult> {
 
   entries = stored_in(db, year).filter_map(row => copy row.read(private_rows.read_as(row.owner)))
   prove identical(entries, entries_in(db, year))
-  jobs_by_title(db).filter_map(((id, job)) => job_result(id, job, entries))
+  jobs_by_title(db).filter_map(((id, job)) => job_result(id, job, entries, publishes_ranges))
 }
 
 // The index of titles has the same order, but a proof doesn't know that it gives each row once.
@@ -85,20 +89,20 @@ fn stored_in(db: State, year: Year) -> List<Private<Entry>> {
   rows.map(((_, stored)) => stored)
 }
 
-fn job_result(job_id: Str, job: Job, entries: [Entry]) -> JobResult? {
+fn job_result(job_id: Str, job: Job, entries: [Entry], publishes_ranges: Bool) -> JobResult? {
   spec its_entries = figures_for(job_id, entries)
   claim (result is some(listed) and not listed.bands.is_empty()) == (its_entries.size >= 5)
   claim if result is some(listed) {
     listed.job_id == job_id
       and listed.title == job.title
-      and listed.bands == bands.build(its_entries)
+      and listed.bands == ranges.published_bands(its_entries, publishes_ranges)
   }
 
   // A job type with four entries looks just like one with none.
   claim if its_entries.size < 5 { (result is none) == job.is_retired }
 
   figures = entries.filter(entry => entry.job_id == job_id).map(entry => entry.figures)
-  built = bands.build(figures)
+  built = ranges.published_bands(figures, publishes_ranges)
   if built.is_empty() and job.is_retired { return none }
   JobResult { job_id, title: job.title, bands: built }
 }

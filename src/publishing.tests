@@ -16,6 +16,6 @@ test "a round's results are in the order of their titles, and leave out other ye
   enter_five(edit db, 2027, "1", 40_000)
   enter_five(edit db, 2027, "2", 50_000)
   enter_five(edit db, 2028, "2", 90_000)
-  shown = results_of(db, 2027).map(job => "{job.title} {job.bands.sum(band => band.median)}")
+  shown = results_of(db, 2027, true).map(job => "{job.title} {job.bands.sum(band => band.median)}")
   expect shown == ["Archivist 0", "editor 50000", "Typist 40000"]
 }

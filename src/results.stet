@@ -12,7 +12,13 @@ pub data JobResult { key job_id: Text, title: Text, bands: List<Band> }
 
 pub data OwnEntry { job_id: Text, title: Text, years: Years, pay: Pay }
 
-pub data PublishedRound { key year: Year, closed_at: Moment, jobs: List<JobResult>, own: OwnEntry? }
+pub data PublishedRound {
+  key year: Year,
+  closed_at: Moment,
+  publishes_ranges: Bool,
+  jobs: List<JobResult>,
+  own: OwnEntry?,
+}
 
 // The oldest round comes first.
 pub data Archive { currency: Currency, rounds: List<PublishedRound> }
@@ -64,16 +70,25 @@ fn present(
     pay: saved.figures.pay,
   })
 
-  PublishedRound { year, closed_at: round.closes_at, jobs, own }
+  PublishedRound {
+    year,
+    closed_at: round.closes_at,
+    publishes_ranges: round.publishes_ranges,
+    jobs,
+    own,
+  }
 }
 
 spec fn shows_round(shown: PublishedRound, round: state.Round) -> Bool {
   saved = round.results else return false
-  shown.closed_at == round.closes_at and shown.jobs.size == saved.size and every i, job in saved {
-    shown.jobs[i].job_id == job.job_id
-      and shown.jobs[i].title == job.title
-      and shown.jobs[i].bands == job.bands
-  }
+  shown.closed_at == round.closes_at
+    and shown.publishes_ranges == round.publishes_ranges
+    and shown.jobs.size == saved.size
+    and every i, job in saved {
+      shown.jobs[i].job_id == job.job_id
+        and shown.jobs[i].title == job.title
+        and shown.jobs[i].bands == job.bands
+    }
 }
 
 spec fn shows_entry(shown: OwnEntry?, saved: state.Entry?) -> Bool {

@@ -2,6 +2,7 @@ import calls { Edit, Seen }
 import sim
 import tasks
 import server/scenarios { TestClient, anonymous, kill, start, wait }
+import ../share/ranges { describe, editors_bands, twenty_editors }
 import ./account { joined }
 import ./entries { Entry }
 import ./job_types { Wording, add_job }
@@ -41,6 +42,13 @@ pub fn enter_all(
 
 fn rounds_seen_by(client: TestClient) -> List<PublishedRound> {
   client.send(Server.results.archive()).rounds
+}
+
+// Describes the bands of each job type in that round.
+pub fn published_in(year: Year) -> List<List<Text>> {
+  rounds = rounds_seen_by(organizer())
+  round = rounds.first_where(it => it.year == year) else panic("that isn't published")
+  round.jobs.map(job => job.bands.map(describe))
 }
 
 test "results appear at the close, and outlast a restart and a new title" with scenarios {
@@ -141,6 +149,45 @@ test "a disabled member's entry still counts" with scenarios {
     admin.send(Server.people.set_disabled(id_of(admin, "peer4"), true))
     close_round(2027)
     expect rounds_seen_by(admin)[0].jobs[0].bands == [juniors_band]
+  })
+}
+
+test "twenty editors get ranges beside five translators who don't, however the round closes"
+    with scenarios {
+  play(() => {
+    (everyone, editor, translator) = (peers(25), add_job("Editor"), add_job("Translator"))
+    start_round(2027)
+    enter_all(everyone, 2027, editor, twenty_editors)
+    enter_all(everyone[20..], 2027, translator, five_juniors)
+    if each(false, true) { close_round(2027) } else { wait(61m) }
+    expect published_in(2027) == [editors_bands, ["0-60: 44000"]]
+
+    // A band is sent with the two amounts, and no percentage.
+    sent = organizer().post_call(Server.results.archive())
+    expect sent.json_at("rounds.0.jobs.0.bands.0")
+      == `{"from":0,"to":1,"people":5,"median":40000,"range":{"low":34000,"high":45000}}`
+  })
+}
+
+test "a withdrawn entry doesn't count toward ranges, but a disabled member's in a retired job type does"
+    with scenarios {
+  withdraws = each(false, true)
+  play(() => {
+    (everyone, editor) = (peers(20), add_job("Editor"))
+    start_round(2027)
+    enter_all(everyone, 2027, editor, twenty_editors)
+    if withdraws {
+      entry = Entry { job_id: editor, years: 20, pay: 120_000 }
+      everyone[19].send(Server.entries.withdraw(2027, Seen.of(entry)))
+    } else {
+      admin = organizer()
+      admin.send(Server.people.set_disabled(id_of(admin, "peer19"), true))
+      admin.send(Server.job_types.set_retired(editor, true))
+    }
+
+    close_round(2027)
+    nineteen: List<Text> = ["0-1: 40000", "2-5: 50000", "6-60: 63000"]
+    expect published_in(2027) == [if withdraws { nineteen } else { editors_bands }]
   })
 }
 

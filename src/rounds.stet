@@ -46,7 +46,7 @@ export mutation open(
 
   check_is_ahead(closes_at, tx.now)
   db.currency = currency
-  db.rounds.insert(year, Round { closes_at })
+  db.rounds.insert(year, Round { closes_at, publishes_ranges: true })
   notices.tell_everyone(edit tx, :round_opened(year))
 }
 
@@ -57,9 +57,10 @@ export mutation move_deadline(
   year: Year,
   change: Edit<Moment>,
 ) -> Moment {
-  closes_at = change.over(open_round(db, year, tx.now).closes_at)
+  round = open_round(db, year, tx.now)
+  closes_at = change.over(round.closes_at)
   check_is_ahead(closes_at, tx.now)
-  db.rounds.put(year, Round { closes_at })
+  db.rounds.put(year, Round { ..round, closes_at })
   closes_at
 }
 
@@ -68,8 +69,9 @@ export mutation close(_: Staff, edit db: State, edit tx: Tx, seen: Seen<RoundSum
   claim if succeeds { db.rounds.row(seen.value.year)?.results is not none }
 
   year = seen.value.year
-  seen.check_unchanged(summarize(db, year, open_round(db, year, tx.now)))
-  db.rounds.put(year, Round { closes_at: tx.now })
+  round = open_round(db, year, tx.now)
+  seen.check_unchanged(summarize(db, year, round))
+  db.rounds.put(year, Round { ..round, closes_at: tx.now })
   publishing.publish(edit db, edit tx, year)
 }
 
@@ -128,7 +130,9 @@ fn check_is_ahead(deadline: Moment, now: Moment) {
 }
 
 spec fn is_open_as_seen(db: State, seen: RoundSummary, now: Moment) -> Bool {
-  db.rounds.row(seen.year) == Round { closes_at: seen.closes_at }
+  round = db.rounds.row(seen.year) else return false
+  round.closes_at == seen.closes_at
+    and round.results is none
     and now < seen.closes_at
     and not seen.is_published
     and seen.call_offs == db.call_offs

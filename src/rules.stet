@@ -60,6 +60,13 @@ pub fn currency_is_fixed(before: State, after: State) -> Bool {
   after.currency == before.currency or before.rounds.size() == 0
 }
 
+pub fn rounds_keep_their_promise(before: State, after: State) -> Bool {
+  after.rounds.all_changes(before.rounds, (_, old_round, new_round) => {
+    round = new_round else return true
+    round.publishes_ranges == (old_round?.publishes_ranges else true)
+  })
+}
+
 pub fn frozen_rounds_stay_frozen(before: State, after: State, tx: Tx) -> Bool {
   after.rounds.all_changes(before.rounds, (_, old_round, new_round) => {
     round = old_round else return true
@@ -76,8 +83,9 @@ pub fn results_wait_for_freeze(before: State, after: State, tx: Tx) -> Bool {
 
 pub fn results_match_entries(before: State, after: State) -> Bool {
   after.rounds.all_changes(before.rounds, (year, _, new_round) => {
-    results = new_round?.results else return true
-    results == publishing.results_of(after, year)
+    round = new_round else return true
+    results = round.results else return true
+    results == publishing.results_of(after, year, round.publishes_ranges)
   })
 }
 

@@ -34,7 +34,13 @@ pub type Year = Int where 2000 <= it <= 9999, "Enter a year, such as 2027."
 pub data JobResult { key job_id: Text, title: JobTitle, bands: List<Band> }
 
 // Closing a round early brings `closes_at` forward to that moment.
-pub data Round { closes_at: Moment, results: List<JobResult>? = none }
+pub data Round {
+  closes_at: Moment,
+  results: List<JobResult>? = none,
+
+  // A round that was saved before there were ranges promised its members medians only.
+  publishes_ranges: Bool = false,
+}
 
 pub fn Round.is_published(self) -> Bool { @results is not none }
 
@@ -171,6 +177,12 @@ pub State is saved_state.Stored {
     kept_currency =
       tx.keeps_rule("every round is in the same currency", rules.currency_is_fixed(before, after))
     proved require kept_currency
+
+    kept_promise = tx.keeps_rule(
+      "every new round publishes ranges, and one that promised medians only never does",
+      rules.rounds_keep_their_promise(before, after),
+    )
+    proved require kept_promise
 
     kept_frozen = tx.keeps_rule(
       "a round that has frozen never reopens",

@@ -1,11 +1,12 @@
 // These tests break each rule in `State.rules` on purpose. The mutations never do, so nothing else
 // would notice if a rule were weakened or removed.
+import ../share/pay
 
 const deadline = Moment.epoch() + 100h
 const in_time = deadline - 1ms
-const open = Round { closes_at: deadline }
+const open = Round { closes_at: deadline, publishes_ranges: true }
 const too_few = JobResult { job_id: "1", title: "Translator", bands: [] }
-const published = Round { closes_at: deadline, results: some([too_few]) }
+const published = Round { ..open, results: some([too_few]) }
 
 // The 2026 round has been published, and the 2027 round is open until the deadline. Ann is in both.
 fn sample_state() -> State {
@@ -82,7 +83,7 @@ test "a title reads the same throughout a round" {
 }
 
 test "only an organizer decides when a round is open" {
-  extended = Round { closes_at: deadline + 1h }
+  extended = Round { ..open, closes_at: deadline + 1h }
   expect is_allowed("olga", db => db.rounds.put(2027, extended))
   expect not is_allowed(each("ann", ""), db => db.rounds.put(2027, extended))
   expect not is_allowed("ann", db => remove_round(edit db, 2027))
@@ -128,8 +129,19 @@ test "every round is in the same currency" {
   expect not is_allowed("olga", db => { db.currency = :eur })
 }
 
+test "every new round publishes ranges, and one that promised medians only never does" {
+  (promised, publishes_ranges) = (each(false, true), each(false, true))
+  var before = sample_state()
+  before.rounds.put(2027, Round { ..open, publishes_ranges: promised })
+  changed = Round { ..open, publishes_ranges, closes_at: deadline + 1h }
+  expect is_allowed_in(before, "olga", db => db.rounds.put(2027, changed))
+    == (publishes_ranges == promised)
+  expect is_allowed_in(State {}, "olga", db => db.rounds.put(2027, changed)) == publishes_ranges
+}
+
 test "a round that has frozen never reopens" {
   expect not is_allowed("olga", deadline, db => db.rounds.put(2027, Round {
+    ..open,
     closes_at: deadline + 1h,
   }))
 }
@@ -155,6 +167,29 @@ test "a round's results come from its own entries" {
   expect allowed == [[right]]
 }
 
+test "results have ranges just if their round publishes those" {
+  (promised, has_range) = (each(false, true), each(false, true))
+  round = Round { ..open, publishes_ranges: promised }
+  var before = sample_state()
+  before.rounds.put(2027, round)
+  for i in 1..20 {
+    before.entries.insert((2027, "peer{i}"), entry_of("peer{i}"))
+  }
+
+  range = if has_range { some(pay.UsualRange { low: 50_000, high: 50_000 }) } else { none }
+  job = JobResult {
+    ..too_few,
+    bands: [Band { from: 0, to: 60, people: 20, median: 50_000, range }],
+  }
+
+  is_accepted = is_allowed_in(before, "", deadline, db => db.rounds.put(2027, Round {
+    ..round,
+    results: some([job]),
+  }))
+
+  expect is_accepted == (has_range == promised)
+}
+
 test "published results never change" {
   expect not is_allowed("olga", db => remove_round(edit db, 2026))
   expect not is_allowed_in(nobody_has_entered(), "olga", db => remove_round(edit db, 2026))
@@ -164,7 +199,7 @@ test "published results never change" {
   is_reworded = each(false, true)
   expect not is_allowed_in(between_rounds, "olga", db => {
     if is_reworded { db.jobs.put("1", Job { title: invented.title }) }
-    db.rounds.put(2026, Round { closes_at: Moment.epoch(), results: some([invented]) })
+    db.rounds.put(2026, Round { ..open, closes_at: Moment.epoch(), results: some([invented]) })
   })
 }
 

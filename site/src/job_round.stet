@@ -1,5 +1,6 @@
 // One job type in one round, which is what a chart shows.
 import ../../share/bands { Band, Figures }
+import ../../share/ranges
 import ../../src/results { PublishedRound }
 import ./scale { Scale }
 
@@ -59,8 +60,8 @@ pub fn JobRound.own_band(self) -> Band? {
 }
 
 // Whatever a contributor's years, one band is theirs, and the chart highlights no other.
-pub proof fn one_band_is_yours(job: JobRound, entries: [Figures], own: Figures) {
-  require entries.size >= 5 and job.bands == bands.build(entries) and job.own == own
+pub proof fn one_band_is_yours(job: JobRound, entries: [Figures], publishes_ranges: Bool, own: Figures) {
+  require entries.size >= 5 and job.bands == ranges.published_bands(entries, publishes_ranges) and job.own == own
 
   claim job.own_band() is not none
   claim every band in job.bands { band.covers(own.years) == (job.own_band() == band) }
