@@ -2,12 +2,13 @@
 // 2026 open until March 11, and peer0 to peer19 entered `twenty_editors` in both. A scene of that
 // release wrote the files, so never write them again with a later one.
 import calls { Edit }
+import test_tabs { css }
 import server/scenarios { kill, move_clock, start, wait }
 import ../share/ranges { editors_bands, editors_medians, twenty_editors }
 import ./account { signed_in }
 import ./job_types
 import ./main { play }
-import ./people { organizer }
+import ./people { member, organizer }
 import ./results { enter_all, published_in }
 import ./rounds { call_off_round, close_round, start_round, summary_of }
 
@@ -49,5 +50,25 @@ test "its year gets ranges if it's called off and opened again" with scenarios {
     if each(false, true) { move_deadline_and_restart() }
     close_round(2026)
     expect published_in(2025) == [editors_medians] and published_in(2026) == [editors_bands]
+  })
+}
+
+test "the words beside the form say what that round will publish" with scenarios, test_tabs {
+  merging = "Years of experience are merged until each band has five people."
+  medians_only = "{merging} Only its rounded median is shown."
+  with_ranges = "{merging} Its rounded median is shown, and so is a usual range if the job type has at least 20 entries. A range's end can reflect one unnamed person's pay."
+  play_on_old_data(() => {
+    tab = member("ann").open_tab("/")
+    expect tab.is_visible("Add my entry") and tab.texts(css(".promises p"))[2] == medians_only
+    move_deadline_and_restart()
+    tab.reload()
+    expect tab.is_visible("Add my entry") and tab.texts(css(".promises p"))[2] == medians_only
+
+    call_off_round(2026)
+    wait(30s)
+    expect tab.is_visible("No round is open") and tab.texts(css(".promises p"))[2] == with_ranges
+    start_round(2026)
+    wait(30s)
+    expect tab.is_visible("Add my entry") and tab.texts(css(".promises p"))[2] == with_ranges
   })
 }

@@ -20,9 +20,12 @@ fn Entry.to_saved(self, owner: Str) -> Private<state.Entry> {
   Private(owner, state.Entry { job_id: @job_id, figures: Figures { years: @years, pay: @pay } })
 }
 
+// A page from before there were ranges promises medians only for any round. It asks for `closes_at`
+// here, so as long as there's no such field, it's told to reload before it can offer the form.
 pub data OpenRound {
   year: Year,
-  closes_at: Moment,
+  deadline: Moment,
+  publishes_ranges: Bool,
   currency: Currency,
   call_offs: Int,
   entry: Entry?,
@@ -40,14 +43,16 @@ export query current(user: User, db: State, now: Now) -> OpenRound? {
       and is_saved(db, user, shown.year, shown.entry)
       and shown.currency == db.currency
       and shown.call_offs == db.call_offs
-      and db.rounds.row(shown.year)?.closes_at == shown.closes_at
+      and db.rounds.row(shown.year)?.closes_at == shown.deadline
+      and db.rounds.row(shown.year)?.publishes_ranges == shown.publishes_ranges
   }
 
   member = access.member(user)
   (year, round) = try member.open_round(db, now)
   OpenRound {
     year,
-    closes_at: round.closes_at,
+    deadline: round.closes_at,
+    publishes_ranges: round.publishes_ranges,
     currency: db.currency,
     call_offs: db.call_offs,
     entry: member.own_entry(db, year).map(Entry.from_saved),

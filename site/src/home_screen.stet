@@ -36,7 +36,7 @@ view HomeScreen() at "/" in Shell {
         <LatestResults round={latest} currency={@archive.currency}/>
       }
     </div>
-    <Promises/>
+    <Promises publishes_ranges={@current?.publishes_ranges else true}/>
   </div>
 }
 
@@ -46,8 +46,8 @@ view RoundHeading(round: OpenRound, turnout: Int) {
       <h1>"The {round.year} round is open"</h1>
       <p>
         "It closes "
-        <RelativeTime at={round.closes_at}/>
-        ", on {locale.date_time(round.closes_at)}."
+        <RelativeTime at={round.deadline}/>
+        ", on {locale.date_time(round.deadline)}."
       </p>
     </hgroup>
     <span class="badge primary">"{wording.turnout(turnout)} entries so far"</span>
@@ -62,7 +62,8 @@ view BetweenRounds(is_organizer: Bool) {
   </div>
 }
 
-view Promises() {
+// Between rounds, these are about the next one.
+view Promises(publishes_ranges: Bool) {
   <ul class="promises">
     <li>
       <Icon name={icons.lock}/>
@@ -82,7 +83,12 @@ view Promises() {
       <Icon name={icons.users}/>
       <strong>"You're always one of five or more"</strong>
       <p>
-        "Years of experience are merged until each band has five people. Only its rounded median is shown."
+        "Years of experience are merged until each band has five people. "
+        if publishes_ranges {
+          "Its rounded median is shown, and so is a usual range if the job type has at least 20 entries. A range's end can reflect one unnamed person's pay."
+        } else {
+          "Only its rounded median is shown."
+        }
       </p>
     </li>
   </ul>
