@@ -10,8 +10,13 @@ pub type Years = Int where 0 <= it <= max_years, "Enter whole years, from 0 to 6
 pub data Figures { years: Years, pay: Pay }
 
 // Both ends are included. A band of fewer than five people can't be made, saved or sent.
-pub data Band { from: Years, to: Years, people: Size, median: RoundedPay, range: UsualRange? = none }
-  where from <= to and people >= min_people
+pub data Band {
+  from: Years,
+  to: Years,
+  people: Size,
+  median: RoundedPay,
+  range: UsualRange? = none,
+} where from <= to and people >= min_people
 
 pub fn Band.covers(self, years: Int) -> Bool { @from <= years <= @to }
 

@@ -6,6 +6,7 @@
   --font-heading: "Iowan Old Style", "Palatino Linotype", Charter, Georgia, serif;
   --font-size: 15px;
   --own: light-dark(#c8501a, #ff9a5c);  /* This color is kept for what only the member can see. */
+  --range: light-dark(#7355b5, #b9a2f0);
 }
 
 .eyebrow { color: var(--primary-text); font-size: .8rem; font-weight: 600; letter-spacing: .08em; text-transform: uppercase }
@@ -30,6 +31,10 @@ form:has(> .fields), form > .alert { max-width: none }
 /* Results */
 .back { display: inline-flex; align-items: center; gap: .3rem; margin-bottom: .4rem; font-size: .9rem; text-decoration: none }
 .band-table { max-width: 36rem }
+/* Four columns only fit on a phone if each is as narrow as its words allow. */
+.ranged table { table-layout: auto; min-width: 0 !important }
+.ranged :is(col, th, td) { width: auto !important; white-space: normal }
+@media (width < 30rem) { .ranged :is(th, td) { padding-inline: .3rem; font-size: .87rem } }
 .job-cards { display: grid; gap: 1rem; grid-template-columns: repeat(auto-fill, minmax(min(19rem, 100%), 1fr)) }
 .job-card { display: grid; gap: .5rem; color: inherit; text-decoration: none }
 .job-card:hover { border-color: var(--primary-text) }
@@ -53,6 +58,9 @@ form:has(> .fields), form > .alert { max-width: none }
 .band rect { fill: var(--primary-text); fill-opacity: .13; stroke: var(--card); stroke-width: 2 }
 .band.own rect, .chart .band:hover rect { fill-opacity: .26 }
 .band line { stroke: var(--primary-text); stroke-width: 3 }
+.range { fill: var(--range); fill-opacity: .2; stroke: var(--range) }
+/* A low range runs behind its band's label. */
+.chart:has(.range) text { stroke: var(--card); stroke-width: 3; stroke-linejoin: round; paint-order: stroke }
 .dot { fill: var(--own); stroke: var(--card); stroke-width: 2.5 }
 .own-line { stroke: var(--own); stroke-width: 2 }
 .history { padding-bottom: 1.75rem }
@@ -64,6 +72,7 @@ form:has(> .fields), form > .alert { max-width: none }
 .legend li { display: flex; align-items: center; gap: .4rem }
 .legend li::before { content: ""; flex: none }
 .median-key::before { width: 1.25rem; border-top: 3px solid var(--primary-text) }
+.range-key::before { width: 1.25rem; height: .75rem; border: 1px solid var(--range); background: color-mix(in srgb, var(--range) 20%, transparent) }
 .own-key::before { width: .75rem; height: .75rem; border-radius: 50%; background: var(--own) }
 .median-key.other::before { border-top: 2px dashed var(--muted-foreground) }
 .own-key.other::before { border: 2px solid var(--own); background: none }

@@ -72,3 +72,13 @@ test "the words beside the form say what that round will publish" with scenarios
     expect tab.is_visible("Add my entry") and tab.texts(css(".promises p"))[2] == with_ranges
   })
 }
+
+test "an earlier round's chart says that it published medians only" with scenarios, test_tabs {
+  play_on_old_data(() => {
+    close_round(2026)
+    tab = signed_in("peer8").open_tab("/results/{editor_id()}?year={each(2025, 2026)}")
+    expect tab.texts(css("td:last-child")) == ["$40,000", "$50,000", "$60,000", "$80,000"]
+    expect tab.texts(css(".range-note")) == ["This round published medians only."]
+    expect tab.count(css(".range")) == 0 and not tab.screen().contains("sual range")
+  })
+}

@@ -32,7 +32,7 @@ fn publish_2026(association: Association) {
 }
 
 // Returns some of a shape's attributes, which are percentages, to one decimal place.
-fn place(tab: BrowserTab, selector: Str, names: [Str]) -> List<Text> {
+pub fn place(tab: BrowserTab, selector: Str, names: [Str]) -> List<Text> {
   names.map(name => {
     percent = tab.attribute(css(selector), name) else panic("it has no {name}")
     (percent.replace("%", "").to_float() else panic("that's no number")).to_fixed(1)

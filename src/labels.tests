@@ -3,6 +3,7 @@ import test_tabs { BoundingBox, BrowserTab, css }
 import server/scenarios { TestClient }
 import ../share/bands { Years }
 import ../share/pay { Pay }
+import ../share/ranges { at_both_limits, twenty_editors }
 import ./job_types { add_job }
 import ./main { play }
 import ./people { member }
@@ -87,6 +88,44 @@ test "whatever its size and place, a member's band has a label that nothing cove
       }
 
       tab.close()
+    }
+  })
+}
+
+test "on a phone, ranges leave the dot and the labels in sight, and stay once pay is hidden"
+    with scenarios, test_tabs {
+  set_time_limit(2m)
+  viewers: List<(Int, Text)> = [
+    (0, "$40K 0–1"), (5, "$50K 2–5"), (8, "$50K 2–5"), (14, "$60K 6–10"),
+  ]
+  play(() => {
+    (members, address) = publish(twenty_editors)
+    outsider = member("bo").open_tab(address)
+    outsider.resize(390, 1200)
+    for (i, label) in viewers {
+      tab = members[i].open_tab(address)
+      tab.resize(390, 1200)
+      expect band_labels(tab).has(label)
+      expect are_apart(tab.bounding_boxes(css(".chart text, .dot")))
+
+      // Nothing is drawn after the dot, so nothing covers it.
+      expect tab.count(css(".chart svg > .dot:last-child")) == 1
+
+      tab.click("Hide my pay")
+      expect drawing(tab) == drawing(outsider) and tab.count(css(".range")) == 4
+      tab.close()
+    }
+  })
+}
+
+test "a table with the longest range fits on a phone" with scenarios, test_tabs {
+  play(() => {
+    (members, address) = publish(at_both_limits())
+    tab = members[0].open_tab(address)
+    for width in [320, 390] {
+      tab.resize(width, 800)
+      cell = tab.bounding_box(css("td", text: "$1,000 to $10,000,000"))
+      expect cell.x + cell.width <= F64(width)
     }
   })
 }

@@ -1,4 +1,5 @@
-// The chart of a job type's bands. Each is as wide as its years, and as tall as its median.
+// The chart of a job type's bands. Each is as wide as its years, and as tall as its median. Its
+// usual range is a box around that.
 import ../../share/bands { Band, Figures }
 import ../../share/currency { Currency }
 import ./job_round { JobRound }
@@ -6,10 +7,11 @@ import ./scale { PayAxis, Scale }
 import ./wording
 
 pub view BandChart(round: JobRound, compared: JobRound? = none, currency: Currency) {
-  live scale = job_round.scale_for([round, compared else round])
+  live scale = job_round.scale_for([round, compared else round], ranged: round.bands)
+  live figures: Str = if round.has_ranges() { "Median pay and usual ranges" } else { "Median pay" }
 
   <div class="chart">
-    <svg role="img" aria-label="Median pay by years of experience">
+    <svg role="img" aria-label="{@figures} by years of experience">
       <PayGrid axis={@scale.pay} currency={currency}/>
       for years in @scale.ticks() key years {
         <text class="tick" x="{@scale.x(years)}%" y="100%" dy="20">"{years}"</text>
@@ -21,6 +23,9 @@ pub view BandChart(round: JobRound, compared: JobRound? = none, currency: Curren
           scale={@scale}
           data-tip={wording.band_summary(band, currency)}
         />
+      }
+      for band in round.bands key band.from {
+        <RangeBox band={band} scale={@scale} data-tip={wording.band_summary(band, currency)}/>
         if round.own_band() == band {
           <OwnLabel band={band} scale={@scale} currency={currency}/>
         } else {
@@ -87,6 +92,21 @@ view Bar(band: Band, own: Figures?, scale: Scale, ...Column) {
     is_own={own is some(figures) and band.covers(figures.years)}
     ...
   />
+}
+
+// It's as wide as its band, so that a dot is inside it just when that pay is within the range.
+view RangeBox(band: Band, scale: Scale, ...rect) {
+  if band.range is some(range) {
+    (top, bottom) = (scale.pay.y(range.high), scale.pay.y(range.low))
+    <rect
+      class="range"
+      x="{scale.left(band)}%"
+      width="{scale.right(band) - scale.left(band)}%"
+      y="{top}%"
+      height="{bottom - top}%"
+      ...
+    />
+  }
 }
 
 // A band that's too narrow for its label leaves that to its tooltip and the table.

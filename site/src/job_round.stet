@@ -5,12 +5,22 @@ import ../../src/results { PublishedRound }
 import ./scale { Scale }
 
 // `own` is none unless the member entered this very job type.
-pub data JobRound { year: Int, job_id: Text, title: Text, bands: List<Band>, own: Figures? }
+pub data JobRound {
+  year: Int,
+  job_id: Text,
+  title: Text,
+  publishes_ranges: Bool,
+  bands: List<Band>,
+  own: Figures?,
+}
 
 pub fn all_in(round: PublishedRound) -> List<JobRound> {
   claim result.size == round.jobs.size
   claim every i, job in round.jobs {
-    result[i].year == round.year and result[i].job_id == job.job_id and result[i].bands == job.bands
+    result[i].year == round.year
+      and result[i].publishes_ranges == round.publishes_ranges
+      and result[i].job_id == job.job_id
+      and result[i].bands == job.bands
   }
 
   claim every job in result {
@@ -25,6 +35,7 @@ pub fn all_in(round: PublishedRound) -> List<JobRound> {
     year: round.year,
     job_id: job.job_id,
     title: job.title,
+    publishes_ranges: round.publishes_ranges,
     bands: job.bands,
     own: own_figures(round, job.job_id),
   })
@@ -45,6 +56,8 @@ pub fn all_for(job_id: Str, rounds: [PublishedRound]) -> List<JobRound> {
 
 pub fn JobRound.is_published(self) -> Bool { not @bands.is_empty() }
 
+pub fn JobRound.has_ranges(self) -> Bool { @bands.any(band => band.range is not none) }
+
 pub fn JobRound.people(self) -> Int { @bands.sum(band => band.people) }
 
 pub fn JobRound.band_at(self, years: Int) -> Band? {
@@ -60,8 +73,15 @@ pub fn JobRound.own_band(self) -> Band? {
 }
 
 // Whatever a contributor's years, one band is theirs, and the chart highlights no other.
-pub proof fn one_band_is_yours(job: JobRound, entries: [Figures], publishes_ranges: Bool, own: Figures) {
-  require entries.size >= 5 and job.bands == ranges.published_bands(entries, publishes_ranges) and job.own == own
+pub proof fn one_band_is_yours(
+  job: JobRound,
+  entries: [Figures],
+  publishes_ranges: Bool,
+  own: Figures,
+) {
+  require entries.size >= 5
+    and job.bands == ranges.published_bands(entries, publishes_ranges)
+    and job.own == own
 
   claim job.own_band() is not none
   claim every band in job.bands { band.covers(own.years) == (job.own_band() == band) }
@@ -83,13 +103,22 @@ proof fn neighbors_cover_once(row: [Band], years: Int) {
   if row.size > 1 { neighbors_cover_once(row[..row.size - 1], years) }
 }
 
-pub fn scale_for(rounds: [JobRound]) -> Scale {
+// `ranged` has the bands whose ranges are drawn.
+pub fn scale_for(rounds: [JobRound], ranged: [Band] = []) -> Scale {
   claim every round in rounds {
     (every band in round.bands { result.fits_band(band) })
       and if round.own is some(own) { result.fits_dot(own) }
   }
 
-  Scale.fitting(rounds.flat_map(it => copy it.bands), rounds.filter_map(it => it.own))
+  claim every band in ranged {
+    if band.range is some(range) { range.high < result.pay.top }
+  }
+
+  Scale.fitting(
+    rounds.flat_map(it => copy it.bands),
+    rounds.filter_map(it => it.own),
+    ranges: ranged.filter_map(it => it.range),
+  )
 }
 
 fn own_figures(round: PublishedRound, job_id: Str) -> Figures? {

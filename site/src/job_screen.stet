@@ -61,6 +61,7 @@ view Published(round: JobRound, others: List<JobRound>, edit against: Int?, curr
         }
       </div>
       <BandChart round={round} compared={@compared} currency={currency}/>
+      <small class="muted range-note">{range_note(round)}</small>
     </div>
     <div class="columns">
       <BandTable round={round} name="{round.year}" currency={currency}/>
@@ -86,6 +87,7 @@ view ComparisonPicker(others: List<JobRound>, chosen: Int?, on.pick: Int?) {
 view Legend(round: JobRound, compared: JobRound?) {
   <ul class="legend">
     <li class="median-key">"Rounded median, from {round.people()} people"</li>
+    if round.has_ranges() { <li class="range-key">"Usual range"</li> }
     if round.own is not none { <li class="own-key">"You (nobody else sees this)"</li> }
     if compared is some(other) {
       <li class="median-key other">"Median in {name_beside(other, round)}"</li>
@@ -94,6 +96,12 @@ view Legend(round: JobRound, compared: JobRound?) {
       }
     }
   </ul>
+}
+
+fn range_note(round: JobRound) -> Str {
+  if not round.publishes_ranges { return "This round published medians only." }
+  if not round.has_ranges() { return "Ranges need 20 entries in a job type." }
+  "At least half of this job type's entries are within their band's usual range. Ranges come from the spread of the whole job type."
 }
 
 // A job type can be reworded between rounds, and its figures mustn't pass for the other title's.

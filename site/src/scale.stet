@@ -1,6 +1,7 @@
 // Where things go on a chart. Positions are percentages, so a chart can stretch to any width while
 // its text stays the same size.
 import ../../share/bands { Band, Figures, max_years }
+import ../../share/pay { UsualRange }
 
 // The axis starts at zero, so that heights can be compared.
 pub data PayAxis { step: Int, top: Int }
@@ -27,13 +28,16 @@ pub fn PayAxis.y(self, amount: Int) -> F64 { 100.0 - 100.0 * F64(amount) / F64(@
 // Each year of experience gets an equal slot, from 0 up to `span`.
 pub data Scale { span: Int, pay: PayAxis }
 
-pub fn Scale.fitting(shown: [Band], dots: [Figures]) -> Scale {
+pub fn Scale.fitting(shown: [Band], dots: [Figures], ranges: [UsualRange] = []) -> Scale {
   claim every band in shown { result.fits_band(band) }
   claim every dot in dots { result.fits_dot(dot) }
+  claim every range in ranges { range.high < result.pay.top }
 
   // The last band has no end, so it's drawn at least five years wide.
   last_years = shown.map(band => band.from + 5) + dots.map(dot => dot.years + 1)
-  amounts = shown.map(band => Int(band.median)) + dots.map(dot => Int(dot.pay))
+  amounts = shown.map(band => Int(band.median))
+    + dots.map(dot => Int(dot.pay))
+    + ranges.map(range => Int(range.high))
   Scale { span: max(last_years.max() else 0, 15).ceil_div(5) * 5, pay: PayAxis.fitting(amounts) }
 }
 

@@ -2,7 +2,7 @@
 import locale
 import ../../share/bands { Band, max_years }
 import ../../share/currency { Currency }
-import ../../share/pay { rounding_step }
+import ../../share/pay { UsualRange, rounding_step }
 
 pub fn money(amount: Int, currency: Currency) -> Text {
   locale.money(amount, currency.code, decimals: 0)
@@ -42,7 +42,13 @@ pub fn experience(band: Band) -> Text {
 }
 
 pub fn band_summary(band: Band, currency: Currency) -> Text {
-  "{experience(band)}: {money(band.median, currency)}, from {band.people} people"
+  summary = "{experience(band)}: {money(band.median, currency)}, from {band.people} people"
+  range = band.range else return summary
+  "{summary}. Usual range: {usual_range(range, currency)}"
+}
+
+pub fn usual_range(range: UsualRange, currency: Currency) -> Text {
+  "{money(range.low, currency)} to {money(range.high, currency)}"
 }
 
 pub fn median_range(shown: [Band], currency: Currency) -> Text {

@@ -1,0 +1,116 @@
+// These scenes read back what the page shows of usual ranges.
+import test_tabs { BrowserTab, css }
+import server/scenarios { TestClient, kill, start }
+import ../share/bands { Years }
+import ../share/pay { Pay }
+import ../share/ranges { at_both_limits, twenty_editors }
+import ./charts { place }
+import ./job_types { add_job }
+import ./main { play }
+import ./people { organizer }
+import ./results { enter_all, five_juniors, peers }
+import ./rounds { close_round, start_round }
+
+const explanation = "At least half of this job type's entries are within their band's usual range. Ranges come from the spread of the whole job type."
+
+// Publishes a round for each list of figures, from 2026 on. Returns the members who entered them,
+// in that order, and the address of their chart.
+fn publish(by_year: [List<(Years, Pay)>]) -> (List<TestClient>, Text) {
+  (members, editor) = (peers(by_year.map(it => it.size).max() else 0), add_job("Editor"))
+  for i, figures in by_year {
+    start_round(2026 + i)
+    enter_all(members, 2026 + i, editor, figures)
+    close_round(2026 + i)
+  }
+
+  (members, "/results/{editor}")
+}
+
+fn rows(tab: BrowserTab, columns: Size) -> List<Text> {
+  tab.texts(css("td")).chunks(columns).map(cells => cells.join(" | "))
+}
+
+// Returns the left edge, width, top and height of each editors' band's range.
+fn boxes(tab: BrowserTab) -> List<Text> {
+  ["0–1", "2–5", "6–10", "11+"].map(
+    years => place(tab, ".range[data-tip^='{years}']", ["x", "width", "y", "height"]).join(" ")
+  )
+}
+
+test "the chart, its tooltips and the table give each range, or say why there's none"
+    with scenarios, test_tabs {
+  play(() => {
+    (members, editor, translator) = (peers(25), add_job("Editor"), add_job("Translator"))
+    start_round(2027)
+    enter_all(members, 2027, editor, twenty_editors)
+    enter_all(members[20..], 2027, translator, five_juniors)
+    close_round(2027)
+    tab = members[20].open_tab("/results/{editor}")
+    expect rows(tab, 4) == [
+      "0–1 years | 5 | $40,000 | $34,000 to $45,000",
+      "2–5 years | 5 | $50,000 | $43,000 to $56,000",
+      "6–10 years | 5 | $60,000 | $52,000 to $68,000",
+      "11+ years | 5 | $80,000 | $69,000 to $90,000",
+    ]
+    expect tab.texts(css(".legend li")) == ["Rounded median, from 20 people", "Usual range"]
+    expect tab.texts(css(".range-note")) == [explanation]
+    for shape in [".band", ".range"] {
+      expect tab.attribute(css("{shape}[data-tip^='2–5']"), "data-tip")
+        == "2–5 years: $50,000, from 5 people. Usual range: $43,000 to $56,000"
+    }
+
+    // The chart is 20 years wide and $100,000 high.
+    expect boxes(tab)
+      == ["0.0 10.0 55.0 11.0", "10.0 20.0 44.0 13.0", "30.0 25.0 32.0 16.0", "55.0 45.0 10.0 21.0"]
+
+    tab.visit("/results/{translator}")
+    expect tab.texts(css("td")) == ["0+ years You", "5", "$44,000"]
+    expect tab.texts(css(".range-note")) == ["Ranges need 20 entries in a job type."]
+    expect tab.count(css(".range, .range-key")) == 0
+    expect tab.attribute(css(".band"), "data-tip") == "0+ years: $44,000, from 5 people"
+  })
+}
+
+test "the chart has room for a range that's far above its median, or at both limits"
+    with scenarios, test_tabs {
+  amounts: List<Pay> = [40_000, 40_000, 40_000, 500_000]
+  top_heavy = amounts.flat_map(amount => List.filled(5, (Years(3), amount)))
+  play(() => {
+    (_, address) = publish([top_heavy, at_both_limits()])
+    tab = organizer().open_tab(address)
+    expect rows(tab, 4) == ["0+ years | 20 | $9,999,000 | $1,000 to $10,000,000"]
+    expect tab.texts(css(".tick.pay")).last() == "$12M"
+    expect place(tab, ".range", ["y", "height"]) == ["16.7", "83.3"]
+
+    tab.type("Round", "2026")
+    expect tab.texts(css(".tick.pay")).last() == "$600K"
+    expect place(tab, ".range", ["y", "height"]) == ["16.7", "76.7"]
+  })
+}
+
+test "in a comparison, each table has its own ranges, and the chart only the shown round's"
+    with scenarios, test_tabs {
+  play(() => {
+    (_, address) = publish([twenty_editors, twenty_editors + [(20, 80_000)], twenty_editors[..19]])
+    if each(false, true) {
+      kill()
+      start([])
+    }
+
+    tab = organizer().open_tab("{address}?year=2027&against=2026")
+    expect tab.texts(css("td:nth-child(4)")) == [
+      "$36,000 to $44,000", "$45,000 to $55,000", "$54,000 to $66,000", "$72,000 to $88,000",
+      "$34,000 to $45,000", "$43,000 to $56,000", "$52,000 to $68,000", "$69,000 to $90,000",
+    ]
+    expect boxes(tab)
+      == ["0.0 10.0 56.0 8.0", "10.0 20.0 45.0 10.0", "30.0 25.0 34.0 12.0", "55.0 45.0 12.0 16.0"]
+    expect tab.count(css(".range")) == 4
+
+    // That round had 19 entries.
+    tab.type("Round", "2028")
+    expect tab.count(css(".range, .range-key")) == 0
+    expect tab.texts(css(".range-note")) == ["Ranges need 20 entries in a job type."]
+    expect tab.texts(css("td:nth-child(4)"))
+      == ["$34,000 to $45,000", "$43,000 to $56,000", "$52,000 to $68,000", "$69,000 to $90,000"]
+  })
+}
