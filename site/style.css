@@ -31,10 +31,10 @@ form:has(> .fields), form > .alert { max-width: none }
 /* Results */
 .back { display: inline-flex; align-items: center; gap: .3rem; margin-bottom: .4rem; font-size: .9rem; text-decoration: none }
 .band-table { max-width: 36rem }
-/* Four columns only fit on a phone if each is as narrow as its words allow. */
+/* A table only has room for ranges if each column is as narrow as its words allow. */
 .ranged table { table-layout: auto; min-width: 0 !important }
 .ranged :is(col, th, td) { width: auto !important; white-space: normal }
-@media (width < 30rem) { .ranged :is(th, td) { padding-inline: .3rem; font-size: .87rem } }
+@media (width < 30rem) { .band-table.ranged :is(th, td) { padding-inline: .3rem; font-size: .87rem } }
 .job-cards { display: grid; gap: 1rem; grid-template-columns: repeat(auto-fill, minmax(min(19rem, 100%), 1fr)) }
 .job-card { display: grid; gap: .5rem; color: inherit; text-decoration: none }
 .job-card:hover { border-color: var(--primary-text) }

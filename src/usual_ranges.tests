@@ -114,3 +114,66 @@ test "in a comparison, each table has its own ranges, and the chart only the sho
       == ["$34,000 to $45,000", "$43,000 to $56,000", "$52,000 to $68,000", "$69,000 to $90,000"]
   })
 }
+
+test "a contributor reads the same standing on three screens, until they hide their pay"
+    with scenarios, test_tabs {
+  set_time_limit(2m)
+  viewers: List<((Years, Pay), Text, Text)> = [
+    ((1, 34_000), "$34,000 to $45,000", "Within the usual range"),
+    ((5, 56_000), "$43,000 to $56,000", "Within the usual range"),
+    ((5, 40_000), "$43,000 to $56,000", "$3,000 below the usual range"),
+    ((10, 68_500), "$52,000 to $68,000", "$500 above the usual range"),
+  ]
+  play(() => {
+    (members, chart) = publish([twenty_editors])
+    for (figures, range, standing) in viewers {
+      tab = members[twenty_editors.find(figures) else panic("nobody entered that")].open_tab(chart)
+      expect tab.texts(css(".standing dd")).last() == standing
+      tab.visit("/")
+      expect tab.texts(css(".latest p")).last() == standing
+      tab.visit("/my-pay")
+      expect tab.texts(css(".own-range > *")) == [range, standing]
+
+      tab.click("Hide my pay")
+      for address in ["/my-pay", "/", chart] {
+        tab.visit(address)
+        expect not tab.screen().contains("the usual range")
+      }
+
+      expect tab.is_visible(range)
+      tab.close()
+    }
+  })
+}
+
+test "a member's history has each round's own range, and says nothing where there's none"
+    with scenarios, test_tabs {
+  set_time_limit(2m)
+  play(() => {
+    (members, chart) =
+      publish([twenty_editors, twenty_editors + [(20, 80_000)], twenty_editors[..19]])
+    if each(false, true) {
+      kill()
+      start([])
+    }
+
+    // Ann entered 56,000 with 5 years each time. The last round had 19 entries.
+    ann = members[8].open_tab("/my-pay")
+    expect ann.texts(css("tr:has([href$='2027']) .own-range > *"))
+      == ["$45,000 to $55,000", "$1,000 above the usual range"]
+    expect ann.texts(css("tr:has([href$='2026']) .own-range > *"))
+      == ["$43,000 to $56,000", "Within the usual range"]
+    expect ann.count(css(".own-range")) == 2
+    for width in [1280, 800, 390] {
+      ann.resize(width, 800)
+      expect ann.bounding_boxes(css(".own-range small")).all(box => box.x + box.width <= F64(width))
+      expect not ann.overflows_horizontally(css("tr:has([href$='2027']) .own-range"))
+    }
+
+    for address in ["/", chart] {
+      ann.visit(address)
+      expect ann.is_visible("$6,000 above the median")
+        and not ann.screen().contains("the usual range")
+    }
+  })
+}

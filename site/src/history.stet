@@ -1,10 +1,19 @@
-// A member's own entries in the published rounds, each beside the median of their band.
+// A member's own entries in the published rounds, each beside their band's median and range.
 import fields
+import ../../share/pay { UsualRange }
 import ../../src/results { PublishedRound }
 import ./job_round
 
 // `median` is none if their job type wasn't published that year.
-pub data OwnYear { key year: Int, job_id: Text, title: Text, years: Int, pay: Int, median: Int? }
+pub data OwnYear {
+  key year: Int,
+  job_id: Text,
+  title: Text,
+  years: Int,
+  pay: Int,
+  median: Int?,
+  range: UsualRange?,
+}
 
 pub OwnYear is fields.Fields
 
@@ -13,14 +22,18 @@ pub fn own_years(rounds: [PublishedRound]) -> List<OwnYear> { rounds.filter_map(
 pub fn own_year(round: PublishedRound) -> OwnYear? {
   claim result?.years == round.own?.years and result?.pay == round.own?.pay
 
-  // The median is that of a band of their own job type, which covers their years.
+  // The median and the range are those of one band of their own job type, which covers their years.
   claim if round.own is some(entry) and result?.median is some(median) {
     any job in round.jobs {
       job.job_id == entry.job_id and any theirs in job.bands {
-        theirs.from <= entry.years <= theirs.to and theirs.median == median
+        theirs.from <= entry.years <= theirs.to
+          and theirs.median == median
+          and theirs.range == result?.range
       }
     }
   }
+
+  claim if result?.median is none { result?.range is none }
 
   // It's left out only if there's no such band.
   claim if round.own is some(entry) and result?.median is none {
@@ -39,5 +52,6 @@ pub fn own_year(round: PublishedRound) -> OwnYear? {
     years: own.years,
     pay: own.pay,
     median: band.map(it => Int(it.median)),
+    range: band?.range,
   }
 }

@@ -42,6 +42,7 @@ view HistoryScreen() at "/my-pay" in Shell {
 }
 
 view HistoryTable(own_years: List<OwnYear>, currency: Currency) {
+  live has_ranges = own_years.any(own => own.range is not none)
   live columns = [
     data_table.column("round", "Round", has_data: false),
     data_table.column("title", "Job type", sortable: false),
@@ -49,11 +50,18 @@ view HistoryTable(own_years: List<OwnYear>, currency: Currency) {
     data_table.column("pay", "Your pay", sortable: false),
     data_table.column("median", "Band's median", sortable: false),
     data_table.column("difference", "Difference", numeric: true, has_data: false),
+    data_table.column(
+      "usual",
+      "Usual range",
+      hidden: not @has_ranges,
+      numeric: true,
+      has_data: false,
+    ),
   ]
   live table =
     data_table.table(own_years.reversed(), own => "{own.year}", @columns, is_paged: false)
 
-  <data_table.Table table={@table} label="Your entries">
+  <data_table.Table table={@table} label="Your entries" class.ranged={@has_ranges}>
     view cell(own, field) {
       match field {
         "round" => <a href="/results/{own.job_id}?year={own.year}">"{own.year}"</a>
@@ -61,6 +69,12 @@ view HistoryTable(own_years: List<OwnYear>, currency: Currency) {
         "years" => "{wording.years(own.years)}"
         "pay" => "{wording.money(own.pay, currency)}"
         "median" => "{own.median.map(median => wording.money(median, currency)) else "Not published"}"
+        "usual" => if own.range is some(range) {
+          <div class="own-range">
+            <div>{wording.usual_range(range, currency)}</div>
+            <small class="muted">{wording.range_gap(own.pay, range, currency)}</small>
+          </div>
+        }
         else => "{own.median.map(median => wording.change(median, own.pay)) else "–"}"
       }
     }

@@ -13,6 +13,7 @@ pub view LatestResults(round: PublishedRound, currency: Currency) {
       <div>
         <h2>"Where you stood in {round.year}"</h2>
         <p class="figure">{wording.gap(own.pay - band.median, currency)}</p>
+        if band.range is some(range) { <p>{wording.range_gap(own.pay, range, currency)}</p> }
         <a href="/results/{job.job_id}?year={round.year}">"See the {job.title} chart"</a>
       </div>
       <Thumbnail shown={job.bands} own={own} scale={job_round.scale_for([job])}/>

@@ -13,7 +13,7 @@ pub view YearPicker(years: List<Int>, chosen: Int, on.pick: Int) {
   </label>
 }
 
-// How a member's pay compares with their band's median.
+// How a member's pay compares with their band's median and usual range.
 pub view Standing(own: Figures, band: Band, currency: Currency) {
   <dl class="stats standing">
     <div>
@@ -30,6 +30,7 @@ pub view Standing(own: Figures, band: Band, currency: Currency) {
       <dt>"Difference"</dt>
       <dd>{wording.change(band.median, own.pay)}</dd>
       <dd>{wording.gap(own.pay - band.median, currency)}</dd>
+      if band.range is some(range) { <dd>{wording.range_gap(own.pay, range, currency)}</dd> }
     </div>
   </dl>
 }

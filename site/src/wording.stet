@@ -67,6 +67,18 @@ pub fn change(base: Int, amount: Int) -> Text {
   if amount > base { "+{size}" } else if amount < base { "−{size}" } else { size }
 }
 
+pub fn range_gap(amount: Int, range: UsualRange, currency: Currency) -> Text {
+  if amount < range.low {
+    return "{money(range.low - amount, currency)} below the usual range"
+  }
+
+  if amount > range.high {
+    return "{money(amount - range.high, currency)} above the usual range"
+  }
+
+  "Within the usual range"
+}
+
 pub fn gap(over_median: Int, currency: Currency) -> Text {
   if over_median == 0 { return "Right at the median" }
   side = if over_median > 0 { "above" } else { "below" }

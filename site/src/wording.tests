@@ -24,3 +24,15 @@ test "every median that can be published, and each grid line on its chart, is la
     }
   }
 }
+
+test "both ends of a range are within it, and a dollar more or less isn't" {
+  range = UsualRange { low: 43_000, high: 56_000 }
+  with Intl = messages.English {} {
+    expect [42_999, 43_000, 56_000, 56_001].map(amount => range_gap(amount, range, :usd)) == [
+      "$1 below the usual range",
+      "Within the usual range",
+      "Within the usual range",
+      "$1 above the usual range",
+    ]
+  }
+}
