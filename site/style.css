@@ -36,7 +36,8 @@ form:has(> .fields), form > .alert { max-width: none }
 .ranged :is(col, th, td) { width: auto !important; white-space: normal }
 @media (width < 30rem) { .band-table.ranged :is(th, td) { padding-inline: .3rem; font-size: .87rem } }
 .job-cards { display: grid; gap: 1rem; grid-template-columns: repeat(auto-fill, minmax(min(19rem, 100%), 1fr)) }
-.job-card { display: grid; gap: .5rem; color: inherit; text-decoration: none }
+.job-card { display: grid; grid-template-rows: auto 1fr; gap: .5rem; color: inherit; text-decoration: none }
+.job-card .figure { font-size: 1.1rem }
 .job-card:hover { border-color: var(--primary-text) }
 .latest { display: grid; gap: 1rem 2rem; grid-template-columns: repeat(auto-fit, minmax(15rem, 1fr)); align-items: center }
 .latest > div { display: grid; gap: .5rem; justify-items: start }

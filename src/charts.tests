@@ -177,7 +177,8 @@ test "the overview has a card for each published job type, and names the rest"
     tab = publish_2027().members[0].open_tab("/")
     tab.click("Results")
     expect tab.texts(css(".job-card h2")) == ["Editor"] and tab.is_visible("Yours")
-    expect tab.is_visible("$44,000 – $68,000") and tab.is_visible("Medians of 13 people in 2 bands")
+    expect tab.is_visible("Medians from $44,000 to $68,000")
+      and tab.is_visible("Medians of 13 people in 2 bands")
     expect tab.texts(css(".unpublished a")) == ["Translator"]
     tab.click(css(".job-card"))
     expect tab.is_visible("Editor pay in 2027")
@@ -312,7 +313,7 @@ test "the overview switches to an earlier round, and its cards lead there"
     publish_2026(publish_2027())
     tab = organizer().open_tab("/results")
     tab.type("Round", "2026")
-    expect tab.is_visible("$50,000") and tab.is_visible("Medians of 5 people in 1 band")
+    expect tab.is_visible("Median $50,000") and tab.is_visible("Medians of 5 people in 1 band")
     tab.click(css(".job-card"))
     expect tab.is_visible("Editor pay in 2026")
   })

@@ -177,3 +177,13 @@ test "a member's history has each round's own range, and says nothing where ther
     }
   })
 }
+
+test "the overview's figures can't pass for a usual range" with scenarios, test_tabs {
+  play(() => {
+    _ = publish([twenty_editors, at_both_limits()])
+    tab = organizer().open_tab("/results?year=2026")
+    expect tab.texts(css(".job-card .figure")) == ["Medians from $40,000 to $80,000"]
+    tab.type("Round", "2027")
+    expect tab.texts(css(".job-card .figure")) == ["Median $9,999,000"]
+  })
+}

@@ -55,9 +55,9 @@ pub fn median_range(shown: [Band], currency: Currency) -> Text {
   medians = shown.map(band => Int(band.median))
   (some(lowest), some(highest)) = (medians.min(), medians.max()) else return ""
   if lowest == highest {
-    money(lowest, currency)
+    "Median {money(lowest, currency)}"
   } else {
-    "{money(lowest, currency)} – {money(highest, currency)}"
+    "Medians from {money(lowest, currency)} to {money(highest, currency)}"
   }
 }
 
