@@ -20,7 +20,7 @@ pub data Band {
 
 pub fn Band.covers(self, years: Int) -> Bool { @from <= years <= @to }
 
-// Returns one job type's bands, from the least experience upward. They have no ranges yet.
+// Returns one job type's bands, from the least experience upward.
 pub fn build(entries: [Figures]) -> List<Band> {
   claim never panics
   claim result.is_empty() == (entries.size < 5)
@@ -35,11 +35,15 @@ pub fn build(entries: [Figures]) -> List<Band> {
   // None is wider than it has to be.
   claim every band in result { cannot_end_sooner(entries, band.from, band.to) }
 
+  claim every band in result { band.range is none }
+
   if entries.size < min_people { return [] }
   var bands = List<Band>(), from: Years = 0
   for to in 0..max_years {
+    invariant from <= to and headcount(entries, from, max_years) >= 5
     invariant cannot_end_sooner(entries, from, to)
     invariant every band in bands { cannot_end_sooner(entries, band.from, band.to) }
+    invariant every band in bands { describes(band, entries) }
 
     // Looking ahead is what joins a short final band to the one before it.
     if has_enough(entries, from, to) and has_enough(entries, to + 1, max_years) {
@@ -50,6 +54,20 @@ pub fn build(entries: [Figures]) -> List<Band> {
 
   bands.push(summarize(entries, from, max_years))
   bands
+}
+
+pub proof fn neighbors_cover_once(row: [Band], years: Int) {
+  require row.size > 0, every i in 1..row.size { row[i].from == row[i - 1].to + 1 }
+
+  claim every j in 0..row.size {
+    every i in 0..j { row[i].to < row[j].from }
+  }
+
+  claim if row[0].from <= years <= row[row.size - 1].to {
+    any band in row { band.from <= years <= band.to }
+  }
+
+  if row.size > 1 { neighbors_cover_once(row[..row.size - 1], years) }
 }
 
 fn has_enough(entries: [Figures], from: Years, to: Years) -> Bool {

@@ -86,21 +86,7 @@ pub proof fn one_band_is_yours(
   claim job.own_band() is not none
   claim every band in job.bands { band.covers(own.years) == (job.own_band() == band) }
 
-  neighbors_cover_once(job.bands, own.years)
-}
-
-proof fn neighbors_cover_once(row: [Band], years: Int) {
-  require row.size > 0, every i in 1..row.size { row[i].from == row[i - 1].to + 1 }
-
-  claim every j in 0..row.size {
-    every i in 0..j { row[i].to < row[j].from }
-  }
-
-  claim if row[0].from <= years <= row[row.size - 1].to {
-    any band in row { band.from <= years <= band.to }
-  }
-
-  if row.size > 1 { neighbors_cover_once(row[..row.size - 1], years) }
+  bands.neighbors_cover_once(job.bands, own.years)
 }
 
 // `ranged` has the bands whose ranges are drawn.
