@@ -101,23 +101,7 @@ fn ranked(values: [Int], at: Int) -> Int {
   claim values.count(it => it > result) < values.size - at <= values.count(it => it >= result)
 
   in_order = values.sorted()
-  proof counts_around(in_order, at)
   in_order[at]
-}
-
-proof fn counts_around(in_order: [Int], at: Int) {
-  require 0 <= at < in_order.size
-  require every i in 0..=at { in_order[i] <= in_order[at] }
-  require every i in at..in_order.size { in_order[i] >= in_order[at] }
-
-  spec value = in_order[at]
-  claim in_order.count(it => it < value) <= at < in_order.count(it => it <= value)
-  claim in_order.count(it => it > value) < in_order.size - at <= in_order.count(it => it >= value)
-
-  count_join(in_order[..at], in_order[at..], it => it < value)
-  count_join(in_order[..at], in_order[at..], it => it >= value)
-  count_join(in_order[..at + 1], in_order[at + 1..], it => it <= value)
-  count_join(in_order[..at + 1], in_order[at + 1..], it => it > value)
 }
 
 fn around(median: RoundedPay, low: Int, high: Int) -> UsualRange {
