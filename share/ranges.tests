@@ -76,6 +76,14 @@ test "a range stays within the limits of pay" {
   expect published(at_both_limits()) == ["0-60: 9999000, 1000 to 10000000"]
 }
 
+// The ticket's rules allow this, and README.md gives it as a limit.
+test "nineteen false entries can show one person's pay more closely than a median does" {
+  decoys: List<(Years, Pay)> = List.filled(10, (Years(1), Pay(1_000)))
+    + List.filled(4, (Years(1), Pay(10_000_000)))
+    + List.filled(5, (Years(60), Pay(100_000)))
+  expect published(decoys + [(1, 61_250)])[1] == "2-60: 100000, 100000 to 6125000"
+}
+
 // Follows the ticket word for word: it puts the exact percentages in order, and only then rounds.
 fn ranges_by_the_ticket(entries: [Figures]) -> List<(Int, Int)> {
   plain = bands.build(entries)
