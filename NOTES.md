@@ -1,7 +1,7 @@
 # Notes
 
 ## Open questions
-None.
+- Should the warning about false accounts still say "your rounded pay"? With ranges, nineteen of them can learn someone's pay to within 10. The warning is unchanged, and the words beside the form add that a range's end can reflect one unnamed person's pay.
 
 ## Who may do what
 - **A visitor** can sign in, or ask to join.
@@ -34,8 +34,8 @@ None.
 - The median of an even number of people is halfway between the middle two. It's rounded once, to the nearest 1,000, and a tie goes up. The median of an odd number is one person's pay, so a round salary isn't blurred, though nothing says whose it is.
 - Ranges come from the same entries as the medians. Each entry's pay is taken as an exact percentage of its own band's rounded median, and k is a quarter of the job type's entries, rounded up. The low percentage is the kth lowest, rounded down to a whole percent, and at most 100. The high one is the kth highest, rounded up, and at least 100.
 - A band's range runs from its median times the low percentage, rounded down to a multiple of 1,000, to its median times the high one, rounded up to a multiple of 1,000. It never goes under 1,000 or over 10,000,000.
-- The words beside the entry form say what that round will publish. Between rounds, they say what the next one will.
-- Organizers are trusted, since the app can't tell false accounts from real ones. Four accounts that agree on what to enter can learn a fifth person's rounded pay, and nine can learn their exact years too. The welcome page and the form that adds an entry warn of that.
+- The words beside the entry form say what that round will publish. Between rounds, they say what the next one will. A tab that was loaded before there were ranges has the old words, so it's asked to reload before it can show a new round.
+- Organizers are trusted, since the app can't tell false accounts from real ones. Four accounts that agree on what to enter can learn a fifth person's rounded pay, and nine can learn their exact years too. The welcome page and the form that adds an entry warn of that. Nineteen can learn a twentieth's pay from a range's end, to within 1% of a median that they choose, which can be to within 10.
 - The secret is what someone entered. Nothing names who has entered, but the turnout and each band's count are shown, and someone who knows who could have entered may tell from those.
 - The first band starts at 0 years and the last has no upper end, so neither shows the least or the most experience that anyone entered. Years that nobody entered belong to the next band up.
 - People with the same years of experience are always in the same band.

@@ -1,8 +1,10 @@
 # Pay Ranges Among Peers
 
-Members of a professional association pool their pay once a year. When a round closes, neighboring years of experience are merged until each band has five people, and each band's rounded median is charted. Contributors see their own pay as a private dot, lay one round over another, and follow their pay from year to year. [NOTES.md](NOTES.md) has the rules, and what they can't protect against.
+Members of a professional association pool their pay once a year. When a round closes, neighboring years of experience are merged until each band has five people, and each band's rounded median is charted. A job type with at least 20 entries also gets a usual range around each median, taken from the spread of the whole job type. A round that was opened before there were ranges promised medians only, and never gets them. Contributors see their own pay as a private dot, lay one round over another, and follow their pay from year to year. [NOTES.md](NOTES.md) has the rules, and what they can't protect against.
 
 **Your privacy also depends on the others being real colleagues.** People who agree on what to enter, or an organizer with false accounts, could work out your rounded pay and your years of experience from the results. The app can't tell false accounts from real ones, so organizers are trusted. One who finds that a round has been spoiled can call it off, which deletes its entries.
+
+**A range's end can reflect one unnamed person's pay, to within 1% of their band's median.** That can be closer than the 1,000 to which a median is rounded, and people who agree on what to enter could choose whose pay it is.
 
 ## Starting it
     ADMIN_EMAIL=you@example.com ADMIN_PASSWORD=a-long-password stet run --watch
@@ -12,20 +14,22 @@ That needs Node 22.15 or later. Open http://127.0.0.1:8081 and sign in with thos
 ## What's proved
 `stet prove` shows these, taking Stet's store and sign-in on trust. A proof says nothing about a call that panics.
 - **The bands** (share/bands.stet). A job type has bands just when it has at least five entries. They cover each year of experience once, each holds at least five people, and none could end sooner without being short or leaving a short remainder. Each figure is its band's median to the nearest 1,000 (share/pay.stet).
-- **A round's results** (src/publishing.stet). They list each job type once, unless it's retired and has fewer than five entries. Its bands come from all of its entries in that round, and from no others. An organizer's close always saves them, and no change can save any other results.
+- **The usual ranges** (share/ranges.stet). Every band has one just when its round publishes ranges and its job type has at least 20 entries, and they change nothing else about the bands. Each includes its median. Fewer than a quarter of the entries are below their band's range, and fewer than a quarter above. Choosing the two percentages and rounding the amounts are each proved too, but putting those together into the exact amounts is only tested.
+- **A round's results** (src/publishing.stet). They list each job type once, unless it's retired and has fewer than five entries. Its bands and ranges come from all of its entries in that round, and from no others. An organizer's close always saves them, and no change can save any other results.
 - **Every change to the saved data** (src/rules.stet). This doesn't cover rows that an earlier release saved.
   - Only a member can make an entry, only they can change it, and only while its round is open. It can only be given a job type that exists and isn't retired.
   - A round has no results until it's frozen, and never reopens, and its results never change. At most one round is open, and all use the same currency.
+  - Every new round publishes ranges, and whether a round does never changes.
   - The one way to lose an entry to someone else is a call-off, which removes a round that's still open together with all of its entries.
   - No job type is deleted. From a round's opening until it's published or called off, every title reads the same. Which titles read the same is only tested.
   - Only an organizer changes job types, opens a round, changes when it ends or calls it off.
 - **What's accepted** (src/entries.stet, src/rounds.stet). Adding, changing or withdrawing an entry, and closing or calling off a round, succeed just when they should. An entry is saved as it was sent, and only in the currency that it was sent in. A call-off touches no other round. After it, a request that was made for that round can't add or change an entry in a later one, or end it.
-- **What a member is sent** (src/results.stet, src/entries.stet). The archive has every published round and no other, each with its saved bands and the member's own entry for that year. The open round comes with its deadline, its currency and their entry in it, and its turnout is its total, rounded down to a multiple of five. A newcomer gets none of these.
+- **What a member is sent** (src/results.stet, src/entries.stet). The archive has every published round and no other, each with its saved bands and ranges, and the member's own entry for that year. The open round comes with its deadline, its currency, whether it publishes ranges and their entry in it, and its turnout is its total, rounded down to a multiple of five. A newcomer gets none of these.
 - **Secrecy** (src/secrecy.stet). No reply or refusal depends on what someone else has entered, and no write saves a row that does, apart from a closed round's results. Only those results and the turnout depend on whether they've entered.
   - This covers the six queries and fifteen mutations that are handed the saved data. A new one has to be added by hand, and src/secrecy.tests fails until it's listed.
   - It leaves out listing, counting and inviting people, joining, signing in and passwords. It doesn't compare mail, accounts or how long a reply takes.
   - The compiler checks that only two functions can look inside an entry: one gives you your own, and the other builds a round's results, for a close. Other code can still count entries or test an exact guess, which is what the proofs rule out.
-- **The page's own sums** (site/src/job_round.stet, scale.stet and history.stet). Each round of a job type has the bands that the server sent for it, and your figures only if you entered that job type. If it's published, exactly one band is yours, and it covers your years. Its scale has room for every median and dot. A median in your history comes from a band of your job type that covers your years, and is missing only if there's no such band. Which round a screen picks, and hiding your pay, are only tested.
+- **The page's own sums** (site/src/job_round.stet, scale.stet and history.stet). Each round of a job type has the bands that the server sent for it, and your figures only if you entered that job type. If it's published, exactly one band is yours, and it covers your years. Its scale has room for every median and dot, and for the ranges that it's given. A median and a range in your history come from one band of your job type that covers your years, and the median is missing only if there's no such band. Which round a screen picks, which ranges it draws, and hiding your pay, are only tested.
 
 ## What's checked as it runs
 The store checks the rules above again at every change. Two more are only checked there: that only an organizer sets someone else's name, and that no two job types share a title. Years, pay and titles are checked against their limits as a request is read.
@@ -33,12 +37,14 @@ The store checks the rules above again at every change. Two more are only checke
 ## What's only tested
 `stet test --thorough --scripts` tests these. Some of it needs Chromium.
 - That a deadline sets off the close, and that results are in the order of their titles.
+- That the ranges are exactly those that NOTES.md describes, against a plain model.
+- That rounds from before there were ranges are read as promising medians only, on data that the last such release saved (src/before_ranges.tests).
 - That the other valid requests are accepted, such as opening a round or adding a job type.
 - That visitors get nothing, that the routes which the proof of secrecy leaves out give no entry away, and that mail doesn't depend on who has entered.
 - Races. Four are each run in about 200 orders, and random calls that overlap are compared with a plain model (src/routes.tests).
 - That titles read the same if they differ only in case, spacing or invisible characters. Two job types can't have such a pair, and a change from one to the other is accepted during a round.
 - Stale screens, lost replies, crashes, accounts and mail.
-- What the page draws and says, including turning years and pay into positions. A dot is tried at every year from 0 to 60 against every edge that a band can have, and at the least and the most pay. Each screen that shows your band is read back at the edges of four bands. The label of every possible median is read back in American English. Your own band's label is measured at widths of 320, 390 and 1,280 pixels, for the narrowest bands and the longest dollar amounts.
+- What the page draws and says, including turning years and pay into positions, how you stand against your range, and the words beside the entry form. A dot is tried at every year from 0 to 60 against every edge that a band can have, and at the least and the most pay. Each screen that shows your band is read back at the edges of four bands. The label of every possible median is read back in American English. Your own band's label is measured at widths of 320, 390 and 1,280 pixels, for the narrowest bands and the longest dollar amounts.
 
 Entries aren't encrypted, so whoever can read the server's files or backups can read them. Its log shows who entered, and when. An entry that's withdrawn or called off leaves the app at once, but can stay in those files for a while (`stet doc STORE.erasing`), and stays in earlier backups.
 
