@@ -1,13 +1,13 @@
 # Notes
 
 ## Open questions
-- Should the warning about false accounts still say "your rounded pay"? With ranges, nineteen of them can learn someone's pay to within 10. The warning is unchanged, and the words beside the form add that a range's end can reflect one unnamed person's pay.
+- Should removing someone for good also delete their entries? The ticket asks to remove "what the app keeps about them", but rules 2 and 3 let nobody else remove an entry, and an organizer who could would choose who is in a band. So their entries stay, in every round, under an id that no longer has a name or an address. Deleting those of published rounds would change no result, but needs an exception to both rules.
 
 ## Who may do what
 - **A visitor** can sign in, or ask to join.
 - **A newcomer** waits for an organizer to let them in, and until then sees no job type, round or result.
 - **A member** makes, changes and withdraws their own entry while a round is open. They see their own entries, and the published results whether or not they contributed.
-- **An organizer** is a member who also lets people in, lists the job types, and opens, closes and calls off rounds.
+- **An organizer** is a member who also lets people in, disables and removes them, lists the job types, and opens, closes and calls off rounds.
 
 ## Rules that always hold
 1. No screen or reply shows anyone else's entry, not even to an organizer.
@@ -28,6 +28,9 @@
 16. A round that was opened before there were usual ranges promised medians only, and never gets ranges, even if its deadline is moved. Every round opened since does, including a year that's called off and opened again.
 17. In such a later round, every band of a job type with at least 20 entries has a range. No range comes from fewer.
 18. Where a job type has ranges, fewer than a quarter of its entries are below their band's range, fewer than a quarter are above, and each range includes its median.
+19. Only an organizer can remove someone for good, and only someone who is disabled at that moment. Withdrawing an invitation that was never accepted doesn't need that.
+20. A removed account never signs in again, and no screen or reply gives its name or address.
+21. A removal touches no other account, not even a later one at the same address.
 
 ## Other rules that a user would notice
 - Experience is in whole years from 0 to 60. Pay is a whole amount from 1,000 to 10,000,000. If it's typed with a currency's sign or code, the form refuses it and says to leave that out.
@@ -35,7 +38,7 @@
 - Ranges come from the same entries as the medians. Each entry's pay is taken as an exact percentage of its own band's rounded median, and k is a quarter of the job type's entries, rounded up. The low percentage is the kth lowest, rounded down to a whole percent, and at most 100. The high one is the kth highest, rounded up, and at least 100.
 - A band's range runs from its median times the low percentage, rounded down to a multiple of 1,000, to its median times the high one, rounded up to a multiple of 1,000. It never goes under 1,000 or over 10,000,000.
 - The words beside the entry form say what that round will publish. Between rounds, they say what the next one will. A tab that was loaded before there were ranges has the old words, so it's asked to reload before it can show a new round.
-- Organizers are trusted, since the app can't tell false accounts from real ones. Four accounts that agree on what to enter can learn a fifth person's rounded pay, and nine can learn their exact years too. The welcome page and the form that adds an entry warn of that. Nineteen can learn a twentieth's pay from a range's end, to within 1% of a median that they choose, which can be to within 10.
+- Organizers are trusted, since the app can't tell false accounts from real ones. Four accounts that agree on what to enter can learn a fifth person's pay to the nearest 1,000, and nine can learn their exact years too. Nineteen can learn a twentieth's pay from a range's end, to within 1% of a median that they choose, which can be to within 10. So the welcome page and the form that adds an entry warn that they "could work out your pay and your years of experience from the results".
 - The secret is what someone entered. Nothing names who has entered, but the turnout and each band's count are shown, and someone who knows who could have entered may tell from those.
 - The first band starts at 0 years and the last has no upper end, so neither shows the least or the most experience that anyone entered. Years that nobody entered belong to the next band up.
 - People with the same years of experience are always in the same band.
@@ -44,7 +47,7 @@
 - A round can be for any year from 2000 to next year, in any order, so last year's pay can be collected in January.
 - The first round sets the currency, and every later one uses it too. If it's called off, it can be opened in another.
 - A retired job type takes no new entries. Those that it already has in the open round still count, and can be changed.
-- The entry of a member who is later disabled still counts, since an organizer mustn't choose who is in a band.
+- The entry of a member who is later disabled or removed still counts, since an organizer mustn't choose who is in a band.
 - A round closes and publishes itself at its deadline.
 - Any open round can be called off. Its entries are deleted, nothing is published, and its year is free. The confirmation and the reply are the same whether or not anyone had entered.
 - A year that's opened again starts empty, and so does its form. An entry, a change, a close or a call-off that was meant for the earlier round is refused.
@@ -57,4 +60,8 @@
 - A member's own band always has its median and years on a job type's chart, above its bar. Another band that's too narrow leaves those to its tooltip and the table. With "Hide my pay" on, the chart is the one that a member who didn't enter sees.
 - A chart shortens an amount, as in $68K, only where that doesn't round it.
 - If two organizers answer the same newcomer on the waiting list, the first answer stands.
+- Each disabled person, including anyone who was turned away, has "Remove for good" in their menu. It asks first, with their name and address, and says that this can't be undone and that any entries stay. The question and the reply are the same whether or not they've entered.
+- A removal is refused with "They aren't disabled, so they weren't removed." or "They've already been removed.", going by how things stand when it's confirmed. Otherwise the organizer is told "Removed."
+- Someone who is removed isn't mailed about it. Mail that's waiting for them is dropped, and any link or code to join that they were sent stops working.
+- A removed person's address is free. Joining with it, or being invited, starts a new account that has nothing from the old one. So if they come back during a round that they had entered, they can enter again, and both entries count.
 - Members are mailed when they're let in or enabled again, when a round opens, when it's called off and when its results are published. News of a call-off says that any entries were deleted, and that they must enter afresh if it's run again. News of an opening is dropped if the round ends before it can be sent. No mail has a figure in it, or depends on who has entered.
