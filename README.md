@@ -2,7 +2,7 @@
 
 Members of a professional association pool their pay once a year. When a round closes, neighboring years of experience are merged until each band has five people, and each band's rounded median is charted. A job type with at least 20 entries also gets a usual range around each median, taken from the spread of the whole job type. A round that was opened before there were ranges promised medians only, and never gets them. Contributors see their own pay as a private dot, lay one round over another, and follow their pay from year to year. [NOTES.md](NOTES.md) has the rules, and what they can't protect against.
 
-**Your privacy also depends on the others being real colleagues.** People who agree on what to enter, or an organizer with false accounts, could work out your rounded pay and your years of experience from the results. The app can't tell false accounts from real ones, so organizers are trusted. One who finds that a round has been spoiled can call it off, which deletes its entries.
+**Your privacy also depends on the others being real colleagues.** People who agree on what to enter, or an organizer with false accounts, could work out your pay and your years of experience from the results. The app can't tell false accounts from real ones, so organizers are trusted. One who finds that a round has been spoiled can call it off, which deletes its entries.
 
 **A range's end can reflect one unnamed person's pay, to within 1% of their band's median.** That can be closer than the 1,000 to which a median is rounded, and people who agree on what to enter could choose whose pay it is.
 

@@ -146,7 +146,7 @@ test "a member adds, changes and withdraws their entry" with scenarios, test_tab
 
 test "a visitor, and a member who is about to enter, are told the limit of their privacy"
     with scenarios, test_tabs {
-  warning = "Your privacy also depends on the others being real colleagues. People who agree on what to enter, or an organizer with false accounts, could work out your rounded pay and your years of experience from the results."
+  warning = "Your privacy also depends on the others being real colleagues. People who agree on what to enter, or an organizer with false accounts, could work out your pay and your years of experience from the results."
   play(() => {
     expect open_tab("/").is_visible(warning)
     (_, tab) = (set_up(), member("ann").open_tab("/"))

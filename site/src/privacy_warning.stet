@@ -6,7 +6,7 @@ pub view PrivacyWarning() {
   <p class="alert warning">
     <Icon name={icons.triangle_alert}/>
     <span>
-      "Your privacy also depends on the others being real colleagues. People who agree on what to enter, or an organizer with false accounts, could work out your rounded pay and your years of experience from the results."
+      "Your privacy also depends on the others being real colleagues. People who agree on what to enter, or an organizer with false accounts, could work out your pay and your years of experience from the results."
     </span>
   </p>
 }
