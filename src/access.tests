@@ -6,7 +6,7 @@ import ./account { joined, signed_in }
 import ./entries
 import ./job_types { add_job }
 import ./main { play }
-import ./people { id_of, invited }
+import ./people { disable_and_remove, id_of, invited }
 import ./results { editors, enter_all, peers }
 import ./rounds { close_round, start_round, summary_of }
 
@@ -99,6 +99,17 @@ test "nothing shows that Ann was the first to enter, not even a call-off" with s
   })
 }
 
+test "removing Ann doesn't show whether she had entered" with scenarios {
+  set_time_limit(5m)
+  two_worlds.run(play_with_open_round, worlds => {
+    admin = signed_in("admin")
+    outsiders = [invited("bo").0, copy admin]
+    entry = enter_secretly(edit worlds, outsiders, add_job("Editor"))
+    disable_and_remove(admin, id_of(admin, "ann"))
+    probe(outsiders, entry, calls_off: false)
+  })
+}
+
 // With two translators, the turnout is 5 in both worlds, even if an outsider enters or withdraws.
 // Closing the round is left out, since that's meant to publish the five.
 test "until the close, nothing shows that Ann is her job type's fifth" with scenarios {
@@ -156,6 +167,7 @@ fn probe(outsiders: [TestClient], guess: entries.Entry, calls_off: Bool = true) 
     _ = outsider.post_call(Server.entries.withdraw(2027, Seen.of(guess)))
     _ = outsider.post_call(Server.people.let_in(newcomer_id))
     _ = outsider.post_call(Server.people.turn_away(stranger_id))
+    _ = outsider.post_call(Server.people.remove(stranger_id))
     if calls_off {
       _ = outsider.post_call(Server.rounds.call_off(Seen.of(round)))
     }
@@ -181,6 +193,7 @@ fn set_up_users(name: Str) -> Customer {
   closes_at = summary_of(2027).closes_at
   _ = admin.send(Server.rounds.move_deadline(2027, Edit.of(closes_at, closes_at + 1h)))
   enter_by_every_route(user, add_job("Job of {name}"))
+  disable_and_remove(admin, invited("gone-{name}").1)
   Customer {
     people: [user],
     staff: [copy admin],

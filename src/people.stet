@@ -114,6 +114,15 @@ export mutation set_disabled(
   decide(staff, edit tx, id, if is_disabled { :disable } else { :enable })
 }
 
+// Forgets someone for good, and frees their address. A later account there has another id, so a
+// request that comes late can't reach it. Their entries stay, since nobody else may remove those.
+export mutation remove(staff: Staff, edit db: State, edit tx: Tx, id: Text) {
+  member = tx.members.get(id) else fail calls.invalid("They've already been removed.")
+  if not member.disabled { fail calls.invalid("They aren't disabled, so they weren't removed.") }
+  members.remove_account(edit tx, id, members.as_staff(staff), database)
+  db.names.remove(id)
+}
+
 type Decision = give(Role) | disable | enable
 
 // More than one decision can let someone in, so they all come through here.

@@ -23,6 +23,11 @@ pub fn id_of(staff: TestClient, name: Str) -> Text {
   copy (everyone.first_where(it => it.email == "{name}@example.com") else panic("not listed")).id
 }
 
+pub fn disable_and_remove(staff: TestClient, id: Text) {
+  staff.send(Server.people.set_disabled(id, true))
+  staff.send(Server.people.remove(id))
+}
+
 test "a newcomer waits until an organizer lets them in" with scenarios, test_tabs {
   play(() => {
     newcomer = open_tab("/")

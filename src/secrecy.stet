@@ -213,6 +213,12 @@ pub fn disabling_someone(trial: Trial, staff: Staff, id: Text, is_disabled: Bool
   trial.agrees((db, tx) => people.set_disabled(staff, edit db, edit tx, id, is_disabled))
 }
 
+pub fn removing_someone(trial: Trial, staff: Staff, id: Text) -> ProofOnly<Bool> fails nothing {
+  claim result
+
+  trial.agrees((db, tx) => people.remove(staff, edit db, edit tx, id))
+}
+
 // The replies agree, and so do the saved rows, so a later call finds no copy of the secret there.
 // That leaves out a round that's being published, whose results the store's rules cover.
 fn Trial.agrees<T, E>(

@@ -6,7 +6,7 @@ const proved_here = """
   entries/add entries/change entries/withdraw
   job_types/add job_types/reword job_types/set_retired
   rounds/open rounds/move_deadline rounds/close rounds/call_off
-  people/let_in people/turn_away people/withdraw people/set_role people/set_disabled
+  people/let_in people/turn_away people/withdraw people/set_role people/set_disabled people/remove
   """
 
 // A proof can't call these, so they're left to access.tests.

@@ -1,0 +1,133 @@
+// Removing someone for good.
+import sim
+import tasks
+import server/scenarios { Reply, TestClient, anonymous, checkpoint, kill, start, stored_rows }
+import ./account { joined, mailed_code, signed_in }
+import ./entries { Entry }
+import ./job_types { add_job }
+import ./main { play }
+import ./people { disable_and_remove, id_of, invited, member, organizer }
+import ./reset
+import ./results { enter_all, five_juniors, juniors_band, peers }
+import ./rounds { close_round, start_round }
+
+const not_disabled = "They aren't disabled, so they weren't removed."
+const already_removed = "They've already been removed."
+
+fn names_listed(staff: TestClient) -> List<Text> {
+  staff.send(Server.people.list()).map(person => copy person.name).sorted()
+}
+
+fn try_sign_in(name: Str, password: Str = "a-password") -> Reply {
+  anonymous().post_call(Server.account.sign_in("{name}@example.com", password))
+}
+
+fn is_like_a_stranger(name: Str) -> Bool {
+  (theirs, strangers) = (try_sign_in(name), try_sign_in("never-used"))
+  theirs.status() != 200 and theirs.status() == strangers.status() and theirs.body == strangers.body
+}
+
+test "only an organizer removes someone, and only someone who is disabled" with scenarios {
+  play(() => {
+    (admin, bea, di, since) = (organizer(), member("bea"), joined("di"), checkpoint())
+    admin.send(Server.people.invite("cy", "cy@example.com", :member))
+    link = mailed_code("cy", since)
+    for name in ["bea", "cy", "di", "admin"] {
+      expect admin.send(Server.people.remove(id_of(admin, name))) fails e
+        and e.message == not_disabled
+    }
+
+    cy_id = id_of(admin, "cy")
+    admin.send(Server.people.set_disabled(cy_id, true))
+    removal = Server.people.remove(cy_id)
+    for caller in [bea, di] { expect caller.send(removal) fails e and e.kind is :forbidden }
+    expect anonymous().send(removal) fails e and e.kind is :signed_out
+    expect names_listed(admin) == ["Organizer", "bea", "cy", "di"]
+
+    admin.send(removal)
+    expect names_listed(admin) == ["Organizer", "bea", "di"]
+    expect anonymous().send(Server.reset.set_password(link, "a-password")) fails _
+
+    // Nor does the old link open a later account at that address.
+    admin.send(Server.people.invite("Cyril", "cy@example.com", :member))
+    expect anonymous().send(Server.reset.set_password(link, "a-password")) fails _
+  })
+}
+
+test "a restart doesn't bring back the first organizer" with scenarios {
+  play(() => {
+    (first, (eve, _)) = (organizer(), invited("eve", :organizer))
+    disable_and_remove(eve, id_of(eve, "admin"))
+    kill()
+    start([])
+    expect names_listed(eve) == ["eve"] and is_like_a_stranger("admin")
+
+    since = checkpoint()
+    eve.send(Server.people.invite("Ada", "admin@example.com", :member))
+    anonymous().send(Server.reset.set_password(mailed_code("admin", since), "a-password"))
+    start([])
+    expect signed_in("admin").send(Server.account.me())
+      == account.Me { name: "Ada", is_organizer: false }
+    expect first.send(Server.account.me()) fails e and e.kind is :signed_out
+  })
+}
+
+test "nothing that was meant for a removed account reaches a later one at its address"
+    with scenarios {
+  play(() => {
+    (admin, (_, old_id)) = (organizer(), invited("gus"))
+    disable_and_remove(admin, old_id)
+    admin.send(Server.people.invite("Gustav", "gus@example.com", :member))
+    admin.send(Server.people.set_disabled(id_of(admin, "gus"), true))
+    before = admin.send(Server.people.list())
+    expect admin.send(Server.people.remove(old_id)) fails e and e.message == already_removed
+    expect admin.send(Server.people.set_disabled(old_id, false)) fails e and e.kind is :not_found
+    expect admin.send(Server.people.set_role(old_id, :organizer)) fails e and e.kind is :not_found
+    expect admin.send(Server.people.list()) == before
+  })
+}
+
+test "of two removals and an enabling that are sent at once, just one works" (_order: sim.Seed)
+    with scenarios {
+  play(() => {
+    (staff, (_, id)) = ([organizer(), invited("olga", :organizer).0], invited("flo"))
+    staff[0].send(Server.people.set_disabled(id, true))
+    replies = simulate(only: [], () => tasks.map_index(3, i => {
+      if i == 2 {
+        return staff[0].post_call(Server.people.set_disabled(id, false))
+      }
+
+      staff[i].post_call(Server.people.remove(id))
+    }))
+
+    expect replies.count(reply => reply.status() == 200) == 1
+    if replies[2].status() == 200 {
+      expect replies.count(reply => reply.contains(not_disabled)) == 2
+      expect signed_in("flo").send(Server.account.me()).name == "flo"
+    } else {
+      expect replies.count(reply => reply.contains(already_removed)) == 1
+      expect names_listed(staff[0]) == ["Organizer", "olga"] and is_like_a_stranger("flo")
+    }
+  })
+}
+
+test "a removed member's entries stay and count, and their next account has none" with scenarios {
+  play(() => {
+    (admin, everyone, editor) = (organizer(), peers(5), add_job("Editor"))
+    start_round(2026)
+    enter_all(everyone, 2026, editor, five_juniors)
+    close_round(2026)
+    start_round(2027)
+    enter_all(everyone, 2027, editor, five_juniors)
+    saved = stored_rows("entries")
+    disable_and_remove(admin, id_of(admin, "peer0"))
+    expect saved.size == 10 and stored_rows("entries") == saved
+
+    again = member("peer0")
+    expect again.send(Server.entries.current()) is some(round) and round.entry is none
+    close_round(2027)
+    rounds = again.send(Server.results.archive()).rounds
+    expect rounds.size == 2
+    expect rounds.all(it => it.own is none and it.jobs[0].bands == [juniors_band])
+  })
+}
