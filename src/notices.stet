@@ -43,7 +43,7 @@ pub fn is_active(member: Member) -> Bool {
 }
 
 fn send(mailer: Mailer, site_url: Href, job: jobs.Job<Notice>) {
-  member = database.members().get(job.value.member_id) else return
+  member = database.members().get(job.value.member_id) else return  // They've been removed.
   if not is_active(member) or not is_still_true(job.value.news) { return }
   address =
     smtp.Address.parse_international(member.name) else fail jobs.give_up(error.other("bad address"))

@@ -6,6 +6,7 @@
 import calls
 import fields
 import server/backend { After, Staff, Tx }
+import server/email_codes
 import server/members
 import server/password_reset
 import ./account
@@ -121,6 +122,9 @@ export mutation remove(staff: Staff, edit db: State, edit tx: Tx, id: Text) {
   if not member.disabled { fail calls.invalid("They aren't disabled, so they weren't removed.") }
   members.remove_account(edit tx, id, members.as_staff(staff), database)
   db.names.remove(id)
+
+  // A code to join belongs to the address, so it would outlive the account.
+  email_codes.end_all(edit tx, member.name, database)
 }
 
 type Decision = give(Role) | disable | enable

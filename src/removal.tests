@@ -1,7 +1,11 @@
 // Removing someone for good.
+import calls { Edit }
 import sim
 import tasks
-import server/scenarios { Reply, TestClient, anonymous, checkpoint, kill, start, stored_rows }
+import server/scenarios {
+  Reply, TestClient, anonymous, checkpoint, count_files_containing, kill, set_peer, start,
+  stored_rows, wait,
+}
 import ./account { joined, mailed_code, signed_in }
 import ./entries { Entry }
 import ./job_types { add_job }
@@ -16,6 +20,12 @@ const already_removed = "They've already been removed."
 
 fn names_listed(staff: TestClient) -> List<Text> {
   staff.send(Server.people.list()).map(person => copy person.name).sorted()
+}
+
+fn remove_everyone_else(staff: TestClient) {
+  for person in staff.send(Server.people.list()) {
+    if person.may_change { disable_and_remove(staff, person.id) }
+  }
 }
 
 fn try_sign_in(name: Str, password: Str = "a-password") -> Reply {
@@ -129,5 +139,80 @@ test "a removed member's entries stay and count, and their next account has none
     rounds = again.send(Server.results.archive()).rounds
     expect rounds.size == 2
     expect rounds.all(it => it.own is none and it.jobs[0].bands == [juniors_band])
+  })
+}
+
+test "news that's waiting is dropped, and doesn't go to a later account" with scenarios {
+  play(() => {
+    (admin, _) = (organizer(), joined("hal"))
+    id = id_of(admin, "hal")
+    set_peer("smtp", :down)
+    admin.send(Server.people.let_in(id))
+    anonymous().send(Server.reset.send_link("hal@example.com"))
+    anonymous().send(Server.account.join("hal", "hal@example.com", "a-password", none))
+    wait(10s)
+    disable_and_remove(admin, id)
+    admin.send(Server.people.invite("Hal", "hal@example.com", :member))
+
+    since = checkpoint()
+    set_peer("smtp", :ok)
+    wait(30m)
+    sent = since.outgoing_calls("MAIL hal@example.com")
+    expect sent.size == 1 and sent[0].body.contains("within a week of being invited")
+    expect not stored_rows().any(row => row.value.contains(id))
+  })
+}
+
+test "the code that someone joined with stops working" with scenarios {
+  email = each("sam@example.com", "Sam@Example.com")
+  play(() => {
+    (admin, since) = (organizer(), checkpoint())
+    anonymous().send(Server.account.join("Sam", email, "a-password", none))
+    joining = Server.account.join("Sam", email, "a-password", mailed_code("sam", since))
+    anonymous().send(joining)
+    remove_everyone_else(admin)
+    expect anonymous().send(joining) fails e and e.message.contains("That code is wrong")
+    expect names_listed(admin) == ["Organizer"]
+  })
+}
+
+test "a link to reset their password stops working" with scenarios {
+  play(() => {
+    (admin, (_, id), since) = (organizer(), invited("sam"), checkpoint())
+    anonymous().send(Server.reset.send_link("sam@example.com"))
+    link = mailed_code("sam", since)
+    disable_and_remove(admin, id)
+    expect anonymous().send(Server.reset.set_password(link, "a-password")) fails _
+    expect is_like_a_stranger("sam")
+  })
+}
+
+test "an odd address doesn't keep someone from being removed" with scenarios {
+  email = each("zoë@bücher.example", "o'neil+pay@example.com", "a..b@example.com")
+  play(() => {
+    admin = organizer()
+    admin.send(Server.people.invite("Zoë", email, :member))
+    remove_everyone_else(admin)
+    expect names_listed(admin) == ["Organizer"]
+  })
+}
+
+test "only their entry is left in the store, and their address leaves its files in a day"
+    with scenarios {
+  play(() => {
+    (admin, (ann, id), job_id) = (organizer(), invited("annabel"), add_job("Editor"))
+    start_round(2027)
+    entry = Entry { job_id, years: 4, pay: 61_250 }
+    ann.send(Server.entries.add(2027, :usd, entry))
+    _ = ann.send(Server.entries.change(2027, Edit.of(entry, Entry { ..entry, years: 5 })))
+    expect count_files_containing("annabel") > 0
+
+    disable_and_remove(admin, id)
+    wait(1m)
+    left = stored_rows()
+      .filter(row => [id[..], "annabel"].any(it => row.key.contains(it) or row.value.contains(it)))
+    expect left.map(row => copy row.table) == ["entries"]
+    wait(24h)
+    expect count_files_containing("annabel") == 0
   })
 }

@@ -1,6 +1,7 @@
 // The server's routes.
 import server/backend
 import server/http
+import server/members
 import ./account
 import ./account_mail
 import ./entries
@@ -34,6 +35,10 @@ pub fn add(edit router: backend.Router) {
   router.background(() => notices.send_queued())
   router.background(() => account_mail.send_codes(database))
   router.background(() => account_mail.send_links(database))
+
+  // This deletes the replies that were kept for a removed person's retries, which can hold their
+  // pay. `people.remove` has already dealt with their rows.
+  members.on_removed(edit router, database, (_, _, _) => {})
 }
 
 // Says who sent each request.
