@@ -16,6 +16,7 @@
 .deadline-form > button { align-self: end }
 .deadline-form > .field-error { order: 1; flex-basis: 100% }
 td .badge { margin-inline-start: .4rem }
+dialog { overflow-wrap: anywhere }  /* A question can have a long address in it. */
 .roomy { gap: 1.75rem }
 .inline-field { display: flex; align-items: center; gap: .6rem; white-space: nowrap }
 .inline-field select { width: auto }

@@ -119,7 +119,10 @@ export mutation set_disabled(
 // request that comes late can't reach it. Their entries stay, since nobody else may remove those.
 export mutation remove(staff: Staff, edit db: State, edit tx: Tx, id: Text) {
   member = tx.members.get(id) else fail calls.invalid("They've already been removed.")
-  if not member.disabled { fail calls.invalid("They aren't disabled, so they weren't removed.") }
+  if not member.disabled {
+    fail calls.invalid("They aren't disabled, so they weren't removed.")
+  }
+
   members.remove_account(edit tx, id, members.as_staff(staff), database)
   db.names.remove(id)
 

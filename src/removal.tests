@@ -2,9 +2,10 @@
 import calls { Edit }
 import sim
 import tasks
+import test_tabs { BrowserTab, css }
 import server/scenarios {
-  Reply, TestClient, anonymous, checkpoint, count_files_containing, kill, set_peer, start,
-  stored_rows, wait,
+  Reply, TestClient, anonymous, becomes_true, checkpoint, count_files_containing, kill, set_peer,
+  start, stored_rows, wait,
 }
 import ./account { joined, mailed_code, signed_in }
 import ./entries { Entry }
@@ -64,7 +65,7 @@ test "only an organizer removes someone, and only someone who is disabled" with 
   })
 }
 
-test "a restart doesn't bring back the first organizer" with scenarios {
+test "a restart doesn't bring back the first organizer" with scenarios, test_tabs {
   play(() => {
     (first, (eve, _)) = (organizer(), invited("eve", :organizer))
     disable_and_remove(eve, id_of(eve, "admin"))
@@ -79,6 +80,8 @@ test "a restart doesn't bring back the first organizer" with scenarios {
     expect signed_in("admin").send(Server.account.me())
       == account.Me { name: "Ada", is_organizer: false }
     expect first.send(Server.account.me()) fails e and e.kind is :signed_out
+    tab = signed_in("admin").open_tab("/")
+    expect tab.is_visible("My pay") and not tab.is_visible("Organize")
   })
 }
 
@@ -214,5 +217,129 @@ test "only their entry is left in the store, and their address leaves its files 
     expect left.map(row => copy row.table) == ["entries"]
     wait(24h)
     expect count_files_containing("annabel") == 0
+  })
+}
+
+// ## The People screen
+
+fn ask_to_remove(staff: TestClient, name: Str) -> BrowserTab {
+  office = staff.open_tab("/organize/people")
+  office.click("Change {name}@example.com")
+  office.click("Remove for good")
+  office
+}
+
+fn join_as(name: Text, email_name: Str, password: Text) {
+  (email, since) = (Text("{email_name}@example.com"), checkpoint())
+  anonymous().send(Server.account.join(name, email, password, none))
+  anonymous().send(Server.account.join(name, email, password, mailed_code(email_name, since)))
+}
+
+fn names_shown(office: BrowserTab) -> List<Text> { office.texts(css("tbody tr > :first-child")) }
+
+test "someone who was turned away is removed, and can join afresh" with scenarios, test_tabs {
+  play(() => {
+    join_as("Sam", "sam", "a-password")
+    (office, since) = (organizer().open_tab("/organize/people"), checkpoint())
+    office.click("Turn away sam@example.com")
+    for answer in ["Cancel", "Remove them"] {
+      expect names_shown(office) == ["Organizer", "Sam"] and not office.is_visible("Removed.")
+      office.click("Change sam@example.com")
+      office.click("Remove for good")
+      expect office.is_visible("Remove Sam for good?")
+      expect office.is_visible(
+        "This deletes the account for sam@example.com, and can't be undone. Any entries that they made stay without their name, and still count."
+      )
+      office.click(answer)
+    }
+
+    expect office.is_visible("Removed.")
+    for restarts in [false, true] {
+      if restarts {
+        kill()
+        start([])
+        office.visit("/organize/people")
+      }
+
+      expect names_shown(office) == ["Organizer"]
+      office.type(css("[type=search]"), "sam")
+      wait(1m)
+      expect not office.screen().contains("Sam") and not office.screen().contains("sam@")
+      office.type(css("[type=search]"), "")
+      expect is_like_a_stranger("sam")
+    }
+
+    expect since.outgoing_calls("MAIL").is_empty()
+
+    join_as("Samuel", "sam", "another-password")
+    office.reload()
+    expect office.has_text(css(".list"), "Samuel") and office.is_visible("Let in sam@example.com")
+    expect names_shown(office) == ["Organizer"]
+    expect is_like_a_stranger("sam") and try_sign_in("sam", "another-password").status() == 200
+  })
+}
+
+test "only someone who is disabled has Remove for good" with scenarios, test_tabs {
+  play(() => {
+    (admin, _, _) = (organizer(), member("bea"), joined("di"))
+    admin.send(Server.people.invite("cy", "cy@example.com", :member))
+    office = admin.open_tab("/organize/people")
+    expect office.texts(css(".list button")) == ["Let in", "Turn away"]
+    for name in ["di", "admin"] { expect not office.is_visible("Change {name}@example.com") }
+    for name in ["bea", "cy"] {
+      office.click("Change {name}@example.com")
+      expect not office.is_visible("Remove for good")
+      office.click("Disable")
+      office.click("Change {name}@example.com")
+      expect office.is_visible("Remove for good")
+      office.press("escape")
+    }
+  })
+}
+
+test "a removal goes by whether they're disabled when it's confirmed" with scenarios, test_tabs {
+  play(() => {
+    (admin, (_, id)) = (organizer(), invited("flo"))
+    admin.send(Server.people.set_disabled(id, true))
+    first = ask_to_remove(invited("olga", :organizer).0, "flo")
+    second = ask_to_remove(invited("otto", :organizer).0, "flo")
+    admin.send(Server.people.set_disabled(id, false))
+    wait(30s)  // Both lists follow the change, behind the question.
+    first.click("Remove them")
+    expect first.has_text(css("body"), not_disabled) and not first.is_visible("Removed.")
+    expect signed_in("flo").send(Server.account.me()).name == "flo"
+
+    admin.send(Server.people.set_disabled(id, true))
+    wait(30s)
+    second.click("Remove them")
+    expect second.is_visible("Removed.") and names_listed(admin) == ["Organizer", "olga", "otto"]
+  })
+}
+
+test "a question that was left open doesn't remove a later account" with scenarios, test_tabs {
+  play(() => {
+    (admin, (olga, _), (_, id)) = (organizer(), invited("olga", :organizer), invited("gus"))
+    admin.send(Server.people.set_disabled(id, true))
+    (first, second) = (ask_to_remove(admin, "gus"), ask_to_remove(olga, "gus"))
+    first.click("Remove them")
+    wait(each(0s, 30s))
+    admin.send(Server.people.invite("Gustav", "gus@example.com", :member))
+    admin.send(Server.people.set_disabled(id_of(admin, "gus"), true))
+    wait(30s)
+    second.click("Remove them")
+    expect second.has_text(css("body"), already_removed) and not second.is_visible("Removed.")
+    expect names_shown(second) == ["Gustav", "olga", "Organizer"]
+  })
+}
+
+test "a removal whose reply is lost isn't taken for someone else's" with scenarios, test_tabs {
+  play(() => {
+    (admin, (_, id)) = (organizer(), invited("gus"))
+    admin.send(Server.people.set_disabled(id, true))
+    office = ask_to_remove(admin, "gus")
+    office.set_network(:lost_reply(1))
+    office.click("Remove them")
+    expect becomes_true(30s, () => office.is_visible("Removed."))
+    expect names_shown(office) == ["Organizer"]
   })
 }

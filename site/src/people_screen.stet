@@ -1,6 +1,7 @@
-// Where organizers let newcomers in, invite people and give out roles.
+// Where organizers let newcomers in, invite people, give out roles and remove people.
 import icons { Icon }
 import extra/data_table
+import widgets/dialog
 import widgets/menus
 import widgets/toasts
 import ../../src/people { Person }
@@ -101,7 +102,26 @@ view PersonMenu(person: Person) {
         "Withdraw invitation"
       </menus.MenuItem>
     }
+    if person.is_disabled {
+      <menus.MenuItem on.click={remove(person)}>"Remove for good"</menus.MenuItem>
+    }
   </menus.Menu>
+}
+
+// This is outside the person's row, so that the question stays, and its answer is explained, if
+// someone else enables or removes them meanwhile.
+action remove(person: Person) {
+  overlap if running
+
+  if await dialog.confirm(
+    "Remove {person.name} for good?",
+    detail: "This deletes the account for {person.email}, and can't be undone. Any entries that they made stay without their name, and still count.",
+    accept: "Remove them",
+    is_destructive: true,
+  ) {
+    await Server.people.remove(person.id)
+    toasts.show("Removed.", kind: :success)
+  }
 }
 
 view InviteForm() {
