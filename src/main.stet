@@ -10,6 +10,7 @@ import server/compression
 import server/config
 import server/earlier_pages
 import server/http
+import server/members
 import server/private_rows
 import server/saved_state
 import ./access
@@ -27,6 +28,9 @@ claim never uses private_rows.Private.read_for_index
 // Nor can an export work out the bands of a round that's still open, even on a copy of the data.
 claim never uses publishing.results_of except [publishing.publish, state.State.rules]
 claim never uses publishing.publish except [rounds.close, publishing.publish_when_due]
+
+// No other code can remove an account, short of withdrawing an invitation that was never accepted.
+claim never uses members.remove_account except [people.remove, members.withdraw_invitation]
 
 fn main() {
   system.private_file_modes()  // so that this machine's other users can't read what it saves

@@ -118,16 +118,28 @@ export mutation set_disabled(
 // Forgets someone for good, and frees their address. A later account there has another id, so a
 // request that comes late can't reach it. Their entries stay, since nobody else may remove those.
 export mutation remove(staff: Staff, edit db: State, edit tx: Tx, id: Text) {
+  claim if succeeds { (old tx).members.get(id)?.disabled == true }
+  claim before members.remove_account(_, removed, _, _) { removed == id }
+  claim if succeeds {
+    members.remove_account returned _ and db.names.row(id) is none
+  }
+
+  // Nobody else's name is touched, and nor is any entry or result.
+  claim every other: Text {
+    other == id or db.names.row(other) == old db.names.row(other)
+  }
+
+  claim identical(db, State { ..old db, names: db.names })
+
   member = tx.members.get(id) else fail calls.invalid("They've already been removed.")
   if not member.disabled {
     fail calls.invalid("They aren't disabled, so they weren't removed.")
   }
 
-  members.remove_account(edit tx, id, members.as_staff(staff), database)
-  db.names.remove(id)
-
   // A code to join belongs to the address, so it would outlive the account.
   email_codes.end_all(edit tx, member.name, database)
+  members.remove_account(edit tx, id, members.as_staff(staff), database)
+  db.names.remove(id)
 }
 
 type Decision = give(Role) | disable | enable
