@@ -9,7 +9,13 @@ Members of a professional association pool their pay once a year. When a round c
 ## Starting it
     ADMIN_EMAIL=you@example.com ADMIN_PASSWORD=a-long-password stet run --watch
 
-That needs Node 22.15 or later. Open http://127.0.0.1:8081 and sign in with those details, as the first organizer. Under Organize, list some job types, invite people or let in those who join, and open a round. Until you set up mail, the server prints it. Any organizer can demote or disable any other.
+That needs Node 22.15 or later. Open http://127.0.0.1:8081 and sign in with those details, as the first organizer. Under Organize, list some job types, invite people or let in those who join, and open a round. Until you set up mail, the server prints it. Any organizer can demote, disable or remove any other.
+
+## Removing someone
+Under People, disable them, and then choose "Remove for good" in their menu. That can't be undone, and they aren't mailed about it.
+- **It deletes** their account, with their name, address, password and role. Any link or code that they were sent stops working, and mail that's waiting for them is dropped, unless it's already being handed to the relay. Their address is free for a new account, which has nothing from the old one.
+- **It leaves their entries,** under an id that no longer has a name or an address. Nobody else may remove an entry, since an organizer mustn't choose who is in a band. So one in the open round still counts, and published results don't change. No screen shows those entries to anyone. Someone who wants theirs out of the open round has to withdraw it before they're disabled.
+- **What's deleted can linger** in the server's files for a day, and stays in earlier backups, which can tie that id to them again. Restoring such a backup brings them back. The log keeps their id, and any mail that it printed. If ADMIN_EMAIL added them, a hash of that address stays too, so that a restart doesn't add them again.
 
 ## What's proved
 `stet prove` shows these, taking Stet's store and sign-in on trust. A proof says nothing about a call that panics.
@@ -24,9 +30,10 @@ That needs Node 22.15 or later. Open http://127.0.0.1:8081 and sign in with thos
   - No job type is deleted. From a round's opening until it's published or called off, every title reads the same. Which titles read the same is only tested.
   - Only an organizer changes job types, opens a round, changes when it ends or calls it off.
 - **What's accepted** (src/entries.stet, src/rounds.stet). Adding, changing or withdrawing an entry, and closing or calling off a round, succeed just when they should. An entry is saved as it was sent, and only in the currency that it was sent in. A call-off touches no other round. After it, a request that was made for that round can't add or change an entry in a later one, or end it.
+- **A removal** (src/people.stet) succeeds only for someone who is disabled at that moment. It removes that account and its name and no other, and leaves every entry and result as it was. The compiler checks that nothing else removes an account, apart from withdrawing an invitation. The rest of what a removal does is only tested.
 - **What a member is sent** (src/results.stet, src/entries.stet). The archive has every published round and no other, each with its saved bands and ranges, and the member's own entry for that year. The open round comes with its deadline, its currency, whether it publishes ranges and their entry in it, and its turnout is its total, rounded down to a multiple of five. A newcomer gets none of these.
 - **Secrecy** (src/secrecy.stet). No reply or refusal depends on what someone else has entered, and no write saves a row that does, apart from a closed round's results. Only those results and the turnout depend on whether they've entered.
-  - This covers the six queries and fifteen mutations that are handed the saved data. A new one has to be added by hand, and src/secrecy.tests fails until it's listed.
+  - This covers the six queries and sixteen mutations that are handed the saved data. A new one has to be added by hand, and src/secrecy.tests fails until it's listed.
   - It leaves out listing, counting and inviting people, joining, signing in and passwords. It doesn't compare mail, accounts or how long a reply takes.
   - The compiler checks that only two functions can look inside an entry: one gives you your own, and the other builds a round's results, for a close. Other code can still count entries or test an exact guess, which is what the proofs rule out.
 - **The page's own sums** (site/src/job_round.stet, scale.stet and history.stet). Each round of a job type has the bands that the server sent for it, and your figures only if you entered that job type. If it's published, exactly one band is yours, and it covers your years. Its scale has room for every median and dot, and for the ranges that it's given. A median and a range in your history come from one band of your job type that covers your years, and the median is missing only if there's no such band. Which round a screen picks, which ranges it draws, and hiding your pay, are only tested.
@@ -41,7 +48,8 @@ The store checks the rules above again at every change. Two more are only checke
 - That rounds from before there were ranges are read as promising medians only, on data that the last such release saved (src/before_ranges.tests).
 - That the other valid requests are accepted, such as opening a round or adding a job type.
 - That visitors get nothing, that the routes which the proof of secrecy leaves out give no entry away, and that mail doesn't depend on who has entered.
-- Races. Four are each run in about 200 orders, and random calls that overlap are compared with a plain model (src/routes.tests).
+- That only an organizer can remove someone, and can remove anyone who is disabled. That a removed account can't sign in, isn't listed or mailed, and passes nothing to a later one, and what's left of it in the store (src/removal.tests).
+- Races. Five are each run in about 200 orders, and random calls that overlap are compared with a plain model (src/routes.tests).
 - That titles read the same if they differ only in case, spacing or invisible characters. Two job types can't have such a pair, and a change from one to the other is accepted during a round.
 - Stale screens, lost replies, crashes, accounts and mail.
 - What the page draws and says, including turning years and pay into positions, how you stand against your range, and the words beside the entry form. A dot is tried at every year from 0 to 60 against every edge that a band can have, and at the least and the most pay. Each screen that shows your band is read back at the edges of four bands. The label of every possible median is read back in American English. Your own band's label is measured at widths of 320, 390 and 1,280 pixels, for the narrowest bands and the longest dollar amounts.
