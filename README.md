@@ -18,25 +18,40 @@ Under People, disable them, and then choose "Remove for good" in their menu. Tha
 - **What's deleted can linger** in the server's files for a day, and stays in earlier backups, which can tie that id to them again. Restoring such a backup brings them back. The log keeps their id, and any mail that it printed. If ADMIN_EMAIL added them, a hash of that address stays too, so that a restart doesn't add them again.
 
 ## What's proved
-`stet prove` shows these, taking Stet's store and sign-in on trust. A proof says nothing about a call that panics.
-- **The bands** (share/bands.stet). A job type has bands just when it has at least five entries. They cover each year of experience once, each holds at least five people, and none could end sooner without being short or leaving a short remainder. Each figure is its band's median to the nearest 1,000 (share/pay.stet).
-- **The usual ranges** (share/ranges.stet). Every band has one just when its round publishes ranges and its job type has at least 20 entries, and they change nothing else about the bands. Each includes its median. Fewer than a quarter of the entries are below their band's range, and fewer than a quarter above. Choosing the two percentages and rounding the amounts are each proved too, but putting those together into the exact amounts is only tested.
-- **A round's results** (src/publishing.stet). They list each job type once, unless it's retired and has fewer than five entries. Its bands and ranges come from all of its entries in that round, and from no others. An organizer's close always saves them, and no change can save any other results.
-- **Every change to the saved data** (src/rules.stet). This doesn't cover rows that an earlier release saved.
+`stet prove` shows the rules below, taking Stet's store and sign-in on trust. They share these limits:
+- The proofs count entries, and not people. Someone with several accounts, or who is removed and comes back during a round, counts once for each entry.
+- They go by each account's role. That only an organizer can give a role is only tested.
+- They say nothing about a call that panics, or about what an earlier release saved.
+
+The rules are these:
+- **The bands** (share/bands.stet, share/pay.stet). A job type has bands if it has at least five entries, and otherwise has none. They cover each year of experience once, and each holds at least five entries. None could end sooner without having fewer than five, or leaving fewer than five after it. Each band's figure is its median, to the nearest 1,000.
+- **The usual ranges** (share/ranges.stet). Every band has one if its round publishes ranges and its job type has at least 20 entries, and otherwise none does. Ranges change nothing else about the bands, and each includes its median. Fewer than a quarter of the job type's entries are below their band's range, and fewer than a quarter are above. That a range has exactly the ends that NOTES.md describes, and is no wider, is only tested.
+- **A round's results** (src/publishing.stet). They list each job type once, unless it's retired and has fewer than five entries. Its bands and ranges come from all of its entries in that round, and from no others. An organizer's close always saves these results, and nothing can save different ones.
+- **Every change to the saved data** (src/rules.stet).
   - Only a member can make an entry, only they can change it, and only while its round is open. It can only be given a job type that exists and isn't retired.
-  - A round has no results until it's frozen, and never reopens, and its results never change. At most one round is open, and all use the same currency.
-  - Every new round publishes ranges, and whether a round does never changes.
-  - The one way to lose an entry to someone else is a call-off, which removes a round that's still open together with all of its entries.
-  - No job type is deleted. From a round's opening until it's published or called off, every title reads the same. Which titles read the same is only tested.
+  - Nobody else can remove your entry, except by calling off its open round, which removes that round and all of its entries.
+  - A round has no results until it's frozen. It never reopens, and its results never change.
+  - At most one round is open, and all use the same currency.
+  - Every new round publishes ranges, and a round that promised medians only never does.
   - Only an organizer changes job types, opens a round, changes when it ends or calls it off.
-- **What's accepted** (src/entries.stet, src/rounds.stet). Adding, changing or withdrawing an entry, and closing or calling off a round, succeed just when they should. An entry is saved as it was sent, and only in the currency that it was sent in. A call-off touches no other round. After it, a request that was made for that round can't add or change an entry in a later one, or end it.
-- **A removal** (src/people.stet) succeeds only for someone who is disabled at that moment. It removes that account and its name and no other, and leaves every entry and result as it was. The compiler checks that nothing else removes an account, apart from withdrawing an invitation. The rest of what a removal does is only tested.
-- **What a member is sent** (src/results.stet, src/entries.stet). The archive has every published round and no other, each with its saved bands and ranges, and the member's own entry for that year. The open round comes with its deadline, its currency, whether it publishes ranges and their entry in it, and its turnout is its total, rounded down to a multiple of five. A newcomer gets none of these.
-- **Secrecy** (src/secrecy.stet). No reply or refusal depends on what someone else has entered, and no write saves a row that does, apart from a closed round's results. Only those results and the turnout depend on whether they've entered.
-  - This covers the six queries and sixteen mutations that are handed the saved data. A new one has to be added by hand, and src/secrecy.tests fails until it's listed.
-  - It leaves out listing, counting and inviting people, joining, signing in and passwords. It doesn't compare mail, accounts or how long a reply takes.
-  - The compiler checks that only two functions can look inside an entry: one gives you your own, and the other builds a round's results, for a close. Other code can still count entries or test an exact guess, which is what the proofs rule out.
-- **The page's own sums** (site/src/job_round.stet, scale.stet and history.stet). Each round of a job type has the bands that the server sent for it, and your figures only if you entered that job type. If it's published, exactly one band is yours, and it covers your years. Its scale has room for every median and dot, and for the ranges that it's given. A median and a range in your history come from one band of your job type that covers your years, and the median is missing only if there's no such band. Which round a screen picks, which ranges it draws, and hiding your pay, are only tested.
+  - No job type is deleted.
+  - From a round's opening until it's published or called off, every title has to read the same. What's proved is that each change passes the app's comparison of titles. That comparison is only tested, and it misses invisible characters that reverse the letters ([REVIEWS.md](REVIEWS.md), bug 3).
+- **Which requests are accepted** (src/entries.stet, src/rounds.stet).
+  - While a round is open, a member can always add one entry, change it or withdraw it, and an organizer can always close the round or call it off. The exceptions are choosing a job type that isn't on offer, and acting on a screen that's out of date.
+  - An entry is saved as it was sent, and only in the currency that it was sent in.
+  - A call-off touches no other round.
+  - A request that was meant for a called-off round mustn't affect a later one. That's proved for adding an entry, changing one, closing and calling off. It doesn't hold for withdrawing an entry or moving the deadline ([REVIEWS.md](REVIEWS.md), bug 1).
+- **A removal** (src/people.stet) succeeds only for someone who is disabled at that moment. It removes their account and name and nobody else's, and leaves every entry and result as it was. Nothing else removes an account, apart from withdrawing an invitation. The rest of what a removal does is only tested.
+- **What a member is sent** (src/results.stet, src/entries.stet). They get every published round and no other, each with its saved bands and ranges, and their own entry for that year. For the open round they get its deadline, its currency, whether it publishes ranges, their own entry, and the turnout, which is the number of entries rounded down to a multiple of five. A newcomer gets none of these.
+- **Secrecy** (src/secrecy.stet). Apart from a closed round's results, no reply or refusal depends on what someone else has entered, and nothing that does is saved outside their entry. Only those results and the turnout depend on whether they've entered.
+  - This covers the six queries and sixteen mutations that src/secrecy.tests lists as proved. A new one needs its own proof, and that test fails until it's listed.
+  - It leaves out listing, counting and inviting people, joining, signing in and out, passwords, and the page's live updates. Nor does it cover mail, what's saved in accounts, or how long a reply takes.
+  - Only two functions can look inside an entry. One gives you your own, and the other builds a closed round's results.
+- **The figures behind the charts** (site/src/job_round.stet, scale.stet and history.stet).
+  - A job type's chart is given the bands that the server sent, and your dot only if you entered that job type. If you did and it's published, exactly one band is yours, and it covers your years.
+  - A chart's scale has room for every median, dot and range that it's given.
+  - In "My pay", each round's median and range are those of your own band. The median is missing only if you have no band.
+  - Which round a screen picks, what it then draws, and "Hide my pay" are only tested. A notice can still show pay that you typed and didn't save ([REVIEWS.md](REVIEWS.md), bug 2).
 
 ## What's checked as it runs
 The store checks the rules above again at every change. Two more are only checked there: that only an organizer sets someone else's name, and that no two job types share a title. Years, pay and titles are checked against their limits as a request is read.
