@@ -1,0 +1,87 @@
+// A deadline that passes while the server is stopped, which is how a restored backup looks too.
+import calls { Edit, Seen }
+import test_tabs
+import server/scenarios {
+  Checkpoint, TestClient, checkpoint, kill, main_host, start, stored_rows, wait,
+}
+import ../share/bands { Years }
+import ../share/pay { Pay }
+import ./entries { Entry }
+import ./job_types { add_job }
+import ./main { play }
+import ./people { member, organizer }
+import ./results { enter_all, peers }
+import ./rounds { call_off_round, start_round, summary_of }
+
+const five_editors: List<(Years, Pay)> = [
+  (4, 40_000), (4, 45_000), (4, 50_000), (4, 60_000), (4, 70_000),
+]
+
+const is_waiting = "The 2027 round has closed, and is waiting for an organizer."
+const is_frozen = "The 2027 round has closed, so its entries are frozen."
+
+// Opens the 2027 round for an hour, and five editors enter. Returns the first, and their entry.
+fn set_up() -> (TestClient, Entry) {
+  (everyone, job_id) = (peers(5), add_job("Editor"))
+  start_round(2027)
+  enter_all(everyone, 2027, job_id, five_editors)
+  wait(1m)  // for the news of the opening to go
+  (copy everyone[0], Entry { job_id, years: 4, pay: 40_000 })
+}
+
+pub fn stop_for(time: Duration) {
+  kill()
+  wait(time)
+  start([])
+}
+
+type Backup = Map<Text, List<u8>>
+
+fn back_up() -> Backup { main_host().edit_disk(disk => copy disk.files) }
+
+fn restore(backup: Backup) {
+  kill()
+  main_host().edit_disk(disk => { disk.files = copy backup })
+  start([])
+}
+
+fn count_mail(since: Checkpoint, words: Str) -> Int {
+  wait(20s)
+  since.outgoing_calls("MAIL").count(mail => mail.body.contains(words))
+}
+
+test "a round that a backup brings back waits, frozen, and can be called off again"
+    with scenarios, test_tabs {
+  play(() => {
+    (admin, bo, (ann, entry)) = (organizer(), member("bo"), set_up())
+    (backup, closes_at) = (back_up(), summary_of(2027).closes_at)
+    call_off_round(2027)
+    wait(2h)
+    since = checkpoint()
+    restore(backup)
+    for restarts in [false, true] {
+      if restarts { stop_for(0s) }
+      wait(1h)
+      expect ann.send(Server.results.archive()).rounds == []
+      expect since.outgoing_calls("MAIL").is_empty()
+      expect ann.open_tab("/").is_visible(is_waiting)
+
+      later = Clock.now() + 1h
+      replies = [
+        bo.post_call(Server.entries.add(2027, :usd, entry)),
+        ann.post_call(Server.entries.change(2027, Edit.of(entry, Entry { ..entry, years: 5 }))),
+        ann.post_call(Server.entries.withdraw(2027, Seen.of(entry))),
+        admin.post_call(Server.rounds.move_deadline(2027, Edit.of(closes_at, later))),
+      ]
+      expect replies.all(reply => reply.contains(is_frozen))
+      expect start_round(2026) fails e and e.message == is_waiting
+    }
+
+    call_off_round(2027)
+    expect count_mail(since, "The round was called off") == 7
+    expect since.outgoing_calls("MAIL").size == 7
+    start_round(2027)
+    expect stored_rows("entries") == []
+    expect ann.send(Server.entries.current()) is some(round) and round.entry is none
+  })
+}
