@@ -85,3 +85,66 @@ test "a round that a backup brings back waits, frozen, and can be called off aga
     expect ann.send(Server.entries.current()) is some(round) and round.entry is none
   })
 }
+
+// ## Any history of outages and restores
+
+type Event = run | outage | restart | back_up | restore | publish | call_off
+type Stage = open | waiting | published | called_off
+
+// Two of these pass the deadline, and nothing else comes near it.
+const stretch = 40m
+
+data Model { stage: Stage = :open, backed_up: Stage = :open, stretches: Int = 0 }
+
+fn Model.apply(edit self, event: Event) {
+  match event {
+    :run | :outage => @stretches += 1
+    :restart => {}
+    :back_up => @backed_up = @stage
+    :restore => @stage = @backed_up
+    :publish => if @stage is :open | :waiting { @stage = :published }
+    :call_off => if @stage is :open | :waiting { @stage = :called_off }
+  }
+
+  if @stage is :open and @stretches >= 2 {
+    @stage = if event is :run { :published } else { :waiting }
+  }
+}
+
+test "a round is published only by an organizer, or by a server that's running at its deadline" (
+  events: [Event; 8],
+) with scenarios {
+  set_time_limit(3m)
+  play(() => {
+    (admin, entry) = (organizer(), Entry { job_id: add_job("Editor"), years: 4, pay: 61_250 })
+    start_round(2027)
+    admin.send(Server.entries.add(2027, :usd, entry))
+    var model = Model {}, backup = back_up()
+    for event in events {
+      since = checkpoint()
+      was = model.stage
+      match event {
+        :run => wait(stretch)
+        :outage => stop_for(stretch)
+        :restart => stop_for(0s)
+        :back_up => backup = back_up()
+        :restore => restore(backup)
+        :publish | :call_off => for round in admin.send(Server.rounds.schedule()).rounds {
+          seen = Seen.of(round)
+          _ = admin.post_call(
+            if event is :publish { Server.rounds.close(seen) } else { Server.rounds.call_off(seen) }
+          )
+        }
+      }
+
+      model.apply(event)
+      is_news = model.stage is :published and was is not :published and event is not :restore
+      expect count_mail(since, "/results") == if is_news { 1 } else { 0 }
+      expect admin.send(Server.results.archive()).rounds.is_empty()
+        == (model.stage is not :published)
+      expect stored_rows("entries").is_empty() == (model.stage is :called_off)
+      changing = admin.post_call(Server.entries.change(2027, Edit.of(entry, entry)))
+      expect (changing.status() == 200) == (model.stage is :open)
+    }
+  })
+}
