@@ -7,19 +7,19 @@
 - **A visitor** can sign in, or ask to join.
 - **A newcomer** waits for an organizer to let them in, and until then sees no job type, round or result.
 - **A member** makes, changes and withdraws their own entry while a round is open. They see their own entries, and the published results whether or not they contributed.
-- **An organizer** is a member who also lets people in, disables and removes them, lists the job types, and opens, closes and calls off rounds.
+- **An organizer** is a member who also lets people in, disables and removes them, lists the job types, and opens, closes, publishes and calls off rounds.
 
 ## Rules that always hold
 1. No screen or reply shows anyone else's entry, not even to an organizer.
-2. I have at most one entry in a round, and only I can make, change or withdraw it. Nobody else can remove it, except by calling off its whole open round, which removes every entry in that round and touches no other.
-3. Once a round has closed, or its deadline has passed, its entries are frozen and it can't be called off.
+2. I have at most one entry in a round, and only I can make, change or withdraw it. Nobody else can remove it, except by calling off its whole round, which removes every entry in that round and touches no other.
+3. Once a round has closed, or its deadline has passed, its entries are frozen, and it can't be called off unless it's waiting (rule 22).
 4. There are no results until the entries are frozen.
 5. A closed round never reopens, and its results never change.
 6. Every published band holds at least five people.
 7. Bands are built from the least experience upward. Each ends at the first year that brings it to five people, and a short final band joins the one before it.
 8. A job type with fewer than five entries stays unpublished, and every other one is published.
 9. The only pay that's published is each band's rounded median and its usual range. The percentages behind a range are never shown or sent.
-10. There's at most one round for a year, and at most one is open at a time.
+10. There's at most one round for a year, and at most one is open or waiting at a time.
 11. Only an organizer lists job types, opens a round, moves its deadline, closes it early or calls it off.
 12. A round's results come from all of that round's entries, and from no others.
 13. Every entry names a job type that exists. No job type is ever deleted, and a round is deleted only by calling it off.
@@ -31,6 +31,7 @@
 19. Only an organizer can remove someone for good, and only someone who is disabled at that moment. Withdrawing an invitation that was never accepted doesn't need that.
 20. A removed account never signs in again, and no screen or reply gives its name or address.
 21. A removal touches no other account, not even a later one at the same address.
+22. A round that's unpublished and past its deadline when the server starts *waits*, frozen, until an organizer publishes it or calls it off. Nothing else publishes it, and no other frozen round can be called off.
 
 ## Other rules that a user would notice
 - Experience is in whole years from 0 to 60. Pay is a whole amount from 1,000 to 10,000,000. If it's typed with a currency's sign or code, the form refuses it and says to leave that out.
@@ -48,8 +49,10 @@
 - The first round sets the currency, and every later one uses it too. If it's called off, it can be opened in another.
 - A retired job type takes no new entries. Those that it already has in the open round still count, and can be changed.
 - The entry of a member who is later disabled or removed still counts, since an organizer mustn't choose who is in a band.
-- A round closes and publishes itself at its deadline.
-- Any open round can be called off. Its entries are deleted, nothing is published, and its year is free. The confirmation and the reply are the same whether or not anyone had entered.
+- A round closes and publishes itself at its deadline, if the server is running then.
+- While a round waits, members read "The 2027 round has closed, and is waiting for an organizer." on "This round", and on Results if that has no round to show. Opening a round is refused with the same words. Organizers also read "If the server was restored from a backup, call this round off." Nobody is mailed that it's waiting.
+- Publishing a round that waits, or calling it off, asks first, and the first organizer to confirm decides. Its results give its deadline as the time that it froze. A close or a call-off that was sent while it was still open is refused.
+- Any open or waiting round can be called off. Its entries are deleted, nothing is published, and its year is free. The confirmation and the reply are the same whether or not anyone had entered.
 - A year that's opened again starts empty, and so does its form. An entry, a change, a close or a call-off that was meant for the earlier round is refused.
 - Results keep each job type's title as it was when the round closed. An unpublished job type doesn't show how many entries it had, and isn't listed if it was retired. "My pay" then shows an entry in it under its present title.
 - A comparison gives the other round's title beside its year, in the legend and above its table, unless the two differ only in case, extra spaces or invisible characters.

@@ -17,6 +17,13 @@ Under People, disable them, and then choose "Remove for good" in their menu. Tha
 - **It leaves their entries,** under an id that no longer has a name or an address. Nobody else may remove an entry, since an organizer mustn't choose who is in a band. So one in the open round still counts, and published results don't change. No screen shows those entries to anyone. Someone who wants theirs out of the open round has to withdraw it before they're disabled.
 - **What's deleted can linger** in the server's files for a day, and stays in earlier backups, which can tie that id to them again. Restoring such a backup brings them back. The log keeps their id, and any mail that it printed. If ADMIN_EMAIL added them, a hash of that address stays too, so that a restart doesn't add them again.
 
+## Outages, and restoring a backup
+If a round is unpublished and past its deadline when the server starts, it waits, frozen, until an organizer publishes it or calls it off under Organize. The server can't tell an outage from a restore, and mails nobody that a round is waiting, so tell the organizers which it was.
+
+**A restore loses everything that was saved after the backup.** Later entries, rounds, results and accounts are gone. Entries that were changed or withdrawn, rounds that were called off, and people who were disabled, demoted or removed come back as they were, and so do old passwords. Mail that was waiting can be sent again.
+
+**So after a restore, call off any unpublished round that it brings back, even one that's still open.** An open one would otherwise publish itself at its deadline, so do that at once, and if the deadline is near, let it pass before you start the server. The round may have been called off, may hold pay that was withdrawn, or may already have been published with other entries, and comparing two results can give away someone's pay.
+
 ## What's proved
 `stet prove` shows the rules below, taking Stet's store and sign-in on trust. They share these limits:
 - The proofs count entries, and not people. Someone with several accounts, or who is removed and comes back during a round, counts once for each entry.
@@ -29,20 +36,21 @@ The rules are these:
 - **A round's results** (src/publishing.stet). They list each job type once, unless it's retired and has fewer than five entries. Its bands and ranges come from all of its entries in that round, and from no others. An organizer's close always saves these results, and nothing can save different ones.
 - **Every change to the saved data** (src/rules.stet).
   - Only a member can make an entry, only they can change it, and only while its round is open. It can only be given a job type that exists and isn't retired.
-  - Nobody else can remove your entry, except by calling off its open round, which removes that round and all of its entries.
+  - Nobody else can remove your entry, except by calling off its round, which removes that round and all of its entries.
   - A round has no results until it's frozen. It never reopens, and its results never change.
-  - At most one round is open, and all use the same currency.
+  - A round that's waiting stays frozen, and only an organizer can publish it or call it off. No other frozen round can be called off. No caller can make a round wait, and none waits before its deadline. That the server looks for overdue rounds as it starts is only tested.
+  - At most one round is open or waiting, and all use the same currency.
   - Every new round publishes ranges, and a round that promised medians only never does.
   - Only an organizer changes job types, opens a round, changes when it ends or calls it off.
   - No job type is deleted.
   - From a round's opening until it's published or called off, every title has to read the same. What's proved is that each change passes the app's comparison of titles. That comparison is only tested, and it misses invisible characters that reverse the letters ([REVIEWS.md](REVIEWS.md), bug 3).
 - **Which requests are accepted** (src/entries.stet, src/rounds.stet).
-  - While a round is open, a member can always add one entry, change it or withdraw it, and an organizer can always close the round or call it off. The exceptions are choosing a job type that isn't on offer, and acting on a screen that's out of date.
+  - While a round is open, a member can always add one entry, change it or withdraw it, and an organizer can always close the round or call it off. While it waits, an organizer can always publish it or call it off. The exceptions are choosing a job type that isn't on offer, and acting on a screen that's out of date.
   - An entry is saved as it was sent, and only in the currency that it was sent in.
   - A call-off touches no other round.
   - A request that was meant for a called-off round mustn't affect a later one. That's proved for adding an entry, changing one, closing and calling off. It doesn't hold for withdrawing an entry or moving the deadline ([REVIEWS.md](REVIEWS.md), bug 1).
 - **A removal** (src/people.stet) succeeds only for someone who is disabled at that moment. It removes their account and name and nobody else's, and leaves every entry and result as it was. Nothing else removes an account, apart from withdrawing an invitation. The rest of what a removal does is only tested.
-- **What a member is sent** (src/results.stet, src/entries.stet). They get every published round and no other, each with its saved bands and ranges, and their own entry for that year. For the open round they get its deadline, its currency, whether it publishes ranges, their own entry, and the turnout, which is the number of entries rounded down to a multiple of five. A newcomer gets none of these.
+- **What a member is sent** (src/results.stet, src/entries.stet). They get every published round and no other, each with its saved bands and ranges, and their own entry for that year. For the open round they get its deadline, its currency, whether it publishes ranges, their own entry, and the turnout, which is the number of entries rounded down to a multiple of five. If a round is waiting, they get its year. A newcomer gets none of these.
 - **Secrecy** (src/secrecy.stet). Apart from a closed round's results, no reply or refusal depends on what someone else has entered, and nothing that does is saved outside their entry. Only those results and the turnout depend on whether they've entered.
   - This covers the six queries and sixteen mutations that src/secrecy.tests lists as proved. A new one needs its own proof, and that test fails until it's listed.
   - It leaves out listing, counting and inviting people, joining, signing in and out, passwords, and the page's live updates. Nor does it cover mail, what's saved in accounts, or how long a reply takes.
@@ -59,12 +67,13 @@ The store checks the rules above again at every change. Two more are only checke
 ## What's only tested
 `stet test --thorough --scripts` tests these. Some of it needs Chromium.
 - That a deadline sets off the close, and that results are in the order of their titles.
+- That a round waits if its deadline passed while the server was stopped. Random histories of outages, backups and restores are compared with a plain model (src/outages.tests). A backup there is a copy of the server's files, and not one by out/backup.
 - That the ranges are exactly those that NOTES.md describes, against a plain model.
 - That rounds from before there were ranges are read as promising medians only, on data that the last such release saved (src/before_ranges.tests).
 - That the other valid requests are accepted, such as opening a round or adding a job type.
 - That visitors get nothing, that the routes which the proof of secrecy leaves out give no entry away, and that mail doesn't depend on who has entered.
 - That only an organizer can remove someone, and can remove anyone who is disabled. That a removed account can't sign in, isn't listed or mailed, and passes nothing to a later one, and what's left of it in the store (src/removal.tests).
-- Races. Five are each run in about 200 orders, and random calls that overlap are compared with a plain model (src/routes.tests).
+- Races. Six are each run in about 200 orders, and random calls that overlap are compared with a plain model (src/routes.tests).
 - That titles read the same if they differ only in case, spacing or invisible characters. Two job types can't have such a pair, and a change from one to the other is accepted during a round.
 - Stale screens, lost replies, crashes, accounts and mail.
 - What the page draws and says, including turning years and pay into positions, how you stand against your range, and the words beside the entry form. A dot is tried at every year from 0 to 60 against every edge that a band can have, and at the least and the most pay. Each screen that shows your band is read back at the edges of four bands. The label of every possible median is read back in American English. Your own band's label is measured at widths of 320, 390 and 1,280 pixels, for the narrowest bands and the longest dollar amounts.

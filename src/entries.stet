@@ -178,7 +178,10 @@ fn check_job_is_offered(db: State, id: Str) {
 spec fn is_member(user: User) -> Bool { user.role >= Role.member.rank() }
 
 spec fn is_open(db: State, year: Year, now: Moment) -> Bool {
-  db.rounds.row(year) is some(round) and now < round.closes_at and round.results is none
+  db.rounds.row(year) is some(round)
+    and now < round.closes_at
+    and round.results is none
+    and not round.is_held
 }
 
 // Whether this is what the user has entered in that round, where none means nothing.

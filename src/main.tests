@@ -15,3 +15,9 @@ pub fn play(files: [(Str, [u8])] = [], scene: fn()) {
 
   scenarios.run(main, settings: settings, files: files, scene)
 }
+
+pub fn stop_for(time: Duration) {
+  scenarios.kill()
+  scenarios.wait(time)
+  scenarios.start([])
+}

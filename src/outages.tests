@@ -1,17 +1,19 @@
 // A deadline that passes while the server is stopped, which is how a restored backup looks too.
 import calls { Edit, Seen }
-import test_tabs
+import sim
+import tasks
+import test_tabs { css }
 import server/scenarios {
-  Checkpoint, TestClient, checkpoint, kill, main_host, start, stored_rows, wait,
+  Checkpoint, TestClient, checkpoint, kill, main_host, move_clock, start, stored_rows, wait,
 }
 import ../share/bands { Years }
 import ../share/pay { Pay }
 import ./entries { Entry }
 import ./job_types { add_job }
-import ./main { play }
-import ./people { member, organizer }
+import ./main { play, stop_for }
+import ./people { invited, member, organizer }
 import ./results { enter_all, peers }
-import ./rounds { call_off_round, start_round, summary_of }
+import ./rounds { RoundSummary, call_off_round, close_round, start_round, summary_of }
 
 const five_editors: List<(Years, Pay)> = [
   (4, 40_000), (4, 45_000), (4, 50_000), (4, 60_000), (4, 70_000),
@@ -27,12 +29,6 @@ fn set_up() -> (TestClient, Entry) {
   enter_all(everyone, 2027, job_id, five_editors)
   wait(1m)  // for the news of the opening to go
   (copy everyone[0], Entry { job_id, years: 4, pay: 40_000 })
-}
-
-pub fn stop_for(time: Duration) {
-  kill()
-  wait(time)
-  start([])
 }
 
 type Backup = Map<Text, List<u8>>
@@ -83,6 +79,119 @@ test "a round that a backup brings back waits, frozen, and can be called off aga
     start_round(2027)
     expect stored_rows("entries") == []
     expect ann.send(Server.entries.current()) is some(round) and round.entry is none
+  })
+}
+
+test "an organizer publishes a round that waits, and nobody can then call it off"
+    with scenarios, test_tabs {
+  advice = "If the server was restored from a backup, call this round off."
+  set_time_limit(3m)
+  play(() => {
+    ((olga, _), (ann, entry), since) = (invited("olga", :organizer), set_up(), checkpoint())
+    stop_for(2h)
+    round = summary_of(2027)
+    expect ann.send(Server.rounds.close(Seen.of(round))) fails e and e.kind is :forbidden
+    expect ann.send(Server.rounds.call_off(Seen.of(round))) fails e and e.kind is :forbidden
+    home = ann.open_tab("/")
+    for link in ["Results", "This round"] {
+      home.click(link)
+      expect home.is_visible(is_waiting) and not home.is_visible(advice)
+    }
+
+    (first, second) = (organizer().open_tab("/"), olga.open_tab("/organize/rounds"))
+    expect first.is_visible(is_waiting) and first.is_visible(advice)
+    first.click("Publish it or call it off")
+    expect first.is_visible(is_waiting) and first.is_visible(advice)
+    expect first.texts(css(".card button")) == ["Publish", "Call off"]
+    second.click("Call off")
+    for answer in ["Cancel", "Publish it"] {
+      expect summary_of(2027) == round and count_mail(since, "/results") == 0
+      first.click("Publish")
+      expect first.is_visible("Publish the 2027 round?")
+      first.click(answer)
+    }
+
+    wait(30s)  // The second screen follows the change, behind its question.
+    second.click("Call it off")
+    expect second.has_text(css("body"), is_frozen)
+    expect summary_of(2027) == RoundSummary { ..round, is_published: true, is_waiting: false }
+    expect not home.is_visible(is_waiting)
+    home.visit("/results/{entry.job_id}")
+    expect home.texts(css("td"))[1..] == ["5", "$50,000"]
+      and home.has_text(css("tbody"), "0+ years")
+    for name in ["admin", "olga", "peer0", "peer1", "peer2", "peer3", "peer4"] {
+      expect since.outgoing_calls("MAIL {name}@").count(it => it.body.contains("/results")) == 1
+    }
+  })
+}
+
+test "an organizer calls off a round that waits, from their screen" with scenarios, test_tabs {
+  play(() => {
+    _ = set_up()
+    stop_for(2h)
+    tab = organizer().open_tab("/organize/rounds")
+    tab.click("Call off")
+    tab.click("Call it off")
+    expect tab.is_visible("Open the round") and stored_rows("entries") == []
+  })
+}
+
+test "after a restart that's in time, a round publishes itself, once" with scenarios {
+  play(() => {
+    ((ann, _), since) = (set_up(), checkpoint())
+    stop_for(50m)
+    wait(10m)
+    published = ann.send(Server.results.archive())
+    expect published.rounds[0].jobs[0].bands.map(band => band.median) == [50_000]
+    expect count_mail(since, "/results") == 6
+
+    stop_for(1h)
+    expect ann.send(Server.results.archive()) == published and published.waiting_year is none
+    expect count_mail(since, "/results") == 6
+  })
+}
+
+test "a round that waits isn't thawed or published by a clock that's set back" with scenarios {
+  play(() => {
+    (ann, entry) = set_up()
+    stop_for(2h)
+    move_clock(-90m)
+    stop_for(0s)
+    expect ann.send(Server.entries.current()) is none
+    expect ann.post_call(Server.entries.withdraw(2027, Seen.of(entry))).contains(is_frozen)
+    wait(each(0s, 2h))
+    expect summary_of(2027).is_waiting
+    close_round(2027)
+    expect summary_of(2027).is_published
+  })
+}
+
+test "a close that was sent before the outage doesn't publish a round that waits" with scenarios {
+  play(() => {
+    start_round(2027)
+    closing = Server.rounds.close(Seen.of(summary_of(2027)))
+    stop_for(2h)
+    expect organizer().send(closing) fails e and e.code == "changed_elsewhere"
+    expect summary_of(2027).is_waiting
+  })
+}
+
+test "of two organizers who publish and call off a waiting round at once, just one does" (
+  _order: sim.Seed,
+) with scenarios {
+  play(() => {
+    (admin, (olga, _)) = (organizer(), invited("olga", :organizer))
+    start_round(2027)
+    stop_for(2h)
+    seen = Seen.of(summary_of(2027))
+    decisions = [
+      admin.new_call(Server.rounds.close(seen)),
+      olga.new_call(Server.rounds.call_off(seen)),
+    ]
+    statuses = simulate(only: [], () => tasks.map(decisions, call => call.send().status()))
+    expect statuses.count(it => it == 200) == 1 and statuses.all(it => it < 500)
+    expect admin.send(Server.rounds.schedule()).rounds.map(it => it.is_published)
+      == if statuses[0] == 200 { [true] } else { [] }
   })
 }
 

@@ -4,19 +4,44 @@ import unicode
 import server/backend { Tx }
 import server/jobs
 import server/private_rows { Private }
+import server/rules { no_caller }
 import ../share/bands { Figures }
 import ../share/ranges
 import ./notices
 import ./state { database, Entry, Job, JobResult, Round, State, Year }
 
+// Call this as the server starts. It can't tell an outage from a restored backup, whose round may
+// since have been called off, or have had entries withdrawn.
+pub fn hold_overdue_rounds() {
+  for year in database.state().rounds.all().keys() {
+    database.change(no_caller(), (db, tx) => hold_if_overdue(edit db, year, tx.now))
+  }
+}
+
+fn hold_if_overdue(edit db: State, year: Year, now: Moment) {
+  claim if old db.rounds.row(year) is some(was) and was.results is none and was.closes_at <= now {
+    db.rounds.row(year)?.is_held == true
+  }
+
+  round = db.rounds.get(year) else return
+  if round.takes_entries(now) or round.is_published() or round.is_held { return }
+  db.rounds.put(year, Round { ..round, is_held: true })
+}
+
 // Publishes each round at its deadline, until the server stops.
 pub fn publish_when_due() {
-  jobs.when_due(database, db => db.rounds.times(it => it.deadline), publish)
+  jobs.when_due(
+    database,
+    db => db.rounds.times(it => it.deadline),
+    (db, tx, year) => {
+      if db.rounds.get(year)?.is_held == false { publish(edit db, edit tx, year) }
+    },
+  )
 }
 
 // Does nothing unless the round is frozen and has no results yet.
 pub fn publish(edit db: State, edit tx: Tx, year: Year) {
-  claim if old db.rounds.row(year) is some(was) and was.closes_at <= tx.now {
+  claim if old db.rounds.row(year) is some(was) and (was.closes_at <= tx.now or was.is_held) {
     db.rounds.row(year)?.results is not none
   }
 

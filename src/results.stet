@@ -20,11 +20,12 @@ pub data PublishedRound {
   own: OwnEntry?,
 }
 
-// The oldest round comes first.
-pub data Archive { currency: Currency, rounds: List<PublishedRound> }
+// The oldest round comes first. `waiting_year` is that of a round that waits for an organizer.
+pub data Archive { currency: Currency, rounds: List<PublishedRound>, waiting_year: Year? = none }
 
 export query archive(user: User, db: State) -> Archive {
   claim succeeds == (user.role >= Role.member.rank())
+  claim if succeeds { result.waiting_year == db.waiting_year() }
 
   // It has each published round once, and no other.
   spec saved = db.rounds.entries().filter(((_, round)) => round.results is not none)
@@ -47,7 +48,7 @@ export query archive(user: User, db: State) -> Archive {
     present(year, round, entry, db.jobs.get(entry?.job_id else "")?.title else "")
   })
 
-  Archive { currency: db.currency, rounds }
+  Archive { currency: db.currency, rounds, waiting_year: db.waiting_year() }
 }
 
 // The entry gets its job type's title from the results, unless that was retired and left out.

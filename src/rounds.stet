@@ -8,7 +8,13 @@ import ./publishing
 import ./state { Round, State, Year }
 
 // `call_offs` keeps a late decision from ending a later round of the same year.
-pub data RoundSummary { key year: Year, closes_at: Moment, is_published: Bool, call_offs: Int }
+pub data RoundSummary {
+  key year: Year,
+  closes_at: Moment,
+  is_published: Bool,
+  is_waiting: Bool = false,
+  call_offs: Int,
+}
 
 // The newest round comes first.
 pub data Schedule { currency: Currency, rounds: List<RoundSummary> }
@@ -28,6 +34,10 @@ export mutation open(
   closes_at: Moment,
   currency: Currency,
 ) {
+  if db.waiting_year() is some(waiting) {
+    fail calls.invalid("The {waiting} round has closed, and is waiting for an organizer.")
+  }
+
   if db.count_unpublished() > 0 {
     fail calls.invalid("Another round is still open. Close that one first.")
   }
@@ -64,20 +74,21 @@ export mutation move_deadline(
   closes_at
 }
 
+// Publishes a round that's open, or one that's waiting, which keeps the deadline that froze it.
 export mutation close(_: Staff, edit db: State, edit tx: Tx, seen: Seen<RoundSummary>) {
-  claim succeeds == is_open_as_seen(old db, seen.value, tx.now)
+  claim succeeds == is_undecided_as_seen(old db, seen.value, tx.now)
   claim if succeeds { db.rounds.row(seen.value.year)?.results is not none }
 
   year = seen.value.year
-  round = open_round(db, year, tx.now)
+  round = undecided_round(db, year, tx.now)
   seen.check_unchanged(summarize(db, year, round))
-  db.rounds.put(year, Round { ..round, closes_at: tx.now })
+  if not round.is_waiting() { db.rounds.put(year, Round { ..round, closes_at: tx.now }) }
   publishing.publish(edit db, edit tx, year)
 }
 
-// Deletes a round that was spoiled or opened by mistake, which frees its year.
+// Deletes a round that was spoiled, opened by mistake or restored, which frees its year.
 export mutation call_off(_: Staff, edit db: State, edit tx: Tx, seen: Seen<RoundSummary>) {
-  claim succeeds == is_open_as_seen(old db, seen.value, tx.now)
+  claim succeeds == is_undecided_as_seen(old db, seen.value, tx.now)
 
   // The round and all of its entries go, and every other round and entry stays as it was.
   claim every other: Year {
@@ -97,7 +108,7 @@ export mutation call_off(_: Staff, edit db: State, edit tx: Tx, seen: Seen<Round
   }
 
   year = seen.value.year
-  seen.check_unchanged(summarize(db, year, open_round(db, year, tx.now)))
+  seen.check_unchanged(summarize(db, year, undecided_round(db, year, tx.now)))
   _ = db.entries.remove_range(:under(year))
   db.rounds.remove(year)
   db.call_offs += 1
@@ -114,11 +125,18 @@ pub fn open_round(db: State, year: Year, now: Moment) -> Round {
   round
 }
 
+// Refuses the call unless this round is open or waiting.
+fn undecided_round(db: State, year: Year, now: Moment) -> Round {
+  if db.rounds.get(year) is some(round) and round.is_waiting() { return round }
+  open_round(db, year, now)
+}
+
 fn summarize(db: State, year: Year, round: Round) -> RoundSummary {
   RoundSummary {
     year,
     closes_at: round.closes_at,
     is_published: round.is_published(),
+    is_waiting: round.is_waiting(),
     call_offs: db.call_offs,
   }
 }
@@ -129,11 +147,12 @@ fn check_is_ahead(deadline: Moment, now: Moment) {
   }
 }
 
-spec fn is_open_as_seen(db: State, seen: RoundSummary, now: Moment) -> Bool {
+spec fn is_undecided_as_seen(db: State, seen: RoundSummary, now: Moment) -> Bool {
   round = db.rounds.row(seen.year) else return false
   round.closes_at == seen.closes_at
     and round.results is none
-    and now < seen.closes_at
+    and (now < seen.closes_at or round.is_held)
+    and seen.is_waiting == round.is_held
     and not seen.is_published
     and seen.call_offs == db.call_offs
 }

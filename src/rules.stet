@@ -70,14 +70,24 @@ pub fn rounds_keep_their_promise(before: State, after: State) -> Bool {
 pub fn frozen_rounds_stay_frozen(before: State, after: State, tx: Tx) -> Bool {
   after.rounds.all_changes(before.rounds, (_, old_round, new_round) => {
     round = old_round else return true
-    round.takes_entries(tx.now) or new_round?.closes_at == round.closes_at
+    changed = new_round else return round.takes_entries(tx.now) or round.is_waiting()
+    round.takes_entries(tx.now) or changed.closes_at == round.closes_at
+  })
+}
+
+// A held round can be called off, so no caller may hold one.
+pub fn held_rounds_wait_for_organizer(before: State, after: State, tx: Tx) -> Bool {
+  after.rounds.all_changes(before.rounds, (_, old_round, new_round) => {
+    if old_round?.is_held == true { return is_organizer(tx) and new_round?.is_held != false }
+    round = new_round else return true
+    not round.is_held or (tx.user_id == "" and round.closes_at <= tx.now and round.results is none)
   })
 }
 
 pub fn results_wait_for_freeze(before: State, after: State, tx: Tx) -> Bool {
   after.rounds.all_changes(before.rounds, (_, _, new_round) => {
     round = new_round else return true
-    round.results is none or round.closes_at <= tx.now
+    round.results is none or round.closes_at <= tx.now or round.is_held
   })
 }
 
@@ -125,5 +135,6 @@ fn is_open(db: State, year: Year, tx: Tx) -> Bool {
 }
 
 fn is_called_off(before: State, after: State, year: Year, tx: Tx) -> Bool {
-  is_open(before, year, tx) and not after.rounds.has(year)
+  round = before.rounds.get(year) else return false
+  (round.takes_entries(tx.now) or round.is_waiting()) and not after.rounds.has(year)
 }

@@ -40,16 +40,25 @@ pub data Round {
 
   // A round that was saved before there were ranges promised its members medians only.
   publishes_ranges: Bool = false,
+
+  // The server started after its deadline, perhaps on a backup, so only an organizer may end it.
+  is_held: Bool = false,
 }
 
 pub fn Round.is_published(self) -> Bool { @results is not none }
 
-// A published round stays frozen even if the server's clock is set back.
+pub fn Round.is_waiting(self) -> Bool {
+  claim result == (@is_held and @results is none)
+
+  @is_held and not @is_published()
+}
+
+// A published or held round stays frozen even if the server's clock is set back.
 pub fn Round.takes_entries(self, now: Moment) -> Bool {
   // The rules and the mutations both call this, so only this claim would notice a mistake in it.
-  claim result != (now >= @closes_at or @results is not none)
+  claim result != (now >= @closes_at or @results is not none or @is_held)
 
-  now < @closes_at and not @is_published()
+  now < @closes_at and not @is_published() and not @is_held
 }
 
 pub data RoundIndexes { stage: store.Index<Text>, deadline: store.Due }
@@ -58,7 +67,7 @@ pub RoundIndexes is store.Indexes<Year, Round> {
   fn add_keys(edit self, _year: Year, round: Round) {
     if round.is_published() { return }
     @stage.add(unpublished)
-    @deadline.add(round.closes_at)
+    if not round.is_held { @deadline.add(round.closes_at) }
   }
 }
 
@@ -96,6 +105,18 @@ pub fn State.count_unpublished(self) -> Int {
   }
 
   @rounds.count_by(it => it.stage, unpublished)
+}
+
+pub fn State.waiting_year(self) -> Year? {
+  claim if result is some(year) {
+    @rounds.row(year) is some(round) and round.is_waiting()
+  } else {
+    every year: Year {
+      not (@rounds.row(year) is some(round) and round.is_waiting())
+    }
+  }
+
+  @rounds.all().to_list().first_where(((_, round)) => round.is_waiting())?.0
 }
 
 spec fn State.awaits_results(self, year: Year) -> Bool {
@@ -189,6 +210,12 @@ pub State is saved_state.Stored {
       rules.frozen_rounds_stay_frozen(before, after, tx),
     )
     proved require kept_frozen
+
+    kept_held = tx.keeps_rule(
+      "only the server holds a round, past its deadline, and then only an organizer ends it",
+      rules.held_rounds_wait_for_organizer(before, after, tx),
+    )
+    proved require kept_held
 
     kept_waiting = tx.keeps_rule(
       "there are no results until the entries are frozen",

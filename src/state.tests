@@ -5,6 +5,7 @@ import ../share/pay
 const deadline = Moment.epoch() + 100h
 const in_time = deadline - 1ms
 const open = Round { closes_at: deadline, publishes_ranges: true }
+const held = Round { ..open, is_held: true }
 const too_few = JobResult { job_id: "1", title: "Translator", bands: [] }
 const published = Round { ..open, results: some([too_few]) }
 
@@ -106,14 +107,17 @@ test "a round that's called off takes all of its entries with it, and no others"
   expect is_accepted == (takes_ann and takes_bo and not takes_earlier)
 }
 
-test "only an organizer calls off a round, and only before its deadline" {
+test "only an organizer calls off a round, and only before its deadline or while it waits" {
   (name, at, year) = (each("olga", "ann", "bo", ""), each(in_time, deadline), each(2026, 2027))
-  is_accepted = is_allowed(name, at, db => {
+  var before = sample_state()
+  is_held = each(false, true)
+  if is_held { before.rounds.put(2027, held) }
+  is_accepted = is_allowed_in(before, name, at, db => {
     db.entries.remove((year, "ann"))
     remove_round(edit db, year)
   })
 
-  expect is_accepted == (name == "olga" and at == in_time and year == 2027)
+  expect is_accepted == (name == "olga" and (at == in_time or is_held) and year == 2027)
 }
 
 test "every call-off is counted" {
@@ -144,6 +148,28 @@ test "a round that has frozen never reopens" {
     ..open,
     closes_at: deadline + 1h,
   }))
+}
+
+test "only the server holds a round, and only past its deadline" {
+  (name, at) = (each("olga", "ann", ""), each(in_time, deadline))
+  expect is_allowed(name, at, db => db.rounds.put(2027, held)) == (name == "" and at == deadline)
+  expect not is_allowed(name, at, db => db.rounds.put(2027, Round { ..published, is_held: true }))
+}
+
+test "a round that's held stays frozen, and only an organizer publishes it" {
+  var before = sample_state()
+  before.rounds.put(2027, held)
+  (name, at) = (each("olga", "ann", ""), each(in_time, deadline))
+  expect is_allowed_in(before, name, at, db => db.rounds.put(2027, Round {
+    ..published,
+    is_held: true,
+  })) == (name == "olga")
+
+  for changed in [open, Round { ..held, closes_at: deadline + 1h }] {
+    expect not is_allowed_in(before, name, at, db => db.rounds.put(2027, changed))
+  }
+
+  expect not is_allowed_in(before, name, at, db => db.entries.remove((2027, "ann")))
 }
 
 test "there are no results until the entries are frozen" {

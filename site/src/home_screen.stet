@@ -29,6 +29,8 @@ view HomeScreen() at "/" in Shell {
     <div class="wide stack">
       if @current is some(round) {
         <EntryCard key={(round.year, round.call_offs)} round={round} jobs={@jobs}/>
+      } else if @archive.waiting_year is some(year) {
+        <WaitingRound year={year} is_organizer={@me.is_organizer}/>
       } else {
         <BetweenRounds is_organizer={@me.is_organizer}/>
       }
@@ -52,6 +54,17 @@ view RoundHeading(round: OpenRound, turnout: Int) {
     </hgroup>
     <span class="badge primary">"{wording.turnout(turnout)} entries so far"</span>
   </header>
+}
+
+view WaitingRound(year: Int, is_organizer: Bool) {
+  <div class="empty">
+    <Icon name={icons.hourglass}/>
+    <p>{wording.waiting(year)}</p>
+    if is_organizer {
+      <p>{wording.restore_advice}</p>
+      <a class="button" href="/organize/rounds">"Publish it or call it off"</a>
+    }
+  </div>
 }
 
 view BetweenRounds(is_organizer: Bool) {

@@ -47,7 +47,7 @@ view DeadlineForm(round: RoundSummary) {
 
 const closing_warning = "Entries freeze and the results are published at once. Job types with fewer than five entries stay unpublished. The round can't be reopened, and its year can't be run again."
 
-const calling_off_warning = "Any entries will be deleted for good, and nothing will be published. You can then open this year again."
+pub const calling_off_warning = "Any entries will be deleted for good, and nothing will be published. You can then open this year again."
 
 view EndingButtons(round: RoundSummary) {
   live decision = calls.deciding_on(round)

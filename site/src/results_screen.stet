@@ -37,7 +37,11 @@ view ResultsScreen(edit year: Int? = none) at "/results" in Shell {
     <h1>"Results"</h1>
     <div class="empty">
       <Icon name={icons.snowflake}/>
-      <p>"Results appear here once a round has closed and its entries are frozen."</p>
+      if @archive.waiting_year is some(waiting) {
+        <p>{wording.waiting(waiting)}</p>
+      } else {
+        <p>"Results appear here once a round has closed and its entries are frozen."</p>
+      }
     </div>
     <Explainer/>
   }

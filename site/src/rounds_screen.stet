@@ -8,11 +8,13 @@ import ../../src/rounds { RoundSummary, Schedule }
 import ./layout { Field }
 import ./open_round_card { OpenRoundCard }
 import ./organizer_layout { OrganizerLayout }
+import ./waiting_round { Question, WaitingRoundCard, WaitingRoundDialog }
 
 view RoundsScreen() at "/organize/rounds" in OrganizerLayout {
   live schedule = await Server.rounds.schedule()
   live jobs = await Server.job_types.list()
   live turnout = await Server.entries.turnout()
+  var question: Question? = none
 
   <title>"Rounds"</title>
   if @jobs.all(job => job.is_retired) {
@@ -23,13 +25,20 @@ view RoundsScreen() at "/organize/rounds" in OrganizerLayout {
   <div class="columns">
     <div class="wide">
       if @schedule.rounds.first_where(it => not it.is_published) is some(round) {
-        <OpenRoundCard key={(round.year, round.call_offs)} round={round} turnout={@turnout}/>
+        if round.is_waiting {
+          <WaitingRoundCard round={round} on.ask={@question = value}/>
+        } else {
+          <OpenRoundCard key={(round.year, round.call_offs)} round={round} turnout={@turnout}/>
+        }
       } else {
         <NewRoundForm schedule={@schedule}/>
       }
     </div>
     <ClosedRounds closed={@schedule.rounds.filter(it => it.is_published)}/>
   </div>
+  if @question is some(asked) {
+    <WaitingRoundDialog question={asked} on.close={@question = none}/>
+  }
 }
 
 view NewRoundForm(schedule: Schedule) {
