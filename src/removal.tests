@@ -10,14 +10,15 @@ import server/scenarios {
 import ./account { joined, mailed_code, signed_in }
 import ./entries { Entry }
 import ./job_types { add_job }
-import ./main { play }
+import ./main { play, stop_for }
 import ./people { disable_and_remove, id_of, invited, member, organizer }
 import ./reset
 import ./results { enter_all, five_juniors, juniors_band, peers }
-import ./rounds { close_round, start_round }
+import ./rounds { call_off_round, close_round, start_round }
 
 const not_disabled = "They aren't disabled, so they weren't removed."
 const already_removed = "They've already been removed."
+const during_round = "Nobody can be removed until this round is published or called off."
 
 fn names_listed(staff: TestClient) -> List<Text> {
   staff.send(Server.people.list()).map(person => copy person.name).sorted()
@@ -142,6 +143,37 @@ test "a removed member's entries stay and count, and their next account has none
     rounds = again.send(Server.results.archive()).rounds
     expect rounds.size == 2
     expect rounds.all(it => it.own is none and it.jobs[0].bands == [juniors_band])
+  })
+}
+
+test "nobody is removed during a round, so four people can't be counted as five" with scenarios {
+  play(() => {
+    (admin, editor) = (organizer(), add_job("Editor"))
+    (entrants, _, _) =
+      (["ann", "bo", "cy", "di"].map(name => member(name)), member("ed"), joined("sam"))
+    admin.send(Server.people.invite("flo", "flo@example.com", :member))
+    start_round(2027)
+    enter_all(entrants, 2027, editor, five_juniors[..4])
+    gone = ["ann", "ed", "sam"].map(name => id_of(admin, name))
+    for id in gone[..2] { admin.send(Server.people.set_disabled(id, true)) }
+    admin.send(Server.people.turn_away(gone[2]))
+
+    for id in gone {
+      expect admin.send(Server.people.remove(id)) fails e and e.message == during_round
+    }
+
+    expect admin.send(Server.people.invite("Ann", "ann@example.com", :member)) fails _
+    expect admin.send(Server.people.remove(id_of(admin, "bo"))) fails e
+      and e.message == not_disabled
+    flo_id = id_of(admin, "flo")
+    admin.send(Server.people.withdraw(flo_id))
+    expect admin.send(Server.people.remove(flo_id)) fails e and e.message == already_removed
+    expect names_listed(admin) == ["Organizer", "ann", "bo", "cy", "di", "ed", "sam"]
+
+    close_round(2027)
+    expect admin.send(Server.results.archive()).rounds[0].jobs[0].bands == []
+    for id in gone { admin.send(Server.people.remove(id)) }
+    expect names_listed(admin) == ["Organizer", "bo", "cy", "di"]
   })
 }
 
@@ -313,6 +345,26 @@ test "a removal goes by whether they're disabled when it's confirmed" with scena
     wait(30s)
     second.click("Remove them")
     expect second.is_visible("Removed.") and names_listed(admin) == ["Organizer", "olga", "otto"]
+  })
+}
+
+test "a removal goes by whether a round is open or waiting when it's confirmed"
+    with scenarios, test_tabs {
+  play(() => {
+    (admin, (_, id)) = (organizer(), invited("gus"))
+    admin.send(Server.people.set_disabled(id, true))
+    office = ask_to_remove(invited("olga", :organizer).0, "gus")
+    start_round(2027)
+    if each(false, true) { stop_for(2h) }
+    wait(30s)
+    office.click("Remove them")
+    expect office.has_text(css("body"), during_round) and not office.is_visible("Removed.")
+    expect names_shown(office) == ["gus", "olga", "Organizer"]
+
+    call_off_round(2027)
+    again = ask_to_remove(admin, "gus")
+    again.click("Remove them")
+    expect again.is_visible("Removed.") and names_shown(again) == ["olga", "Organizer"]
   })
 }
 
