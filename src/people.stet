@@ -15,7 +15,7 @@ import ./account_mail
 import ./notices
 import ./roles
 import ./roles { Role }
-import ./state { database, State }
+import ./state { database, State, Year }
 
 // If the role went to whoever joined first, a stranger could take over a new server. If no
 // organizer can sign in, a new ADMIN_EMAIL adds another, who can then disable the old ones.
@@ -122,6 +122,12 @@ export mutation remove(staff: Staff, edit db: State, edit tx: Tx, id: Text) {
   claim before members.remove_account(_, removed, _, _) { removed == id }
   claim if succeeds {
     members.remove_account returned _ and db.names.row(id) is none
+  }
+
+  // Each account that could have entered a round is still there when that's published, so its
+  // address can't have entered twice.
+  claim every year: Year {
+    if succeeds and old db.rounds.row(year) is some(round) { round.results is not none }
   }
 
   // Nobody else's name is touched, and nor is any entry or result.
