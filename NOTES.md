@@ -1,7 +1,7 @@
 # Notes
 
 ## Open questions
-- Should removing someone for good also delete their entries? The ticket asks to remove "what the app keeps about them", but rules 2 and 3 let nobody else remove an entry, and an organizer who could would choose who is in a band. So their entries stay, in every round, under an id that no longer has a name or an address. Deleting those of published rounds would change no result, but needs an exception to both rules.
+None.
 
 ## Who may do what
 - **A visitor** can sign in, or ask to join.
@@ -32,6 +32,7 @@
 20. A removed account never signs in again, and no screen or reply gives its name or address.
 21. A removal touches no other account, not even a later one at the same address.
 22. A round that's unpublished and past its deadline when the server starts *waits*, frozen, until an organizer publishes it or calls it off. Nothing else publishes it, and no other frozen round can be called off.
+23. From a round's opening until it's published or called off, no account that could have entered is removed.
 
 ## Other rules that a user would notice
 - Experience is in whole years from 0 to 60. Pay is a whole amount from 1,000 to 10,000,000. If it's typed with a currency's sign or code, the form refuses it and says to leave that out.
@@ -48,7 +49,7 @@
 - A round can be for any year from 2000 to next year, in any order, so last year's pay can be collected in January.
 - The first round sets the currency, and every later one uses it too. If it's called off, it can be opened in another.
 - A retired job type takes no new entries. Those that it already has in the open round still count, and can be changed.
-- The entry of a member who is later disabled or removed still counts, since an organizer mustn't choose who is in a band.
+- The entry of a member who is later disabled still counts, since an organizer mustn't choose who is in a band, and they can't withdraw it. A removed person's entries stay, in every round.
 - A round closes and publishes itself at its deadline, if the server is running then.
 - While a round waits, members read "The 2027 round has closed, and is waiting for an organizer." on "This round", and on Results if that has no round to show. Opening a round is refused with the same words. Organizers also read "If the server was restored from a backup, call this round off." Nobody is mailed that it's waiting.
 - Publishing a round that waits, or calling it off, asks first, and the first organizer to confirm decides. Its results give its deadline as the time that it froze. A close or a call-off that was sent while it was still open is refused.
@@ -64,7 +65,7 @@
 - A chart shortens an amount, as in $68K, only where that doesn't round it.
 - If two organizers answer the same newcomer on the waiting list, the first answer stands.
 - Each disabled person, including anyone who was turned away, has "Remove for good" in their menu. It asks first, with their name and address, and says that this can't be undone and that any entries stay. The question and the reply are the same whether or not they've entered.
-- A removal is refused with "They aren't disabled, so they weren't removed." or "They've already been removed.", going by how things stand when it's confirmed. Otherwise the organizer is told "Removed."
+- A removal is refused with "They aren't disabled, so they weren't removed." or "They've already been removed.", or failing those, while a round is open or waiting, with "Nobody can be removed until this round is published or called off." That goes by how things stand when it's confirmed, and not by whether they've entered. Otherwise the organizer is told "Removed." Disabling, and withdrawing an invitation that wasn't accepted, are always free.
 - Someone who is removed isn't mailed about it. Mail that's waiting for them is dropped, and any link or code to join that they were sent stops working.
-- A removed person's address is free. Joining with it, or being invited, starts a new account that has nothing from the old one. So if they come back during a round that they had entered, they can enter again, and both entries count.
+- A removed person's address is free. Joining with it, or being invited, starts a new account that has nothing from the old one.
 - Members are mailed when they're let in or enabled again, when a round opens, when it's called off and when its results are published. News of a call-off says that any entries were deleted, and that they must enter afresh if it's run again. News of an opening is dropped if the round ends before it can be sent. No mail has a figure in it, or depends on who has entered.

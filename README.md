@@ -12,9 +12,9 @@ Members of a professional association pool their pay once a year. When a round c
 That needs Node 22.15 or later. Open http://127.0.0.1:8081 and sign in with those details, as the first organizer. Under Organize, list some job types, invite people or let in those who join, and open a round. Until you set up mail, the server prints it. Any organizer can demote, disable or remove any other.
 
 ## Removing someone
-Under People, disable them, and then choose "Remove for good" in their menu. That can't be undone, and they aren't mailed about it.
+Under People, disable them, and then choose "Remove for good" in their menu. That can't be undone, and they aren't mailed about it. Nobody can be removed from a round's opening until it's published or called off, so one address can't enter twice, and false accounts stay in sight. **Someone with two addresses still counts twice.**
 - **It deletes** their account, with their name, address, password and role. Any link or code that they were sent stops working, and mail that's waiting for them is dropped, unless it's already being handed to the relay. Their address is free for a new account, which has nothing from the old one.
-- **It leaves their entries,** under an id that no longer has a name or an address. Nobody else may remove an entry, since an organizer mustn't choose who is in a band. So one in the open round still counts, and published results don't change. No screen shows those entries to anyone. Someone who wants theirs out of the open round has to withdraw it before they're disabled.
+- **It leaves their entries,** under an id that no longer has a name or an address. Nobody else may remove an entry, since an organizer mustn't choose who is in a band. So published results don't change. No screen shows those entries to anyone. Someone who wants theirs out of the open round has to withdraw it before they're disabled.
 - **What's deleted can linger** in the server's files for a day, and stays in earlier backups, which can tie that id to them again. Restoring such a backup brings them back. The log keeps their id, and any mail that it printed. If ADMIN_EMAIL added them, a hash of that address stays too, so that a restart doesn't add them again.
 
 ## Outages, and restoring a backup
@@ -26,7 +26,7 @@ If a round is unpublished and past its deadline when the server starts, it waits
 
 ## What's proved
 `stet prove` shows the rules below, taking Stet's store and sign-in on trust. They share these limits:
-- The proofs count entries, and not people. Someone with several accounts, or who is removed and comes back during a round, counts once for each entry.
+- The proofs count entries, and not people. Someone with several accounts counts once for each entry.
 - They go by each account's role. That only an organizer can give a role is only tested.
 - They say nothing about a call that panics, or about what an earlier release saved.
 
@@ -49,7 +49,7 @@ The rules are these:
   - An entry is saved as it was sent, and only in the currency that it was sent in.
   - A call-off touches no other round.
   - A request that was meant for a called-off round mustn't affect a later one. That's proved for adding an entry, changing one, closing and calling off. It doesn't hold for withdrawing an entry or moving the deadline ([REVIEWS.md](REVIEWS.md), bug 1).
-- **A removal** (src/people.stet) succeeds only for someone who is disabled at that moment. It removes their account and name and nobody else's, and leaves every entry and result as it was. Nothing else removes an account, apart from withdrawing an invitation. The rest of what a removal does is only tested.
+- **A removal** (src/people.stet) succeeds only for someone who is disabled at that moment, and never while a round is open or waiting. It removes their account and name and nobody else's, and leaves every entry and result as it was. Nothing else removes an account, apart from withdrawing an invitation. The rest of what a removal does is only tested.
 - **What a member is sent** (src/results.stet, src/entries.stet). They get every published round and no other, each with its saved bands and ranges, and their own entry for that year. For the open round they get its deadline, its currency, whether it publishes ranges, their own entry, and the turnout, which is the number of entries rounded down to a multiple of five. If a round is waiting, they get its year. A newcomer gets none of these.
 - **Secrecy** (src/secrecy.stet). Apart from a closed round's results, no reply or refusal depends on what someone else has entered, and nothing that does is saved outside their entry. Only those results and the turnout depend on whether they've entered.
   - This covers the six queries and sixteen mutations that src/secrecy.tests lists as proved. A new one needs its own proof, and that test fails until it's listed.
@@ -72,7 +72,7 @@ The store checks the rules above again at every change. Two more are only checke
 - That rounds from before there were ranges are read as promising medians only, on data that the last such release saved (src/before_ranges.tests).
 - That the other valid requests are accepted, such as opening a round or adding a job type.
 - That visitors get nothing, that the routes which the proof of secrecy leaves out give no entry away, and that mail doesn't depend on who has entered.
-- That only an organizer can remove someone, and can remove anyone who is disabled. That a removed account can't sign in, isn't listed or mailed, and passes nothing to a later one, and what's left of it in the store (src/removal.tests).
+- That only an organizer can remove someone, and can remove anyone who is disabled between rounds. That a removed account can't sign in, isn't listed or mailed, and passes nothing to a later one, and what's left of it in the store (src/removal.tests).
 - Races. Six are each run in about 200 orders, and random calls that overlap are compared with a plain model (src/routes.tests).
 - That titles read the same if they differ only in case, spacing or invisible characters. Two job types can't have such a pair, and a change from one to the other is accepted during a round.
 - Stale screens, lost replies, crashes, accounts and mail.

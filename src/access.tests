@@ -25,6 +25,18 @@ test "each route keeps users apart" with scenarios {
     :untested("/_calls/rounds/open"),
     :untested("/_calls/rounds/close"),
     :untested("/_calls/rounds/call_off"),
+    :untested("/_calls/people/remove"),  // The next test covers this.
+  ])
+}
+
+test "each route that works between rounds keeps users apart" with scenarios {
+  set_time_limit(5m)
+  access_test.run(scene => play(scene), set_up_between_rounds, [
+    :shared("/_calls/account/join"),
+    :shared("/_calls/reset/*"),
+    :shared("/_calls/job_types/list"),
+    :untested("/_calls/entries/*"),
+    :untested("/_calls/rounds/*"),
   ])
 }
 
@@ -99,13 +111,16 @@ test "nothing shows that Ann was the first to enter, not even a call-off" with s
   })
 }
 
-test "removing Ann doesn't show whether she had entered" with scenarios {
+test "removing Ann, or being refused that, doesn't show whether she had entered" with scenarios {
   set_time_limit(5m)
   two_worlds.run(play_with_open_round, worlds => {
     admin = signed_in("admin")
     outsiders = [invited("bo").0, copy admin]
     entry = enter_secretly(edit worlds, outsiders, add_job("Editor"))
-    disable_and_remove(admin, id_of(admin, "ann"))
+    id = id_of(admin, "ann")
+    expect disable_and_remove(admin, id) fails e and e.message.contains("Nobody can be removed")
+    close_round(2027)
+    admin.send(Server.people.remove(id))
     probe(outsiders, entry, calls_off: false)
   })
 }
@@ -187,13 +202,23 @@ fn play_with_open_round(scene: fn()) {
 // This is called for each of two users, on one server. If the test can't make an export work, it
 // prints a line to add here, and a release waits for that.
 fn set_up_users(name: Str) -> Customer {
+  (customer, closes_at) = (set_up_accounts(name), summary_of(2027).closes_at)
+  _ = signed_in("admin").send(Server.rounds.move_deadline(2027, Edit.of(closes_at, closes_at + 1h)))
+  enter_by_every_route(customer.people[0], add_job("Job of {name}"))
+  customer
+}
+
+fn set_up_between_rounds(name: Str) -> Customer {
+  _ = add_job("Job of {name}")
+  customer = set_up_accounts(name)
+  disable_and_remove(signed_in("admin"), invited("gone-{name}").1)
+  customer
+}
+
+fn set_up_accounts(name: Str) -> Customer {
   (user, signed_out, admin) = (invited(name).0, joined("old-{name}"), signed_in("admin"))
   expect signed_out.post("/_calls/sign_out", "").status() == 204
   (newcomer, (leaver, leaver_id)) = (joined("new-{name}"), invited("left-{name}", :organizer))
-  closes_at = summary_of(2027).closes_at
-  _ = admin.send(Server.rounds.move_deadline(2027, Edit.of(closes_at, closes_at + 1h)))
-  enter_by_every_route(user, add_job("Job of {name}"))
-  disable_and_remove(admin, invited("gone-{name}").1)
   Customer {
     people: [user],
     staff: [copy admin],

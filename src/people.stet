@@ -142,6 +142,10 @@ export mutation remove(staff: Staff, edit db: State, edit tx: Tx, id: Text) {
     fail calls.invalid("They aren't disabled, so they weren't removed.")
   }
 
+  if db.count_unpublished() > 0 {
+    fail calls.invalid("Nobody can be removed until this round is published or called off.")
+  }
+
   // A code to join belongs to the address, so it would outlive the account.
   email_codes.end_all(edit tx, member.name, database)
   members.remove_account(edit tx, id, members.as_staff(staff), database)

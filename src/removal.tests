@@ -125,7 +125,8 @@ test "of two removals and an enabling that are sent at once, just one works" (_o
   })
 }
 
-test "a removed member's entries stay and count, and their next account has none" with scenarios {
+test "a leaver's entries count, and stay once they're removed, and their next account has none"
+    with scenarios {
   play(() => {
     (admin, everyone, editor) = (organizer(), peers(5), add_job("Editor"))
     start_round(2026)
@@ -134,12 +135,15 @@ test "a removed member's entries stay and count, and their next account has none
     start_round(2027)
     enter_all(everyone, 2027, editor, five_juniors)
     saved = stored_rows("entries")
-    disable_and_remove(admin, id_of(admin, "peer0"))
+    id = id_of(admin, "peer0")
+    admin.send(Server.people.set_disabled(id, true))
+    close_round(2027)
+    admin.send(Server.people.remove(id))
     expect saved.size == 10 and stored_rows("entries") == saved
 
     again = member("peer0")
+    start_round(2028)
     expect again.send(Server.entries.current()) is some(round) and round.entry is none
-    close_round(2027)
     rounds = again.send(Server.results.archive()).rounds
     expect rounds.size == 2
     expect rounds.all(it => it.own is none and it.jobs[0].bands == [juniors_band])
@@ -240,6 +244,7 @@ test "only their entry is left in the store, and their address leaves its files 
     entry = Entry { job_id, years: 4, pay: 61_250 }
     ann.send(Server.entries.add(2027, :usd, entry))
     _ = ann.send(Server.entries.change(2027, Edit.of(entry, Entry { ..entry, years: 5 })))
+    close_round(2027)
     expect count_files_containing("annabel") > 0
 
     disable_and_remove(admin, id)
