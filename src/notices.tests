@@ -169,6 +169,22 @@ test "a call-off gets the same reply and mails every active member, however many
   })
 }
 
+test "news that a round has opened isn't sent for the next one, after a call-off" with scenarios {
+  play(() => {
+    _ = member("ann")
+    set_peer("smtp", :down)
+    start_round(2027)
+    call_off_round(2027)
+    start_round(2027)
+    wait(10s)
+    since = checkpoint()
+    set_peer("smtp", :ok)
+    wait(30m)
+    sent = since.outgoing_calls("MAIL ann@example.com")
+    expect sent.map(call => topic(call.body)).sorted() == ["off", "open"]
+  })
+}
+
 test "news of a call-off is sent even if the year has been opened again by then" with scenarios {
   play(() => {
     (_, since) = (member("ann"), checkpoint())

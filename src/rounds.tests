@@ -236,6 +236,47 @@ test "a year that's opened again starts empty, even for a tab that shows an old 
   })
 }
 
+test "a withdrawal and a move that were held up don't act on the next round"
+    with scenarios, test_tabs {
+  set_time_limit(3m)
+  play(() => {
+    (admin, ann) = (organizer(), member("ann"))
+    entry = Entry { job_id: add_job("Editor"), years: 3, pay: 61_250 }
+    ten = time.parse("2027-03-01T10:00:00Z") else panic("that's a time")
+    admin.send(Server.rounds.open(2027, ten, :usd))
+    ann.send(Server.entries.add(2027, :usd, entry))
+    (home, office) = (ann.open_tab("/"), admin.open_tab("/organize/rounds"))
+    home.click("Withdraw")
+    office.type("New deadline", "2027-03-01T09:10")
+    for (tab, button) in [(copy home, "Withdraw it"), (copy office, "Move the deadline")] {
+      tab.set_network(:late_request(8s))
+      tab.click(button)
+    }
+
+    call_off_round(2027)
+    admin.send(Server.rounds.open(2027, ten, :usd))
+    ann.send(Server.entries.add(2027, :usd, entry, call_offs: 1))
+    wait(20s)
+    for tab in [copy home, copy office] {
+      expect tab.has_text(css("body"), "That round was called off.")
+      tab.set_network(:ok)
+    }
+
+    wait(ten - 45m - Clock.now())
+    expect ann.send(Server.entries.current()) is some(round)
+      and round.deadline == ten
+      and round.entry == entry
+
+    home.click("Withdraw")
+    home.click("Withdraw it")
+    office.type("New deadline", "2027-03-01T09:30")
+    office.click("Move the deadline")
+    expect ann.send(Server.entries.current()) is some(now)
+      and now.deadline == ten - 30m
+      and now.entry is none
+  })
+}
+
 test "a confirmation that was left open doesn't call off the next round" with scenarios, test_tabs {
   play(() => {
     start_round(2027)
