@@ -145,10 +145,11 @@ export mutation change(
   entry
 }
 
-export mutation withdraw(user: User, edit db: State, edit tx: Tx, year: Year, seen: Seen<Entry>) {
+export mutation withdraw(user: User, edit db: State, edit tx: Tx, year: Year, seen: Seen<Entry>, call_offs: Int = 0) {
   claim succeeds
     == (is_member(user)
       and is_open(old db, year, tx.now)
+      and old db.call_offs == call_offs
       and is_saved(old db, user, year, seen.value))
   claim if succeeds { db.entries.row((year, user.id)) is none }
 

@@ -66,7 +66,10 @@ export mutation move_deadline(
   edit tx: Tx,
   year: Year,
   change: Edit<Moment>,
+  call_offs: Int = 0,
 ) -> Moment {
+  claim if succeeds { old db.call_offs == call_offs }
+
   round = open_round(db, year, tx.now)
   closes_at = change.over(round.closes_at)
   check_is_ahead(closes_at, tx.now)

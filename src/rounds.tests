@@ -1,7 +1,7 @@
 import sim
 import tasks
 import test_tabs { css }
-import server/scenarios { kill, start, stored_rows, wait }
+import server/scenarios { kill, served_routes, start, stored_rows, wait }
 import ../share/bands { Years }
 import ../share/pay { Pay }
 import ./entries { Entry }
@@ -132,9 +132,10 @@ test "a round that false accounts have spoiled is called off, and stays gone" wi
   })
 }
 
+const acts_on_no_round: List<Text> = ["/current", "/turnout", "/schedule", "/open"]
+
 // The second round has the first one's deadline, and Ann makes the same entry in it.
-test "what was meant for a round that's been called off neither enters nor ends the next"
-    with scenarios {
+test "what was meant for a round that's been called off does nothing to the next" with scenarios {
   play(() => {
     (admin, ann, bo) = (organizer(), member("ann"), member("bo"))
     entry = Entry { job_id: add_job("Editor"), years: 3, pay: 61_250 }
@@ -143,9 +144,21 @@ test "what was meant for a round that's been called off neither enters nor ends 
     late_calls = [
       bo.new_call(Server.entries.add(2027, :usd, entry)),
       ann.new_call(Server.entries.change(2027, Edit.of(entry, Entry { ..entry, years: 4 }))),
+      ann.new_call(Server.entries.withdraw(2027, Seen.of(entry))),
+      admin.new_call(
+        Server.rounds.move_deadline(2027, Edit.of(first.closes_at, first.closes_at - 50m))
+      ),
       admin.new_call(Server.rounds.close(Seen.of(first))),
       admin.new_call(Server.rounds.call_off(Seen.of(first))),
     ]
+
+    // If this names a new export that acts on a round, add a call of it above.
+    paths = served_routes().map(((_, path)) => copy path).filter(path => {
+      (path.contains("/entries/") or path.contains("/rounds/"))
+        and not acts_on_no_round.any(it => path.ends_with(it))
+    })
+
+    expect paths.sorted() == late_calls.map(call => copy call.path).sorted()
 
     call_off_round(2027)
     admin.send(Server.rounds.open(2027, first.closes_at, :usd))

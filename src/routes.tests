@@ -11,7 +11,7 @@ import ./people { organizer }
 import ./results { enter_all, peers }
 import ./rounds { RoundSummary, start_round, summary_of }
 
-type Step = add | change | withdraw | retire | close | call_off | reopen | see_entry | see_results
+type Step = add | change | withdraw | retire | move | close | call_off | reopen | see_entry | see_results
 
 // Callers 0 and 1 are members, and caller 2 is the organizer.
 data Request { caller: Int, step: Step, call_offs: Int = 0 }
@@ -37,8 +37,8 @@ fn Model.allows(self, request: Request) -> Bool {
   match request.step {
     :add => is_for_open_round and own_pay == 0 and not @is_retired
     :change => is_for_open_round and own_pay == first_pay
-    :withdraw => @stage is :open and own_pay == first_pay
-    :close | :call_off => is_for_open_round
+    :withdraw => is_for_open_round and own_pay == first_pay
+    :move | :close | :call_off => is_for_open_round
     :reopen => @stage is :called_off
     :retire | :see_entry | :see_results => true
   }
@@ -52,6 +52,7 @@ fn Model.answer(edit self, request: Request) -> Text {
     :change => @pay[caller] = changed_pay
     :withdraw => @pay[caller] = 0
     :retire => @is_retired = true
+    :move => {}
     :close => @stage = :closed
     :call_off => self = Model {
       earlier_entries: 0,
@@ -82,8 +83,12 @@ fn Association.answer(self, request: Request) -> Text {
   match request.step {
     :add => verdict(client.post_call(Server.entries.add(2027, :usd, entry, call_offs: call_offs)))
     :change => verdict(client.post_call(Server.entries.change(2027, raise, call_offs: call_offs)))
-    :withdraw => verdict(client.post_call(Server.entries.withdraw(2027, Seen.of(entry))))
+    :withdraw => verdict(client.post_call(Server.entries.withdraw(2027, Seen.of(entry), call_offs: call_offs)))
     :retire => verdict(client.post_call(Server.job_types.set_retired(@job_id, true)))
+    :move => {
+      same = Edit.of(@round.closes_at, @round.closes_at)
+      verdict(client.post_call(Server.rounds.move_deadline(2027, same, call_offs: call_offs)))
+    }
     :close => verdict(client.post_call(Server.rounds.close(seen)))
     :call_off => verdict(client.post_call(Server.rounds.call_off(seen)))
     :reopen => verdict(client.post_call(Server.rounds.open(2027, @round.closes_at, :usd)))
@@ -111,7 +116,7 @@ fn verdict(reply: Reply) -> Text {
 
 fn random_request(caller: Int) -> Request {
   steps: List<Step> = if caller == 2 {
-    [:retire, :close, :call_off, :reopen, :see_results]
+    [:retire, :move, :close, :call_off, :reopen, :see_results]
   } else {
     [:add, :add, :change, :withdraw, :see_entry, :see_results]
   }

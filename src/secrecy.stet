@@ -112,11 +112,12 @@ pub fn withdrawing_an_entry(
   user: User,
   year: Year,
   seen: Seen<Entry>,
+  call_offs: Int,
 ) -> ProofOnly<Bool> fails nothing {
   claim result
 
   if trial.secret.user_id == user.id { return proof_only(true) }
-  trial.agrees((db, tx) => entries.withdraw(user, edit db, edit tx, year, seen))
+  trial.agrees((db, tx) => entries.withdraw(user, edit db, edit tx, year, seen, call_offs: call_offs))
 }
 
 pub fn adding_a_job(trial: Trial, staff: Staff, wording: Wording) -> ProofOnly<Bool> fails nothing {
@@ -160,10 +161,11 @@ pub fn moving_a_deadline(
   staff: Staff,
   year: Year,
   edited: Edit<Moment>,
+  call_offs: Int,
 ) -> ProofOnly<Bool> fails nothing {
   claim result
 
-  trial.agrees((db, tx) => rounds.move_deadline(staff, edit db, edit tx, year, edited))
+  trial.agrees((db, tx) => rounds.move_deadline(staff, edit db, edit tx, year, edited, call_offs: call_offs))
 }
 
 pub fn closing_a_round(trial: Trial, staff: Staff, seen: Seen<RoundSummary>) -> ProofOnly<Bool>
