@@ -33,6 +33,7 @@ None.
 21. A removal touches no other account, not even a later one at the same address.
 22. A round that's unpublished and past its deadline when the server starts *waits*, frozen, until an organizer publishes it or calls it off. Nothing else publishes it, and no other frozen round can be called off.
 23. From a round's opening until it's published or called off, no account that could have entered is removed.
+24. Nothing that was meant for a called-off round acts on a later one.
 
 ## Other rules that a user would notice
 - Experience is in whole years from 0 to 60. Pay is a whole amount from 1,000 to 10,000,000. If it's typed with a currency's sign or code, the form refuses it and says to leave that out.
@@ -54,7 +55,7 @@ None.
 - While a round waits, members read "The 2027 round has closed, and is waiting for an organizer." on "This round", and on Results if that has no round to show. Opening a round is refused with the same words. Organizers also read "If the server was restored from a backup, call this round off." Nobody is mailed that it's waiting.
 - Publishing a round that waits, or calling it off, asks first, and the first organizer to confirm decides. Its results give its deadline as the time that it froze. A close or a call-off that was sent while it was still open is refused.
 - Any open or waiting round can be called off. Its entries are deleted, nothing is published, and its year is free. The confirmation and the reply are the same whether or not anyone had entered.
-- A year that's opened again starts empty, and so does its form. An entry, a change, a close or a call-off that was meant for the earlier round is refused.
+- A year that's opened again starts empty, and so does its form. An entry, a change, a close or a call-off that was meant for the earlier round is refused. So is a withdrawal or a move of the deadline, with "That round was called off."
 - Results keep each job type's title as it was when the round closed. An unpublished job type doesn't show how many entries it had, and isn't listed if it was retired. "My pay" then shows an entry in it under its present title.
 - A comparison gives the other round's title beside its year, in the legend and above its table, unless the two differ only in case, extra spaces or invisible characters.
 - A job type's chart, its tooltips and its table give each band's range, and the words under the chart say what the ranges are, or why there are none. In a comparison, each table has its own round's ranges, and the chart draws only the shown round's. The small charts on cards and the chart in "My pay" draw none.
@@ -68,4 +69,4 @@ None.
 - A removal is refused with "They aren't disabled, so they weren't removed." or "They've already been removed.", or failing those, while a round is open or waiting, with "Nobody can be removed until this round is published or called off." That goes by how things stand when it's confirmed, and not by whether they've entered. Otherwise the organizer is told "Removed." Disabling, and withdrawing an invitation that wasn't accepted, are always free.
 - Someone who is removed isn't mailed about it. Mail that's waiting for them is dropped, and any link or code to join that they were sent stops working.
 - A removed person's address is free. Joining with it, or being invited, starts a new account that has nothing from the old one.
-- Members are mailed when they're let in or enabled again, when a round opens, when it's called off and when its results are published. News of a call-off says that any entries were deleted, and that they must enter afresh if it's run again. News of an opening is dropped if the round ends before it can be sent. No mail has a figure in it, or depends on who has entered.
+- Members are mailed when they're let in or enabled again, when a round opens, when it's called off and when its results are published. News of a call-off says that any entries were deleted, and that they must enter afresh if it's run again. News of an opening is dropped if the round ends before it can be sent, even if its year is open again. No mail has a figure in it, or depends on who has entered.

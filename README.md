@@ -22,7 +22,7 @@ If a round is unpublished and past its deadline when the server starts, it waits
 
 **A restore loses everything that was saved after the backup.** Later entries, rounds, results and accounts are gone. Entries that were changed or withdrawn, rounds that were called off, and people who were disabled, demoted or removed come back as they were, and so do old passwords. Mail that was waiting can be sent again.
 
-**So after a restore, call off any unpublished round that it brings back, even one that's still open.** An open one would otherwise publish itself at its deadline, so do that at once, and if the deadline is near, let it pass before you start the server. The round may have been called off, may hold pay that was withdrawn, or may already have been published with other entries, and comparing two results can give away someone's pay.
+**So after a restore, call off any unpublished round that it brings back, even one that's still open.** An open one would otherwise publish itself at its deadline, so do that at once, and if the deadline is near, let it pass before you start the server. The round may have been called off, may hold pay that was withdrawn, or may already have been published with other entries, and comparing two results can give away someone's pay. The count of call-offs goes back too, so a request from before the restore can't be told from one for a round that's opened after it. Ask everyone to reload before you open one.
 
 ## What's proved
 `stet prove` shows the rules below, taking Stet's store and sign-in on trust. They share these limits:
@@ -48,7 +48,7 @@ The rules are these:
   - While a round is open, a member can always add one entry, change it or withdraw it, and an organizer can always close the round or call it off. While it waits, an organizer can always publish it or call it off. The exceptions are choosing a job type that isn't on offer, and acting on a screen that's out of date.
   - An entry is saved as it was sent, and only in the currency that it was sent in.
   - A call-off touches no other round.
-  - A request that was meant for a called-off round mustn't affect a later one. That's proved for adding an entry, changing one, closing and calling off. It doesn't hold for withdrawing an entry or moving the deadline ([REVIEWS.md](REVIEWS.md), bug 1).
+  - A request that was meant for a called-off round is refused in a later one, whether it adds, changes or withdraws an entry, moves the deadline, closes the round or calls it off. A request names its round by the year and the count of call-offs. That the page sends the right count is only tested.
 - **A removal** (src/people.stet) succeeds only for someone who is disabled at that moment, and never while a round is open or waiting. It removes their account and name and nobody else's, and leaves every entry and result as it was. Nothing else removes an account, apart from withdrawing an invitation. The rest of what a removal does is only tested.
 - **What a member is sent** (src/results.stet, src/entries.stet). They get every published round and no other, each with its saved bands and ranges, and their own entry for that year. For the open round they get its deadline, its currency, whether it publishes ranges, their own entry, and the turnout, which is the number of entries rounded down to a multiple of five. If a round is waiting, they get its year. A newcomer gets none of these.
 - **Secrecy** (src/secrecy.stet). Apart from a closed round's results, no reply or refusal depends on what someone else has entered, and nothing that does is saved outside their entry. Only those results and the turnout depend on whether they've entered.

@@ -25,8 +25,9 @@ fn play_on_old_data(scene: fn()) {
 fn editor_id() -> Text { copy organizer().send(Server.job_types.list())[0].id }
 
 fn move_deadline_and_restart() {
-  change = Edit.of(summary_of(2026).closes_at, Clock.now() + 2h)
-  _ = organizer().send(Server.rounds.move_deadline(2026, change))
+  round = summary_of(2026)
+  change = Edit.of(round.closes_at, Clock.now() + 2h)
+  _ = organizer().send(Server.rounds.move_deadline(2026, change, call_offs: round.call_offs))
   kill()
   start([])
 }

@@ -145,7 +145,14 @@ export mutation change(
   entry
 }
 
-export mutation withdraw(user: User, edit db: State, edit tx: Tx, year: Year, seen: Seen<Entry>, call_offs: Int = 0) {
+export mutation withdraw(
+  user: User,
+  edit db: State,
+  edit tx: Tx,
+  year: Year,
+  seen: Seen<Entry>,
+  call_offs: Int = 0,
+) {
   claim succeeds
     == (is_member(user)
       and is_open(old db, year, tx.now)
@@ -153,6 +160,8 @@ export mutation withdraw(user: User, edit db: State, edit tx: Tx, year: Year, se
       and is_saved(old db, user, year, seen.value))
   claim if succeeds { db.entries.row((year, user.id)) is none }
 
+  _ = access.member(user)
+  rounds.check_not_called_off(db, year, call_offs)
   seen.check_unchanged(changeable_entry(user, db, year, tx.now))
   db.entries.remove((year, user.id))
 }

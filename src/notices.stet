@@ -12,7 +12,10 @@ import ./roles { Role }
 import ./state { database, Year }
 
 pub type News = let_in | round_opened(Int) | results_published(Int) | round_called_off(Int)
-data Notice { member_id: Text, news: News }
+
+// News of an opening has `call_offs`, to tell its round from a later one of the same year, unless
+// an earlier release queued it.
+data Notice { member_id: Text, news: News, call_offs: Int? = none }
 
 News is Json
 Notice is Json { is_saved = true }
@@ -24,12 +27,14 @@ Notices is jobs.Queue {
   Value = Notice
 }
 
-pub fn tell(edit tx: Tx, member_id: Str, news: News) {
-  Notices {}.add(edit tx, "association", Notice { member_id, news })
+pub fn tell(edit tx: Tx, member_id: Str, news: News, call_offs: Int? = none) {
+  Notices {}.add(edit tx, "association", Notice { member_id, news, call_offs })
 }
 
-pub fn tell_everyone(edit tx: Tx, news: News) {
-  for member in tx.members.list().items.filter(is_active) { tell(edit tx, member.id, news) }
+pub fn tell_everyone(edit tx: Tx, news: News, call_offs: Int? = none) {
+  for member in tx.members.list().items.filter(is_active) {
+    tell(edit tx, member.id, news, call_offs: call_offs)
+  }
 }
 
 // Sends the notices until the server stops. account_mail logs what's wrong with the settings.
@@ -44,7 +49,7 @@ pub fn is_active(member: Member) -> Bool {
 
 fn send(mailer: Mailer, site_url: Href, job: jobs.Job<Notice>) {
   member = database.members().get(job.value.member_id) else return  // They've been removed.
-  if not is_active(member) or not is_still_true(job.value.news) { return }
+  if not is_active(member) or not is_still_true(job.value) { return }
   address =
     smtp.Address.parse_international(member.name) else fail jobs.give_up(error.other("bad address"))
   (subject, text) = compose(job.value.news, site_url)
@@ -59,11 +64,12 @@ fn send(mailer: Mailer, site_url: Href, job: jobs.Job<Notice>) {
 }
 
 // A notice can wait for days if the relay is down.
-fn is_still_true(news: News) -> Bool {
-  now = Clock.now()
-  match news {
-    :round_opened(year) =>
-      database.state().rounds.get(Year(year)) is some(round) and round.takes_entries(now)
+fn is_still_true(notice: Notice) -> Bool {
+  (db, now) = (database.state(), Clock.now())
+  match notice.news {
+    :round_opened(year) => db.rounds.get(Year(year)) is some(round)
+      and round.takes_entries(now)
+      and (notice.call_offs is none or notice.call_offs == db.call_offs)
     :let_in | :results_published(_) | :round_called_off(_) => true
   }
 }

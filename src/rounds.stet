@@ -57,7 +57,7 @@ export mutation open(
   check_is_ahead(closes_at, tx.now)
   db.currency = currency
   db.rounds.insert(year, Round { closes_at, publishes_ranges: true })
-  notices.tell_everyone(edit tx, :round_opened(year))
+  notices.tell_everyone(edit tx, :round_opened(year), call_offs: db.call_offs)
 }
 
 export mutation move_deadline(
@@ -70,6 +70,7 @@ export mutation move_deadline(
 ) -> Moment {
   claim if succeeds { old db.call_offs == call_offs }
 
+  check_not_called_off(db, year, call_offs)
   round = open_round(db, year, tx.now)
   closes_at = change.over(round.closes_at)
   check_is_ahead(closes_at, tx.now)
@@ -126,6 +127,13 @@ pub fn open_round(db: State, year: Year, now: Moment) -> Round {
   }
 
   round
+}
+
+// Leaves a published round to `open_round`, since the count also rises for later years' call-offs.
+pub fn check_not_called_off(db: State, year: Year, call_offs: Int) {
+  if call_offs != db.call_offs and db.rounds.get(year)?.results is none {
+    fail calls.invalid("That round was called off.")
+  }
 }
 
 // Refuses the call unless this round is open or waiting.

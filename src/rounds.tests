@@ -169,6 +169,26 @@ test "what was meant for a round that's been called off does nothing to the next
   })
 }
 
+test "a late withdrawal or move is told whether its round was called off or has closed"
+    with scenarios {
+  play(() => {
+    (admin, entry) = (organizer(), Entry { job_id: add_job("Editor"), years: 3, pay: 61_250 })
+    start_round(2026)
+    close_round(2026)
+    start_round(2027)
+    call_off_round(2027)
+    if each(false, true) { start_round(2027) }
+    change = Edit.of(Clock.now(), Clock.now() + 1h)
+    for (year, words) in [
+      (Year(2026), "The 2026 round has closed"),
+      (Year(2027), "That round was called off."),
+    ] {
+      expect admin.post_call(Server.entries.withdraw(year, Seen.of(entry))).contains(words)
+      expect admin.post_call(Server.rounds.move_deadline(year, change)).contains(words)
+    }
+  })
+}
+
 test "at the very moment of its deadline, a round is published and not called off" with scenarios {
   play(() => {
     (admin, entrants, editor) = (organizer(), peers(5), add_job("Editor"))

@@ -11,7 +11,17 @@ import ./people { organizer }
 import ./results { enter_all, peers }
 import ./rounds { RoundSummary, start_round, summary_of }
 
-type Step = add | change | withdraw | retire | move | close | call_off | reopen | see_entry | see_results
+type Step =
+  | add
+  | change
+  | withdraw
+  | retire
+  | move
+  | close
+  | call_off
+  | reopen
+  | see_entry
+  | see_results
 
 // Callers 0 and 1 are members, and caller 2 is the organizer.
 data Request { caller: Int, step: Step, call_offs: Int = 0 }
@@ -83,7 +93,8 @@ fn Association.answer(self, request: Request) -> Text {
   match request.step {
     :add => verdict(client.post_call(Server.entries.add(2027, :usd, entry, call_offs: call_offs)))
     :change => verdict(client.post_call(Server.entries.change(2027, raise, call_offs: call_offs)))
-    :withdraw => verdict(client.post_call(Server.entries.withdraw(2027, Seen.of(entry), call_offs: call_offs)))
+    :withdraw =>
+      verdict(client.post_call(Server.entries.withdraw(2027, Seen.of(entry), call_offs: call_offs)))
     :retire => verdict(client.post_call(Server.job_types.set_retired(@job_id, true)))
     :move => {
       same = Edit.of(@round.closes_at, @round.closes_at)

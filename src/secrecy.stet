@@ -117,7 +117,9 @@ pub fn withdrawing_an_entry(
   claim result
 
   if trial.secret.user_id == user.id { return proof_only(true) }
-  trial.agrees((db, tx) => entries.withdraw(user, edit db, edit tx, year, seen, call_offs: call_offs))
+  trial.agrees(
+    (db, tx) => entries.withdraw(user, edit db, edit tx, year, seen, call_offs: call_offs)
+  )
 }
 
 pub fn adding_a_job(trial: Trial, staff: Staff, wording: Wording) -> ProofOnly<Bool> fails nothing {
@@ -165,7 +167,9 @@ pub fn moving_a_deadline(
 ) -> ProofOnly<Bool> fails nothing {
   claim result
 
-  trial.agrees((db, tx) => rounds.move_deadline(staff, edit db, edit tx, year, edited, call_offs: call_offs))
+  trial.agrees(
+    (db, tx) => rounds.move_deadline(staff, edit db, edit tx, year, edited, call_offs: call_offs)
+  )
 }
 
 pub fn closing_a_round(trial: Trial, staff: Staff, seen: Seen<RoundSummary>) -> ProofOnly<Bool>

@@ -57,7 +57,7 @@ view SavedEntry(round: OpenRound, entry: Entry, jobs: List<JobType>) {
       accept: "Withdraw it",
       is_destructive: true,
     ) {
-      await Server.entries.withdraw(round.year, @decision.seen)
+      await Server.entries.withdraw(round.year, @decision.seen, call_offs: round.call_offs)
     }
   }
 

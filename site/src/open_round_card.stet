@@ -36,7 +36,7 @@ view DeadlineForm(round: RoundSummary) {
     edits={edit @draft}
     key={round.year}
     on.submit={
-      await Server.rounds.move_deadline(round.year, form)
+      await Server.rounds.move_deadline(round.year, form, call_offs: round.call_offs)
       toasts.show("The deadline has been moved.", kind: :success)
     }
   >
