@@ -1,15 +1,17 @@
 // "Hide my pay", and pay that was typed and not saved.
+import calls { Seen }
 import test_tabs { BrowserTab, css }
-import server/scenarios { wait }
+import server/scenarios { move_clock, wait }
+import ./entries { Entry }
 import ./job_types { add_job }
 import ./main { play }
-import ./people { member }
+import ./people { invited, organizer }
 import ./results { enter_all, five_juniors, peers }
-import ./rounds { start_round }
+import ./rounds { call_off_round, close_round, start_round }
 
-// This reads the whole page, so it sees the notices too.
+// This reads all of the page but its fields, so it sees the notices too.
 fn shows_typed_pay(tab: BrowserTab) -> Bool {
-  ["64250", "64,250"].any(it => tab.screen().contains(it) or tab.has_text(css("body"), it))
+  ["64250", "64,250"].any(it => tab.has_text(css("body"), it))
 }
 
 test "pay that's hidden isn't quoted when the deadline takes its form away"
@@ -30,5 +32,73 @@ test "pay that's hidden isn't quoted when the deadline takes its form away"
       tab.click(link)
       expect not shows_typed_pay(tab)
     }
+  })
+}
+
+// Everything that can take the form away.
+type Ending =
+  | deadline
+  | close
+  | call_off
+  | reopening
+  | other_device
+  | link
+  | link_and_return
+  | link_and_back
+  | disabling
+  | demotion
+
+// What had become of the typing by then.
+type Sending = unsent | on_its_way | offline
+
+test "hidden pay is shown only in its form, however that goes and whenever it was hidden"
+    with scenarios, test_tabs {
+  set_time_limit(5m)
+  (ending, sending) = (Ending.all[each(0..Ending.all.size)], Sending.all[each(0..Sending.all.size)])
+  (has_entry, hides_first) = (each(true, false), each(true, false))
+  play(() => {
+    (admin, (ann, id)) = (organizer(), invited("ann"))
+    entry = Entry { job_id: add_job("Editor"), years: 3, pay: 61_250 }
+    start_round(2027)
+    if has_entry { ann.send(Server.entries.add(2027, :usd, entry)) }
+    tab = ann.open_tab("/")
+    if hides_first { tab.click("Hide my pay") }
+    if has_entry { tab.click("Change") } else { tab.type("Job type", "Editor") }
+    tab.type("Years of experience", "4")
+    tab.type("Annual pay", if has_entry { "64250" } else { "64,250" })
+    loses_button = ending is :disabling | :demotion
+    if not hides_first and loses_button { tab.click("Hide my pay") }
+    if sending is not :unsent {
+      tab.set_network(if sending is :offline { :offline } else { :late_request(5s) })
+      tab.click(if has_entry { "Save" } else { "Add my entry" })
+    }
+
+    match ending {
+      :deadline => move_clock(1h)
+      :close => close_round(2027)
+      :call_off => call_off_round(2027)
+      :reopening => {
+        call_off_round(2027)
+        start_round(2027)
+      }
+      :other_device => ann.send(
+        if has_entry {
+          Server.entries.withdraw(2027, Seen.of(entry))
+        } else {
+          Server.entries.add(2027, :usd, entry)
+        }
+      )
+      :link | :link_and_return | :link_and_back => tab.click("Results")
+      :disabling => admin.send(Server.people.set_disabled(id, true))
+      :demotion => admin.send(Server.people.set_role(id, :waiting))
+    }
+
+    if ending is :link_and_return { tab.click("This round") }
+    if ending is :link_and_back { tab.back() }
+    wait(45s)
+    tab.set_network(:ok)
+    wait(15s)
+    if not hides_first and not loses_button { tab.click("Hide my pay") }
+    expect not shows_typed_pay(tab) and not tab.has_text(css("body"), "61,250")
   })
 }
