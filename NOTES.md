@@ -34,6 +34,7 @@ None.
 22. A round that's unpublished and past its deadline when the server starts *waits*, frozen, until an organizer publishes it or calls it off. Nothing else publishes it, and no other frozen round can be called off.
 23. From a round's opening until it's published or called off, no account that could have entered is removed.
 24. Nothing that was meant for a called-off round acts on a later one.
+25. While my pay is hidden, only the entry form shows it, saved or not.
 
 ## Other rules that a user would notice
 - Experience is in whole years from 0 to 60. Pay is a whole amount from 1,000 to 10,000,000. If it's typed with a currency's sign or code, the form refuses it and says to leave that out.
@@ -61,7 +62,7 @@ None.
 - A job type's chart, its tooltips and its table give each band's range, and the words under the chart say what the ranges are, or why there are none. In a comparison, each table has its own round's ranges, and the chart draws only the shown round's. The small charts on cards and the chart in "My pay" draw none.
 - A contributor is told that they're within their band's range, which includes both ends, or how far outside it they are. That's on their job type's screen, on "Where you stood" and in "My pay", whose table also gives the range. With no range, those say nothing of it.
 - The overview gives a job type's lowest and highest median as "Medians from $40,000 to $80,000", or as "Median $46,000" if they're the same.
-- "Hide my pay" takes a member's own pay, their dot and how they stand against the range off the screens on that device, apart from the form for their entry. It lasts until they undo it, even if they sign out.
+- "Hide my pay" takes a member's own pay, their dot and how they stand against the range off the screens on that device, apart from the form for their entry. That includes pay that they typed and didn't save. So meanwhile no notice quotes lost typing, from any form, and it says "What you had typed may not have been saved." instead. It lasts until they undo it, even if they sign out.
 - A member's own band always has its median and years on a job type's chart, above its bar. Another band that's too narrow leaves those to its tooltip and the table. With "Hide my pay" on, the chart is the one that a member who didn't enter sees.
 - A chart shortens an amount, as in $68K, only where that doesn't round it.
 - If two organizers answer the same newcomer on the waiting list, the first answer stands.

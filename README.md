@@ -59,7 +59,7 @@ The rules are these:
   - A job type's chart is given the bands that the server sent, and your dot only if you entered that job type. If you did and it's published, exactly one band is yours, and it covers your years.
   - A chart's scale has room for every median, dot and range that it's given.
   - In "My pay", each round's median and range are those of your own band. The median is missing only if you have no band.
-  - Which round a screen picks, what it then draws, and "Hide my pay" are only tested. A notice can still show pay that you typed and didn't save ([REVIEWS.md](REVIEWS.md), bug 2).
+  - Which round a screen picks, what it then draws, and "Hide my pay" are only tested.
 
 ## What's checked as it runs
 The store checks the rules above again at every change. Two more are only checked there: that only an organizer sets someone else's name, and that no two job types share a title. Years, pay and titles are checked against their limits as a request is read.
@@ -75,6 +75,7 @@ The store checks the rules above again at every change. Two more are only checke
 - That only an organizer can remove someone, and can remove anyone who is disabled between rounds. That a removed account can't sign in, isn't listed or mailed, and passes nothing to a later one, and what's left of it in the store (src/removal.tests).
 - Races. Six are each run in about 200 orders, and random calls that overlap are compared with a plain model (src/routes.tests).
 - That titles read the same if they differ only in case, spacing or invisible characters. Two job types can't have such a pair, and a change from one to the other is accepted during a round.
+- That no notice quotes pay that's hidden, after ten ways of losing the entry form (src/hidden_pay.tests).
 - Stale screens, lost replies, crashes, accounts and mail.
 - What the page draws and says, including turning years and pay into positions, how you stand against your range, and the words beside the entry form. A dot is tried at every year from 0 to 60 against every edge that a band can have, and at the least and the most pay. Each screen that shows your band is read back at the edges of four bands. The label of every possible median is read back in American English. Your own band's label is measured at widths of 320, 390 and 1,280 pixels, for the narrowest bands and the longest dollar amounts.
 

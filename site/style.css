@@ -23,6 +23,9 @@ dialog { overflow-wrap: anywhere }  /* A question can have a long address in it.
 .spread { justify-content: space-between }
 .fields { display: grid; gap: 1rem; grid-template-columns: repeat(auto-fit, minmax(12rem, 1fr)); align-items: start }
 form:has(> .fields), form > .alert { max-width: none }
+/* This is at the top, so that it doesn't cover the errors at the window's foot. */
+.discreet-status { position: fixed; z-index: 10; inset: 4rem 1rem auto; max-width: 32rem; margin-inline: auto }
+.discreet-status .card { margin-bottom: .5rem; box-shadow: 0 2px 12px #0003 }
 
 .promises { display: grid; gap: 1.5rem; align-content: start; margin: 0; padding: .5rem 0; list-style: none }
 .promises li { display: grid; grid-template-columns: auto 1fr; gap: .2rem .9rem }

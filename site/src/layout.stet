@@ -7,7 +7,7 @@ import widgets/menus
 import widgets/toasts
 import widgets/tooltips
 import ../../src/account
-import ./discretion { HidePayButton }
+import ./discretion { DiscreetNotices, HidePayButton }
 import ./sign_in { SignInAgain }
 
 // Goes around every screen, including those for visitors.
@@ -18,6 +18,7 @@ pub view Layout(children: view()) {
   // An invisible screen keeps its typing and its scroll position.
   <div class.signed-out={Server.session_ended}>children()</div>
   <dialog.ConfirmDialog/>
+  <DiscreetNotices status/>
   <toasts.ToastList/>
   <tooltips.Tooltips/>
 

@@ -2,6 +2,7 @@
 import calls
 import ../../share/joining { anyone_may_join }
 import ../../src/account
+import ./discretion { DiscreetNotices }
 import ./layout { Field }
 
 pub view SignInForm() {
@@ -85,5 +86,8 @@ pub view SignInAgain() {
       <p>"Your session has ended."</p>
       <button class="end" on.click={Nav.reload()}>"Continue as a visitor"</button>
     </div>
+
+    // A question about a field quotes its saved value, and comes here while its form is invisible.
+    <DiscreetNotices/>
   </dialog>
 }
