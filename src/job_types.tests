@@ -1,6 +1,6 @@
 import test_tabs { css }
 import server/scenarios
-import ./main { play }
+import ./main { play, stop_for }
 import ./people { member, organizer }
 import ./results { enter_all, five_juniors, peers }
 import ./rounds { call_off_round, close_round, start_round }
@@ -111,6 +111,25 @@ test "a title is fixed until the close, even if it's new or retired" with scenar
 
     close_round(2027)
     reword_job(id, "Therapist", "Translator")
+  })
+}
+
+test "a title can't be changed at all while a round is open or waits" with scenarios {
+  play(() => {
+    id = add_job("Engineer IV")
+    start_round(2027)
+    if each(false, true) { stop_for(2h) }
+    for title in ["Engineer \u{202e}IV\u{202c}", "Engineer VI", "engineer IV", "Engineer  IV"] {
+      expect reword_job(id, "Engineer IV", title) fails e and e.message == titles_are_fixed
+    }
+
+    noted = Wording { title: "Engineer IV", note: "Leads a team" }
+    admin = organizer()
+    _ = admin.send(Server.job_types.reword(id, Edit.of(Wording { title: "Engineer IV" }, noted)))
+    close_round(2027)
+    _ = admin.send(Server.job_types.reword(id, Edit.of(noted, Wording { title: "engineer IV" })))
+    expect admin.send(Server.job_types.list())[0].wording.title == "engineer IV"
+    expect admin.send(Server.results.archive()).rounds[0].jobs[0].title == "Engineer IV"
   })
 }
 
