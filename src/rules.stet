@@ -1,6 +1,5 @@
 // The rules that every change has to follow. `State.rules` names each one, and enforces it.
 import server/saved_state { Tx }
-import ../share/titles
 import ./access
 import ./publishing
 import ./roles { Role }
@@ -24,7 +23,7 @@ pub fn jobs_are_kept(before: State, after: State) -> Bool {
 pub fn titles_are_fixed(before: State, after: State) -> Bool {
   before.count_unpublished() == 0 or after.jobs.all_changes(before.jobs, (_, old_job, new_job) => {
     (some(was), some(now)) = (old_job, new_job) else return true
-    titles.read_alike(was.title, now.title)
+    was.title == now.title
   })
 }
 

@@ -169,10 +169,8 @@ pub State is saved_state.Stored {
     kept_listed = tx.keeps_rule("a job type is never deleted", rules.jobs_are_kept(before, after))
     proved require kept_listed
 
-    kept_titles = tx.keeps_rule(
-      "a title reads the same throughout a round",
-      rules.titles_are_fixed(before, after),
-    )
+    kept_titles =
+      tx.keeps_rule("no title changes during a round", rules.titles_are_fixed(before, after))
     proved require kept_titles
 
     kept_schedule = tx.keeps_rule(

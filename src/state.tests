@@ -73,10 +73,11 @@ test "a job type is never deleted" {
   expect not is_allowed("olga", db => db.jobs.remove("1"))
 }
 
-test "a title reads the same throughout a round" {
+test "no title changes during a round" {
   at = each(in_time, deadline)
-  expect is_allowed("olga", at, db => db.jobs.put("1", Job { title: " translator", note: "Books" }))
-  expect not is_allowed("olga", at, db => db.jobs.put("1", Job { title: "Editor" }))
+  expect is_allowed("olga", at, db => db.jobs.put("1", Job { title: "Translator", note: "Books" }))
+  title: JobTitle = each("Editor", "translator", " Translator", "Transla\u{202e}tor")
+  expect not is_allowed("olga", at, db => db.jobs.put("1", Job { title }))
 
   var between_rounds = sample_state()
   between_rounds.rounds.put(2027, published)
