@@ -24,7 +24,7 @@ None.
 12. A round's results come from all of that round's entries, and from no others.
 13. Every entry names a job type that exists. No job type is ever deleted, and a round is deleted only by calling it off.
 14. Before the close, only the turnout depends on whether anyone else has entered, and nothing on what they entered. It shows every member the total of entries, rounded down to a multiple of five. Whoever watches it sees when each fifth entry arrives or is withdrawn. By adding and withdrawing their own, they can also tell when the total is one short of that.
-15. My pay is published under a title that reads as it did when I chose it.
+15. My pay is published under the title that I chose. From a round's opening until it's published or called off, no title changes.
 16. A round that was opened before there were usual ranges promised medians only, and never gets ranges, even if its deadline is moved. Every round opened since does, including a year that's called off and opened again.
 17. In such a later round, every band of a job type with at least 20 entries has a range. No range comes from fewer.
 18. Where a job type has ranges, fewer than a quarter of its entries are below their band's range, fewer than a quarter are above, and each range includes its median.
@@ -46,8 +46,8 @@ None.
 - The secret is what someone entered. Nothing names who has entered, but the turnout and each band's count are shown, and someone who knows who could have entered may tell from those.
 - The first band starts at 0 years and the last has no upper end, so neither shows the least or the most experience that anyone entered. Years that nobody entered belong to the next band up.
 - People with the same years of experience are always in the same band.
-- No two job types share a title, whatever its case, its extra spaces or its invisible characters. One can be retired, but not deleted.
-- From a round's opening until it's published or called off, no title can be reworded. Its case, extra spaces and invisible characters can still change, but joining or splitting a word counts as rewording. Notes, adding, retiring and restoring are always free.
+- No two job types share a title, whatever its case, its extra spaces or the characters that Unicode calls invisible. One can be retired, but not deleted.
+- From a round's opening until it's published or called off, any change to a title is refused, even of its case or spacing. Notes, adding, retiring and restoring are always free.
 - A round can be for any year from 2000 to next year, in any order, so last year's pay can be collected in January.
 - The first round sets the currency, and every later one uses it too. If it's called off, it can be opened in another.
 - A retired job type takes no new entries. Those that it already has in the open round still count, and can be changed.

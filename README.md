@@ -6,6 +6,8 @@ Members of a professional association pool their pay once a year. When a round c
 
 **A range's end can reflect one unnamed person's pay, to within 1% of their band's median.** That can be closer than the 1,000 to which a median is rounded, and people who agree on what to enter could choose whose pay it is.
 
+**Two titles can still look alike, or one look blank,** through unusual characters such as the blank Braille one. The app doesn't try to catch them all.
+
 ## Starting it
     ADMIN_EMAIL=you@example.com ADMIN_PASSWORD=a-long-password stet run --watch
 
@@ -43,7 +45,7 @@ The rules are these:
   - Every new round publishes ranges, and a round that promised medians only never does.
   - Only an organizer changes job types, opens a round, changes when it ends or calls it off.
   - No job type is deleted.
-  - From a round's opening until it's published or called off, every title has to read the same. What's proved is that each change passes the app's comparison of titles. That comparison is only tested, and it misses invisible characters that reverse the letters ([REVIEWS.md](REVIEWS.md), bug 3).
+  - From a round's opening until it's published or called off, no title changes at all.
 - **Which requests are accepted** (src/entries.stet, src/rounds.stet).
   - While a round is open, a member can always add one entry, change it or withdraw it, and an organizer can always close the round or call it off. While it waits, an organizer can always publish it or call it off. The exceptions are choosing a job type that isn't on offer, and acting on a screen that's out of date.
   - An entry is saved as it was sent, and only in the currency that it was sent in.
@@ -74,7 +76,7 @@ The store checks the rules above again at every change. Two more are only checke
 - That visitors get nothing, that the routes which the proof of secrecy leaves out give no entry away, and that mail doesn't depend on who has entered.
 - That only an organizer can remove someone, and can remove anyone who is disabled between rounds. That a removed account can't sign in, isn't listed or mailed, and passes nothing to a later one, and what's left of it in the store (src/removal.tests).
 - Races. Six are each run in about 200 orders, and random calls that overlap are compared with a plain model (src/routes.tests).
-- That titles read the same if they differ only in case, spacing or invisible characters. Two job types can't have such a pair, and a change from one to the other is accepted during a round.
+- That two job types can't have titles that differ only in case, spacing or the usual invisible characters.
 - That no notice quotes pay that's hidden, after ten ways of losing the entry form (src/hidden_pay.tests).
 - Stale screens, lost replies, crashes, accounts and mail.
 - What the page draws and says, including turning years and pay into positions, how you stand against your range, and the words beside the entry form. A dot is tried at every year from 0 to 60 against every edge that a band can have, and at the least and the most pay. Each screen that shows your band is read back at the edges of four bands. The label of every possible median is read back in American English. Your own band's label is measured at widths of 320, 390 and 1,280 pixels, for the narrowest bands and the longest dollar amounts.

@@ -133,19 +133,19 @@ test "a title can't be changed at all while a round is open or waits" with scena
   })
 }
 
-test "during a round, a job type can be changed in any way that leaves its title reading the same"
-    with scenarios {
+test "during a round, a job type's note can be changed, and it can be retired and restored"
+    with scenarios, test_tabs {
+  // The form has to send back even an untidy title just as it was.
+  title: JobTitle = each("Copy editor", " Copy  edi\u{ad}tor ", "Copy\neditor")
   play(() => {
-    (editor, copy_editor) = (add_job("Editor"), add_job("Copy editor"))
+    (admin, id) = (organizer(), add_job(title))
     start_round(2027)
-    reword_job(
-      copy_editor,
-      "Copy editor",
-      each("Copy Editor", " Copy  editor", "Copy edi\u{ad}tor"),
-    )
-    reword_job(editor, "Editor", "Editor", note: "Books and journals")
-    for is_retired in [true, false] {
-      organizer().send(Server.job_types.set_retired(editor, is_retired))
-    }
+    tab = admin.open_tab("/organize/jobs")
+    tab.click(css("li button", text: "Edit"))
+    tab.type("Who it's for", "Books and journals")
+    tab.click("Save")
+    expect admin.send(Server.job_types.list())[0].wording
+      == Wording { title, note: "Books and journals" }
+    for is_retired in [true, false] { admin.send(Server.job_types.set_retired(id, is_retired)) }
   })
 }
