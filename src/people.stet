@@ -1,5 +1,5 @@
-// What organizers do to other people's accounts. They can demote or disable each other, but nobody
-// can change their own account, so an organizer is always left.
+// What organizers do to other people's accounts. They can demote, disable or remove each other, but
+// nobody can change their own account, so an organizer is always left.
 //
 // Nothing here sets a password or an address, since whoever can do that can sign in as anyone, and
 // read what's private to them. People choose their own passwords, by a link that's mailed to them.

@@ -78,6 +78,9 @@ test "no button on the waiting list undoes what another organizer has just decid
 test "an organizer invites another, demotes them, and disables them" with scenarios, test_tabs {
   play(() => {
     (office, since) = (organizer().open_tab("/organize/people"), checkpoint())
+    expect office.is_visible(
+      "An organizer can demote, disable or remove any other organizer, including you."
+    )
     office.type("Their name", "ann")
     office.type("Their email", "ann@example.com")
     office.type("Their role", "Organizer")

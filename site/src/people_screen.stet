@@ -145,7 +145,7 @@ view InviteForm() {
         </select>
       </label>
     </div>
-    <p class="muted">"An organizer can demote or disable any other organizer, including you."</p>
+    <p class="muted">"An organizer can demote, disable or remove any other organizer, including you."</p>
     <footer><button class="primary">"Invite"</button></footer>
   </form>
 }
