@@ -27,7 +27,9 @@ pub view HidePayButton() {
 // Stet's notices quote typing that's about to be lost, and don't say which form it came from. So
 // while pay is hidden, this draws each such notice without its quote.
 pub view DiscreetNotices(status: Bool = false) {
-  if @is_pay_hidden { <Notices status={status} class.discreet-status={status} show={Unquoted}/> }
+  if @is_pay_hidden {
+    <Notices status={status} class.discreet-status={status} show={Unquoted}/>
+  }
 }
 
 // Any notice that this leaves blank is drawn by Stet, as usual.

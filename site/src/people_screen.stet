@@ -145,7 +145,9 @@ view InviteForm() {
         </select>
       </label>
     </div>
-    <p class="muted">"An organizer can demote, disable or remove any other organizer, including you."</p>
+    <p class="muted">
+      "An organizer can demote, disable or remove any other organizer, including you."
+    </p>
     <footer><button class="primary">"Invite"</button></footer>
   </form>
 }
