@@ -40,7 +40,7 @@ The rules are these:
   - Only a member can make an entry, only they can change it, and only while its round is open. It can only be given a job type that exists and isn't retired.
   - Nobody else can remove your entry, except by calling off its round, which removes that round and all of its entries.
   - A round has no results until it's frozen. It never reopens, and its results never change.
-  - A round that's waiting stays frozen, and only an organizer can publish it or call it off. No other frozen round can be called off. No caller can make a round wait, and none waits before its deadline. That the server looks for overdue rounds as it starts is only tested.
+  - A round that's waiting stays frozen, and only an organizer can publish it or call it off. No other frozen round can be called off. Nobody who is signed in can make a round wait, and none waits before its deadline. That the server looks for overdue rounds as it starts is only tested.
   - At most one round is open or waiting, and all use the same currency.
   - Every new round publishes ranges, and a round that promised medians only never does.
   - Only an organizer changes job types, opens a round, changes when it ends or calls it off.

@@ -166,6 +166,22 @@ test "a round that waits isn't thawed or published by a clock that's set back" w
   })
 }
 
+test "a crash or a failing disk at the start doesn't get an overdue round published"
+    with scenarios {
+  play(() => {
+    start_round(2027)
+    kill()
+    wait(2h)
+    simulate(() => {
+      start([])
+      wait(5s)
+    })
+
+    stop_for(0s)
+    expect summary_of(2027).is_waiting
+  })
+}
+
 test "a close that was sent before the outage doesn't publish a round that waits" with scenarios {
   play(() => {
     start_round(2027)
