@@ -7,7 +7,7 @@ import server/scenarios { kill, move_clock, start, wait }
 import ../share/ranges { editors_bands, editors_medians, twenty_editors }
 import ./account { signed_in }
 import ./job_types
-import ./main { play }
+import ./main { play_on_disk }
 import ./people { member, organizer }
 import ./results { enter_all, published_in }
 import ./rounds { call_off_round, close_round, start_round, summary_of }
@@ -16,7 +16,7 @@ const old_files = embed "before_ranges/"
 
 fn play_on_old_data(scene: fn()) {
   paths = old_files.map(((name, _)) => "data/{name}")
-  play(files: List.filled_by(paths.size, i => (paths[i][..], old_files[i].1)), () => {
+  play_on_disk(List.filled_by(paths.size, i => (paths[i][..], old_files[i].1)), () => {
     move_clock(96h)  // to after the files were saved
     scene()
   })

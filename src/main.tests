@@ -3,8 +3,12 @@ import server/scenarios
 import ./account { joined }            // so that stet eval has it
 import ./people { member, organizer }  // likewise
 
-// Starts the server and runs a scene. Put any settings that the server needs here, as in "LIMIT=5".
-pub fn play(files: [(Str, [u8])] = [], scene: fn()) {
+// Starts the server and runs a scene. `stet eval` starts its lines with this too, but only while it
+// takes nothing except the scene.
+pub fn play(scene: fn()) { play_on_disk([], scene) }
+
+// `files` has the path and the bytes of each file that the server's disk starts with.
+pub fn play_on_disk(files: [(Str, [u8])], scene: fn()) {
   settings: [Str] = [
     "ADMIN_EMAIL=admin@example.com",
     "ADMIN_PASSWORD=a-password",
