@@ -2,13 +2,15 @@ import calls { Edit, Seen }
 import server/access_test { Customer }
 import server/scenarios { TestClient, anonymous }
 import server/two_worlds
-import ./account { joined, signed_in }
+import ../share/samples { editors }
 import ./entries
-import ./job_types { add_job }
+import ./helpers {
+  add_job, close_round, disable_and_remove, enter_all, id_of, invited, joined, peers, signed_in,
+  start_round, summary_of,
+}
 import ./main { play }
-import ./people { disable_and_remove, id_of, invited }
-import ./results { editors, enter_all, peers }
-import ./rounds { close_round, start_round, summary_of }
+import ./people
+import ./rounds
 
 // This fails if a user can see or change what's another's, or use what's only for organizers. It
 // finds each export by itself.

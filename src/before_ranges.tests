@@ -4,13 +4,14 @@
 import calls { Edit }
 import test_tabs { css }
 import server/scenarios { kill, move_clock, start, wait }
-import ../share/ranges { editors_bands, editors_medians, twenty_editors }
-import ./account { signed_in }
+import ../share/samples { editors_bands, editors_medians, twenty_editors }
+import ./helpers {
+  call_off_round, close_round, enter_all, member, organizer, published_in, signed_in, start_round,
+  summary_of,
+}
 import ./job_types
 import ./main { play_on_disk }
-import ./people { member, organizer }
-import ./results { enter_all, published_in }
-import ./rounds { call_off_round, close_round, start_round, summary_of }
+import ./rounds
 
 const old_files = embed "before_ranges/"
 

@@ -1,15 +1,15 @@
 // These scenes read back what the screens of results show, and compare it with figures that were
 // worked out by hand.
-import test_tabs { BrowserTab, css, open_blank_tab, open_tab }
+import test_tabs { css, open_blank_tab, open_tab }
 import server/scenarios { TestClient }
 import ../share/bands { Years }
 import ../share/pay { Pay }
-import ./account { sign_in_by_form }
-import ./job_types { add_job, reword_job }
+import ../share/samples { editors, five_juniors }
+import ./helpers {
+  add_job, close_round, enter_all, organizer, peers, place, reword_job, sign_in_by_form,
+  start_round,
+}
 import ./main { play }
-import ./people { organizer }
-import ./results { editors, enter_all, five_juniors, peers }
-import ./rounds { close_round, start_round }
 
 data Association { members: List<TestClient>, editor: Text, translator: Text }
 
@@ -29,14 +29,6 @@ fn publish_2026(association: Association) {
   figures: List<(Years, Pay)> = [(5, 60_000), (0, 36_000), (1, 42_000), (2, 50_200), (3, 51_000)]
   enter_all(association.members, 2026, association.editor, figures)
   close_round(2026)
-}
-
-// Returns some of a shape's attributes, which are percentages, to one decimal place.
-pub fn place(tab: BrowserTab, selector: Str, names: [Str]) -> List<Text> {
-  names.map(name => {
-    percent = tab.attribute(css(selector), name) else panic("it has no {name}")
-    (percent.replace("%", "").to_float() else panic("that's no number")).to_fixed(1)
-  })
 }
 
 test "a contributor sees the bands, their own dot and how they compare" with scenarios, test_tabs {

@@ -2,11 +2,11 @@ import sim
 import tasks
 import test_tabs { BrowserTab, css, open_tab }
 import server/scenarios { TestClient, anonymous, wait }
-import ./account { joined }
-import ./job_types { add_job, reword_job }
+import ./helpers {
+  add_job, call_off_round, close_round, joined, member, organizer, reword_job, start_round,
+}
+import ./job_types
 import ./main { play }
-import ./people { member, organizer }
-import ./rounds { call_off_round, close_round, start_round }
 
 fn saved_entry(client: TestClient) -> Entry? { client.send(Server.entries.current())?.entry }
 

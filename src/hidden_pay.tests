@@ -2,13 +2,14 @@
 import calls { Edit, Seen }
 import test_tabs { BrowserTab, css }
 import server/scenarios { move_clock, wait }
-import ./account { sign_in_by_form }
+import ../share/samples { five_juniors }
 import ./entries { Entry }
-import ./job_types { add_job }
+import ./helpers {
+  add_job, call_off_round, close_round, enter_all, invited, organizer, peers, sign_in_by_form,
+  start_round,
+}
 import ./main { play }
-import ./people { invited, organizer }
-import ./results { enter_all, five_juniors, peers }
-import ./rounds { call_off_round, close_round, start_round }
+import ./people
 
 // This reads all of the page but its fields, so it sees the notices too. The first figure is
 // the one that's typed, and the second is saved.

@@ -1,14 +1,12 @@
 import test_tabs { css }
 import server/scenarios
-import ./main { play, stop_for }
-import ./people { member, organizer }
-import ./results { enter_all, five_juniors, peers }
-import ./rounds { call_off_round, close_round, start_round }
-
-// Returns the new job type's id.
-pub fn add_job(title: JobTitle) -> Text {
-  organizer().send(Server.job_types.add(Wording { title }))
+import ../share/samples { five_juniors }
+import ./helpers {
+  add_job, call_off_round, close_round, enter_all, member, organizer, peers, reword_job,
+  start_round, stop_for,
 }
+import ./main { play }
+import ./results
 
 test "an organizer adds, rewords, retires and restores a job type" with scenarios, test_tabs {
   play(() => {
@@ -90,14 +88,6 @@ test "editors can't be made translators until their round is over" with scenario
     tab.click("Save")
     expect tab.texts(css("li strong")) == ["Translator"]
   })
-}
-
-pub fn reword_job(id: Str, was: JobTitle, title: JobTitle, note: JobNote = "") {
-  wording = Wording { title, note }
-  _ = organizer().send(Server.job_types.reword(id, Edit.of(Wording { title: was }, wording)))
-  expect organizer()
-    .send(Server.job_types.list())
-    .any(job => job.id == id and job.wording == wording)
 }
 
 test "a title is fixed until the close, even if it's new or retired" with scenarios {

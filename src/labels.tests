@@ -3,12 +3,9 @@ import test_tabs { BoundingBox, BrowserTab, css }
 import server/scenarios { TestClient }
 import ../share/bands { Years }
 import ../share/pay { Pay }
-import ../share/ranges { at_both_limits, twenty_editors }
-import ./job_types { add_job }
+import ../share/samples { at_both_limits, twenty_editors }
+import ./helpers { add_job, close_round, enter_all, member, peers, start_round }
 import ./main { play }
-import ./people { member }
-import ./results { enter_all, peers }
-import ./rounds { close_round, start_round }
 
 // Returns the members who entered these figures, and the address of their chart.
 fn publish(figures: [(Years, Pay)]) -> (List<TestClient>, Text) {

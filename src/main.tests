@@ -1,7 +1,6 @@
 // Scenes run the real main on a simulated network, disk and clock.
 import server/scenarios
-import ./account { joined }            // so that stet eval has it
-import ./people { member, organizer }  // likewise
+import ./helpers { joined, member, organizer }  // for `stet eval src/main.stet`
 
 // Starts the server and runs a scene. `stet eval` starts its lines with this too, but only while it
 // takes nothing except the scene.
@@ -18,10 +17,4 @@ pub fn play_on_disk(files: [(Str, [u8])], scene: fn()) {
   ]
 
   scenarios.run(main, settings: settings, files: files, scene)
-}
-
-pub fn stop_for(time: Duration) {
-  scenarios.kill()
-  scenarios.wait(time)
-  scenarios.start([])
 }

@@ -1,12 +1,14 @@
 import calls { Seen }
 import test_tabs
 import server/scenarios { Checkpoint, checkpoint, last_as_reply, set_peer, wait }
-import ./account { joined }
-import ./job_types { add_job }
+import ../share/samples { editors }
+import ./helpers {
+  add_job, call_off_round, close_round, enter_all, id_of, invited, joined, member, organizer, peers,
+  start_round, summary_of,
+}
 import ./main { play }
-import ./people { id_of, invited, member, organizer }
-import ./results { editors, enter_all, peers }
-import ./rounds { call_off_round, close_round, start_round, summary_of }
+import ./people
+import ./rounds
 
 // Returns "" if they've been sent nothing.
 fn newest_mail(name: Str, since: Checkpoint) -> Text {

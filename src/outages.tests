@@ -9,11 +9,13 @@ import server/scenarios {
 import ../share/bands { Years }
 import ../share/pay { Pay }
 import ./entries { Entry }
-import ./job_types { add_job }
-import ./main { play, stop_for }
-import ./people { invited, member, organizer }
-import ./results { enter_all, peers }
-import ./rounds { RoundSummary, call_off_round, close_round, start_round, summary_of }
+import ./helpers {
+  add_job, call_off_round, close_round, enter_all, invited, member, organizer, peers, start_round,
+  stop_for, summary_of,
+}
+import ./main { play }
+import ./results
+import ./rounds { RoundSummary }
 
 const five_editors: List<(Years, Pay)> = [
   (4, 40_000), (4, 45_000), (4, 50_000), (4, 60_000), (4, 70_000),

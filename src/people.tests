@@ -1,32 +1,9 @@
 import test_tabs { css, open_tab }
-import server/scenarios { TestClient, anonymous, becomes_true, checkpoint, wait }
-import ./account { join_by_form, joined, mailed_code, signed_in }
+import server/scenarios { anonymous, becomes_true, checkpoint, wait }
+import ./helpers { id_of, invited, join_by_form, joined, mailed_code, member, organizer, signed_in }
 import ./main { play }
 import ./people
 import ./reset
-import ./roles { Role }
-
-// Returns someone whom the first organizer has invited, and their account's id.
-pub fn invited(name: Str, role: Role = :member) -> (TestClient, Text) {
-  (admin, since) = (signed_in("admin"), checkpoint())
-  admin.send(Server.people.invite(name, "{name}@example.com", role))
-  anonymous().send(Server.reset.set_password(mailed_code(name, since), "a-password"))
-  (signed_in(name), id_of(admin, name))
-}
-
-pub fn member(name: Str) -> TestClient { invited(name).0 }
-
-pub fn organizer() -> TestClient { signed_in("admin") }
-
-pub fn id_of(staff: TestClient, name: Str) -> Text {
-  everyone = staff.send(Server.people.list())
-  copy (everyone.first_where(it => it.email == "{name}@example.com") else panic("not listed")).id
-}
-
-pub fn disable_and_remove(staff: TestClient, id: Text) {
-  staff.send(Server.people.set_disabled(id, true))
-  staff.send(Server.people.remove(id))
-}
 
 test "a newcomer waits until an organizer lets them in" with scenarios, test_tabs {
   play(() => {

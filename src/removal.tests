@@ -7,14 +7,17 @@ import server/scenarios {
   Reply, TestClient, anonymous, becomes_true, checkpoint, count_files_containing, kill, set_peer,
   start, stored_rows, wait,
 }
-import ./account { joined, mailed_code, signed_in }
+import ../share/samples { five_juniors, juniors_band }
+import ./account
 import ./entries { Entry }
-import ./job_types { add_job }
-import ./main { play, stop_for }
-import ./people { disable_and_remove, id_of, invited, member, organizer }
+import ./helpers {
+  add_job, call_off_round, close_round, disable_and_remove, enter_all, id_of, invited, joined,
+  mailed_code, member, organizer, peers, signed_in, start_round, stop_for,
+}
+import ./main { play }
+import ./people
 import ./reset
-import ./results { enter_all, five_juniors, juniors_band, peers }
-import ./rounds { call_off_round, close_round, start_round }
+import ./results
 
 const not_disabled = "They aren't disabled, so they weren't removed."
 const already_removed = "They've already been removed."

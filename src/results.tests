@@ -2,53 +2,19 @@ import calls { Edit, Seen }
 import sim
 import tasks
 import server/scenarios { TestClient, anonymous, kill, start, wait }
-import ../share/ranges { describe, editors_bands, twenty_editors }
-import ./account { joined }
+import ../share/samples { editors, editors_bands, five_juniors, juniors_band, twenty_editors }
 import ./entries { Entry }
-import ./job_types { Wording, add_job }
-import ./main { play }
-import ./people { id_of, member, organizer }
-import ./rounds { close_round, start_round, summary_of }
-
-// These are years of experience and pay. They make two bands:
-// - 0 to 3 years has five people, whose median of 44,400 rounds to 44,000.
-// - 4 to 9 years has five, and the three after them join it. Their median of 67,500 rounds to
-//   68,000.
-pub const editors: List<(Years, Pay)> = [
-  (6, 71_400), (0, 38_000), (1, 44_400), (1, 41_000), (3, 52_000), (3, 47_500), (5, 58_000),
-  (7, 61_000), (8, 66_000), (9, 64_000), (14, 69_000), (22, 88_000), (37, 240_000),
-]
-
-pub const five_juniors: List<(Years, Pay)> = [
-  (3, 40_000), (3, 42_000), (3, 44_000), (3, 46_000), (3, 48_000),
-]
-
-pub const juniors_band = Band { from: 0, to: 60, people: 5, median: 44_000 }
-
-pub fn peers(count: Size) -> List<TestClient> { List.filled_by(count, i => member("peer{i}")) }
-
-pub fn enter_all(
-  clients: [TestClient],
-  year: Year,
-  job_id: Str,
-  figures: [(Years, Pay)],
-  call_offs: Int = 0,
-) {
-  for i, (years, amount) in figures {
-    entry = Entry { job_id, years, pay: amount }
-    clients[i].send(Server.entries.add(year, :usd, entry, call_offs: call_offs))
-  }
+import ./helpers {
+  add_job, close_round, enter_all, id_of, joined, member, organizer, peers, published_in,
+  start_round, summary_of,
 }
+import ./job_types { Wording }
+import ./main { play }
+import ./people
+import ./rounds
 
 fn rounds_seen_by(client: TestClient) -> List<PublishedRound> {
   client.send(Server.results.archive()).rounds
-}
-
-// Describes the bands of each job type in that round.
-pub fn published_in(year: Year) -> List<List<Text>> {
-  rounds = rounds_seen_by(organizer())
-  round = rounds.first_where(it => it.year == year) else panic("that isn't published")
-  round.jobs.map(job => job.bands.map(describe))
 }
 
 test "results appear at the close, and outlast a restart and a new title" with scenarios {

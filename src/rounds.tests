@@ -4,29 +4,15 @@ import test_tabs { css }
 import server/scenarios { kill, served_routes, start, stored_rows, wait }
 import ../share/bands { Years }
 import ../share/pay { Pay }
+import ../share/samples { editors, five_juniors, juniors_band }
 import ./entries { Entry }
-import ./job_types { add_job }
+import ./helpers {
+  add_job, call_off_round, close_round, enter_all, id_of, member, organizer, peers, start_round,
+  summary_of,
+}
 import ./main { play }
-import ./people { id_of, member, organizer }
-import ./results { enter_all, peers }
-
-// Opens a round that closes in an hour.
-pub fn start_round(year: Year) {
-  organizer().send(Server.rounds.open(year, Clock.now() + 1h, :usd))
-}
-
-pub fn summary_of(year: Year) -> RoundSummary {
-  rounds = organizer().send(Server.rounds.schedule()).rounds
-  copy (rounds.first_where(round => round.year == year) else panic("there's no such round"))
-}
-
-pub fn close_round(year: Year) {
-  organizer().send(Server.rounds.close(Seen.of(summary_of(year))))
-}
-
-pub fn call_off_round(year: Year) {
-  organizer().send(Server.rounds.call_off(Seen.of(summary_of(year))))
-}
+import ./people
+import ./results
 
 test "a round needs a deadline that's ahead, and a year that isn't far off" with scenarios {
   play(() => {
@@ -105,7 +91,7 @@ test "a round that false accounts have spoiled is called off, and stays gone" wi
     (admin, ann, decoys, editor) = (organizer(), member("ann"), peers(4), add_job("Editor"))
     start_round(2026)
     enter_all([ann], 2026, editor, [(2, 58_000)])
-    enter_all(decoys, 2026, editor, results.editors[..4])
+    enter_all(decoys, 2026, editor, editors[..4])
     close_round(2026)
     before = ann.send(Server.results.archive())
     expect before.rounds.map(round => round.own?.pay else 0) == [58_000]
@@ -193,13 +179,13 @@ test "at the very moment of its deadline, a round is published and not called of
   play(() => {
     (admin, entrants, editor) = (organizer(), peers(5), add_job("Editor"))
     start_round(2027)
-    enter_all(entrants, 2027, editor, results.five_juniors)
+    enter_all(entrants, 2027, editor, five_juniors)
     round = summary_of(2027)
     wait(round.closes_at - Clock.now())
     expect admin.send(Server.rounds.call_off(Seen.of(round))) fails e
       and e.message == "The 2027 round has closed, so its entries are frozen."
     wait(5s)
-    expect admin.send(Server.results.archive()).rounds[0].jobs[0].bands == [results.juniors_band]
+    expect admin.send(Server.results.archive()).rounds[0].jobs[0].bands == [juniors_band]
   })
 }
 
@@ -232,7 +218,7 @@ test "calling off a round goes the same way, however many have entered" with sce
   count = each(0, 1, 12)
   play(() => {
     start_round(2028)
-    enter_all(peers(count), 2028, add_job("Editor"), results.editors[..count])
+    enter_all(peers(count), 2028, add_job("Editor"), editors[..count])
     tab = organizer().open_tab("/organize/rounds")
     tab.click("Call off")
     expect tab.texts(css("dialog p")) == [
@@ -262,7 +248,7 @@ test "a year that's opened again starts empty, even for a tab that shows an old 
 
     tab = ann.open_tab("/", browser: "phone")
     expect tab.is_visible("Fewer than 5 entries so far") and tab.value("Annual pay") == ""
-    enter_all(others, 2027, editor, results.five_juniors, call_offs: 1)
+    enter_all(others, 2027, editor, five_juniors, call_offs: 1)
     close_round(2027)
     tab.visit("/results/{editor}")
     expect tab.texts(css("td")) == ["0+ years", "5", "$44,000"] and tab.count(css(".dot")) == 0

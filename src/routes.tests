@@ -4,12 +4,11 @@ import concurrency_check
 import sim
 import tasks
 import server/scenarios { Reply, TestClient }
+import ../share/samples { editors }
 import ./entries { Entry }
-import ./job_types { add_job }
+import ./helpers { add_job, enter_all, organizer, peers, start_round, summary_of }
 import ./main { play }
-import ./people { organizer }
-import ./results { enter_all, peers }
-import ./rounds { RoundSummary, start_round, summary_of }
+import ./rounds { RoundSummary }
 
 type Step =
   | add
@@ -142,7 +141,7 @@ test "calls that overlap get the replies that they'd get one at a time" (_order:
   play(() => {
     (members, job_id) = (peers(2 + earlier_entries), add_job("Editor"))
     start_round(2027)
-    enter_all(members[2..], 2027, job_id, results.editors[..earlier_entries])
+    enter_all(members[2..], 2027, job_id, editors[..earlier_entries])
     server = Association { clients: members[..2] + [organizer()], job_id, round: summary_of(2027) }
     pace = concurrency_check.Timing { gaps: [0s, 1ms, 3ms] }
 

@@ -3,13 +3,9 @@ import test_tabs { BrowserTab, css }
 import server/scenarios { TestClient, kill, start }
 import ../share/bands { Years }
 import ../share/pay { Pay }
-import ../share/ranges { at_both_limits, twenty_editors }
-import ./charts { place }
-import ./job_types { add_job }
+import ../share/samples { at_both_limits, five_juniors, twenty_editors }
+import ./helpers { add_job, close_round, enter_all, organizer, peers, place, start_round }
 import ./main { play }
-import ./people { organizer }
-import ./results { enter_all, five_juniors, peers }
-import ./rounds { close_round, start_round }
 
 const explanation = "At least half of this job type's entries are within their band's usual range. Ranges come from the spread of the whole job type."
 
