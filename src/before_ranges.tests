@@ -3,11 +3,11 @@
 // release wrote the files, so never write them again with a later one.
 import calls { Edit }
 import test_tabs { css }
-import server/scenarios { kill, move_clock, start, wait }
+import server/scenarios { move_clock, wait }
 import ../share/samples { editors_bands, editors_medians, twenty_editors }
 import ./helpers {
-  call_off_round, close_round, enter_all, member, organizer, published_in, signed_in, start_round,
-  summary_of,
+  call_off_round, close_round, enter_all, member, organizer, published_in, restart, signed_in,
+  start_round, summary_of,
 }
 import ./job_types
 import ./main { play_on_disk }
@@ -29,8 +29,7 @@ fn move_deadline_and_restart() {
   round = summary_of(2026)
   change = Edit.of(round.closes_at, Clock.now() + 2h)
   _ = organizer().send(Server.rounds.move_deadline(2026, change, call_offs: round.call_offs))
-  kill()
-  start([])
+  restart()
 }
 
 test "a round that promised medians only gets no ranges, however it's extended and closed"

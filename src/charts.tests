@@ -6,8 +6,8 @@ import ../share/bands { Years }
 import ../share/pay { Pay }
 import ../share/samples { editors, five_juniors }
 import ./helpers {
-  add_job, close_round, enter_all, organizer, peers, place, reword_job, sign_in_by_form,
-  start_round,
+  add_job, enter_all, organizer, peers, place, publish_editors, publish_round, reword_job,
+  sign_in_by_form, start_round,
 }
 import ./main { play }
 
@@ -16,19 +16,14 @@ data Association { members: List<TestClient>, editor: Text, translator: Text }
 // The first thirteen members are the editors, and the last is the only translator.
 fn publish_2027() -> Association {
   (members, editor, translator) = (peers(14), add_job("Editor"), add_job("Translator"))
-  start_round(2027)
-  enter_all(members, 2027, editor, editors)
-  enter_all(members[13..], 2027, translator, [(2, 33_300)])
-  close_round(2027)
+  publish_round(2027, members, [(editor, editors), (translator, [(2, 33_300)])])
   Association { members, editor, translator }
 }
 
 // Five editors make one band, whose median is 50,000.
 fn publish_2026(association: Association) {
-  start_round(2026)
   figures: List<(Years, Pay)> = [(5, 60_000), (0, 36_000), (1, 42_000), (2, 50_200), (3, 51_000)]
-  enter_all(association.members, 2026, association.editor, figures)
-  close_round(2026)
+  publish_round(2026, association.members, [(association.editor, figures)])
 }
 
 test "a contributor sees the bands, their own dot and how they compare" with scenarios, test_tabs {
@@ -88,16 +83,13 @@ test "every screen finds a member's band and places their dot, at each edge"
     ((60, 10_000_000), :last, "93.1 16.7"),
   ]
   play(() => {
-    (members, editor) = (peers(20), add_job("Editor"))
-    start_round(2027)
-    enter_all(members, 2027, editor, at_the_edges)
-    close_round(2027)
+    (members, chart) = publish_editors([at_the_edges])
     for (figures, band, dot) in viewers {
       tab = members[at_the_edges.find(figures) else panic("nobody entered that")].open_tab(
         "/my-pay"
       )
       expect tab.texts(css("td"))[4] == band.median
-      for address in ["/", "/results", "/results/{editor}"] {
+      for address in ["/", "/results", chart] {
         tab.visit(address)
         expect tab.count(css(".band.own")) == 1 and tab.count(css(".dot")) == 1
         expect place(tab, ".band.own rect", ["x", "width"]).join(" ") == band.bar
@@ -118,13 +110,10 @@ test "a chart's labels aren't rounded a second time" with scenarios, test_tabs {
   ]
   (language, median, label) = cases[each(0, 1)]
   play(() => {
-    editor = add_job("Editor")
-    start_round(2027)
-    enter_all(peers(5), 2027, editor, List.filled(5, (Years(3), median)))
-    close_round(2027)
+    (_, chart) = publish_editors([List.filled(5, (Years(3), median))])
     tab = open_blank_tab()
     tab.set_language(language)
-    tab.visit("/results/{editor}")
+    tab.visit(chart)
     sign_in_by_form(tab, "admin", "a-password")
     expect tab.texts(css(".median")) == [label]
 
@@ -208,9 +197,7 @@ test "a comparison gives the other round's title, if that read differently"
     (members, editor) = (peers(5), add_job("Editor"))
     for year in 2026..=2027 {
       if year == 2027 { reword_job(editor, "Editor", later_title) }
-      start_round(year)
-      enter_all(members, year, editor, five_juniors)
-      close_round(year)
+      publish_round(year, members, [(editor, five_juniors)])
     }
 
     for (year, against, name) in [(2027, 2026, earlier_name), (2026, 2027, later_name)] {

@@ -11,7 +11,7 @@ import ./main { play }
 fn saved_entry(client: TestClient) -> Entry? { client.send(Server.entries.current())?.entry }
 
 // Opens the 2027 round, and returns an entry that it would take.
-fn set_up() -> Entry {
+fn open_for_editors() -> Entry {
   job_id = add_job("Editor")
   start_round(2027)
   Entry { job_id, years: 4, pay: 61_250 }
@@ -19,7 +19,7 @@ fn set_up() -> Entry {
 
 test "a visitor and a newcomer can't enter" with scenarios {
   play(() => {
-    adding = Server.entries.add(2027, :usd, set_up())
+    adding = Server.entries.add(2027, :usd, open_for_editors())
     expect anonymous().send(adding) fails e and e.kind is :signed_out
     expect joined("mal").send(adding) fails e and e.message == "An organizer hasn't let you in yet."
   })
@@ -29,7 +29,7 @@ test "a member who enters from three devices at once gets one entry" (_order: si
     with scenarios {
   play(() => {
     simulate(only: [], () => {
-      (ann, entry) = (member("ann"), set_up())
+      (ann, entry) = (member("ann"), open_for_editors())
       replies = tasks.map_index(3, i => ann.post_call(Server.entries.add(2027, :usd, Entry {
         ..entry,
         years: i,
@@ -44,7 +44,7 @@ test "a member who enters from three devices at once gets one entry" (_order: si
 
 test "an entry is saved once, even if the server crashes or its disk fails" with scenarios {
   play(() => {
-    (ann, entry) = (member("ann"), set_up())
+    (ann, entry) = (member("ann"), open_for_editors())
     same_call = ann.with_header("idempotency-key", "first-entry")
     _ = simulate(() => same_call.post_call(Server.entries.add(2027, :usd, entry)))
     same_call.send(Server.entries.add(2027, :usd, entry))
@@ -54,7 +54,7 @@ test "an entry is saved once, even if the server crashes or its disk fails" with
 
 test "an entry can't be changed or withdrawn from a screen that's out of date" with scenarios {
   play(() => {
-    (ann, entry) = (member("ann"), set_up())
+    (ann, entry) = (member("ann"), open_for_editors())
     ann.send(Server.entries.add(2027, :usd, entry))
     _ = ann.send(Server.entries.change(2027, Edit.of(entry, Entry { ..entry, pay: 70_000 })))
     stale = Edit.of(entry, Entry { ..entry, years: 5 })
@@ -66,7 +66,7 @@ test "an entry can't be changed or withdrawn from a screen that's out of date" w
 
 test "at the deadline, entries freeze and the round can't be extended" with scenarios {
   play(() => {
-    (ann, bo, entry) = (member("ann"), member("bo"), set_up())
+    (ann, bo, entry) = (member("ann"), member("bo"), open_for_editors())
     ann.send(Server.entries.add(2027, :usd, entry))
     wait(1h)
     later = Clock.now() + 1h
@@ -82,7 +82,7 @@ test "at the deadline, entries freeze and the round can't be extended" with scen
 
 test "a retired job type takes no new entries, but its own can still be changed" with scenarios {
   play(() => {
-    (ann, bo, entry) = (member("ann"), member("bo"), set_up())
+    (ann, bo, entry) = (member("ann"), member("bo"), open_for_editors())
     ann.send(Server.entries.add(2027, :usd, entry))
     organizer().send(Server.job_types.set_retired(entry.job_id, true))
     expect bo.post_call(Server.entries.add(2027, :usd, entry)).contains("Choose another")
@@ -94,7 +94,7 @@ test "a retired job type takes no new entries, but its own can still be changed"
 
 test "the turnout only moves in fives" with scenarios {
   play(() => {
-    entry = set_up()
+    entry = open_for_editors()
     for i, shown in [0, 0, 0, 0, 5, 5] {
       member("peer{i}").send(Server.entries.add(2027, :usd, entry))
       expect organizer().send(Server.entries.turnout()) == shown
@@ -105,7 +105,7 @@ test "the turnout only moves in fives" with scenarios {
 // NOTES.md owns up to this.
 test "a member who adds and withdraws can tell that the total is one short of five" with scenarios {
   play(() => {
-    (ann, entry, others) = (member("ann"), set_up(), each(3, 4))
+    (ann, entry, others) = (member("ann"), open_for_editors(), each(3, 4))
     for i in 0..others {
       member("peer{i}").send(Server.entries.add(2027, :usd, entry))
     }
@@ -127,7 +127,7 @@ fn fill_in(tab: BrowserTab, years: Str = "4", amount: Str = "61250", title: Str 
 
 test "a member adds, changes and withdraws their entry" with scenarios, test_tabs {
   play(() => {
-    (_, tab) = (set_up(), member("ann").open_tab("/"))
+    (_, tab) = (open_for_editors(), member("ann").open_tab("/"))
     expect tab.is_visible("Fewer than 5 entries so far")
     fill_in(tab)
     tab.click("Add my entry")
@@ -149,14 +149,14 @@ test "a visitor, and a member who is about to enter, are told the limit of their
   warning = "Your privacy also depends on the others being real colleagues. People who agree on what to enter, or an organizer with false accounts, could work out your pay and your years of experience from the results."
   play(() => {
     expect open_tab("/").is_visible(warning)
-    (_, tab) = (set_up(), member("ann").open_tab("/"))
+    (_, tab) = (open_for_editors(), member("ann").open_tab("/"))
     expect tab.texts(css("form p, form button")) == [warning, "Add my entry"]
   })
 }
 
 test "a mistake is explained, and what's typed isn't kept on the device" with scenarios, test_tabs {
   play(() => {
-    (_, tab) = (set_up(), member("ann").open_tab("/"))
+    (_, tab) = (open_for_editors(), member("ann").open_tab("/"))
     fill_in(tab, years: "61", amount: "64")
     tab.click("Add my entry")
     expect tab.is_visible("Enter whole years, from 0 to 60.")
@@ -170,7 +170,7 @@ test "pay with a currency sign is refused, and the form says to leave that out"
     with scenarios, test_tabs {
   set_time_limit(3m)
   play(() => {
-    (_, ann) = (set_up(), member("ann"))
+    (_, ann) = (open_for_editors(), member("ann"))
     tab = ann.open_tab("/")
     fill_in(tab)
     for (button, amount) in [("Add my entry", "65,000"), ("Save", "66,000")] {
@@ -200,7 +200,7 @@ test "pay with a currency sign is refused, and the form says to leave that out"
 
 test "an entry goes through whatever the network does" with scenarios, test_tabs {
   play(() => {
-    (_, tab) = (set_up(), member("ann").open_tab("/"))
+    (_, tab) = (open_for_editors(), member("ann").open_tab("/"))
     fill_in(tab)
     tab.set_network(each(:lost_request(1), :lost_reply(1), :repeat(5s)))
     tab.click("Add my entry")
@@ -211,7 +211,7 @@ test "an entry goes through whatever the network does" with scenarios, test_tabs
 
 test "a member whose entry arrives just after the close is told so" with scenarios, test_tabs {
   play(() => {
-    (_, tab) = (set_up(), member("ann").open_tab("/"))
+    (_, tab) = (open_for_editors(), member("ann").open_tab("/"))
     fill_in(tab)
     tab.set_network(:late_request(3s))
     tab.click("Add my entry")
@@ -224,7 +224,7 @@ test "a member whose entry arrives just after the close is told so" with scenari
 
 test "pay that was typed in dollars isn't taken for pounds" with scenarios, test_tabs {
   play(() => {
-    (_, ann, was_sent) = (set_up(), member("ann"), each(true, false))
+    (_, ann, was_sent) = (open_for_editors(), member("ann"), each(true, false))
     tab = ann.open_tab("/")
     fill_in(tab)
     if was_sent {
@@ -251,7 +251,7 @@ test "pay that was typed in dollars isn't taken for pounds" with scenarios, test
 test "an editor isn't entered as a translator when the year is run again"
     with scenarios, test_tabs {
   play(() => {
-    (entry, ann, was_sent) = (set_up(), member("ann"), each(true, false))
+    (entry, ann, was_sent) = (open_for_editors(), member("ann"), each(true, false))
     tab = ann.open_tab("/")
     fill_in(tab)
     if was_sent {
@@ -282,7 +282,7 @@ test "an editor isn't entered as a translator when the year is run again"
 test "a retired job type is offered only to those who have already chosen it"
     with scenarios, test_tabs {
   play(() => {
-    (ann, entry, _) = (member("ann"), set_up(), add_job("Translator"))
+    (ann, entry, _) = (member("ann"), open_for_editors(), add_job("Translator"))
     ann.send(Server.entries.add(2027, :usd, entry))
     organizer().send(Server.job_types.set_retired(entry.job_id, true))
     expect member("bo").open_tab("/").texts(css("option")) == ["Choose one", "Translator"]

@@ -22,6 +22,9 @@ import ./state { JobNote, JobTitle, Year }
 
 // ## The server
 
+// Kills the server, as a crash would, and starts it again at once.
+pub fn restart() { stop_for(0s) }
+
 pub fn stop_for(time: Duration) {
   kill()
   wait(time)
@@ -46,15 +49,23 @@ pub fn invited(name: Str, role: Role = :member) -> (TestClient, Text) {
 }
 
 // Returns a newcomer, who has joined and hasn't been let in.
-pub fn joined(name: Str) -> TestClient {
+pub fn joined(name: Str, shown_as: Str? = none, password: Str = "a-password") -> TestClient {
   if not anyone_may_join { return invited(name).0 }
   since = checkpoint()
-  _ = post_join(name, none)
-  as_user(name).with_login(post_join(name, mailed_code(name, since)))
+  expect post_join(name, none, shown_as: shown_as, password: password).status() == 200
+  code = mailed_code(name, since)
+  as_user(name).with_login(post_join(name, code, shown_as: shown_as, password: password))
 }
 
-pub fn post_join(name: Str, code: Text?) -> Reply {
-  anonymous().post_call(Server.account.join(name, "{name}@example.com", "a-password", code))
+// `name` gives their address, and is also the name that others see unless there's a `shown_as`.
+pub fn post_join(
+  name: Str,
+  code: Text?,
+  shown_as: Str? = none,
+  password: Str = "a-password",
+) -> Reply {
+  joining = Server.account.join(shown_as else name, "{name}@example.com", password, code)
+  anonymous().post_call(joining)
 }
 
 // Returns the code in the newest mail to them, which starts with that or with a link that ends in
@@ -127,6 +138,27 @@ pub fn close_round(year: Year) {
 
 pub fn call_off_round(year: Year) {
   organizer().send(Server.rounds.call_off(Seen.of(summary_of(year))))
+}
+
+// Runs a round from its opening to its close. `by_job` has each job type's id and its entries,
+// which the members make in turn.
+pub fn publish_round(year: Year, members: [TestClient], by_job: [(Text, List<(Years, Pay)>)]) {
+  start_round(year)
+  var entered = 0
+  for (job_id, figures) in by_job {
+    enter_all(members[entered..], year, job_id, figures)
+    entered += figures.size
+  }
+
+  close_round(year)
+}
+
+// Publishes a round of editors for each list of entries, from 2026 on. Returns the members who made
+// them, in that order, and the address of their chart.
+pub fn publish_editors(by_year: [List<(Years, Pay)>]) -> (List<TestClient>, Text) {
+  (members, editor) = (peers(by_year.map(it => it.size).max() else 0), add_job("Editor"))
+  for i, figures in by_year { publish_round(2026 + i, members, [(editor, figures)]) }
+  (members, "/results/{editor}")
 }
 
 // Describes the bands of each job type in that round.

@@ -1,20 +1,11 @@
 // These scenes measure a chart's labels in a real browser.
 import test_tabs { BoundingBox, BrowserTab, css }
-import server/scenarios { TestClient }
+import server/scenarios
 import ../share/bands { Years }
 import ../share/pay { Pay }
 import ../share/samples { at_both_limits, twenty_editors }
-import ./helpers { add_job, close_round, enter_all, member, peers, start_round }
+import ./helpers { member, publish_editors }
 import ./main { play }
-
-// Returns the members who entered these figures, and the address of their chart.
-fn publish(figures: [(Years, Pay)]) -> (List<TestClient>, Text) {
-  (members, editor) = (peers(figures.size), add_job("Editor"))
-  start_round(2027)
-  enter_all(members, 2027, editor, figures)
-  close_round(2027)
-  (members, "/results/{editor}")
-}
 
 // Returns the median and the years of each band whose label shows.
 fn band_labels(tab: BrowserTab) -> List<Text> {
@@ -41,7 +32,7 @@ test "on a phone, a member's band is labeled, and isn't marked once they hide th
   }
 
   play(() => {
-    (members, address) = publish(figures)
+    (members, address) = publish_editors([figures])
     (tab, outsider) = (members[0].open_tab(address), member("bo").open_tab(address))
     for phone in [tab, outsider] { phone.resize(390, 800) }
     expect tab.count(css(".band")) == 6 and band_labels(tab).has("$64K 5–8")
@@ -66,8 +57,8 @@ test "whatever its size and place, a member's band has a label that nothing cove
     with scenarios, test_tabs {
   set_time_limit(2m)
   play(() => {
-    (members, address) =
-      publish(awkward.flat_map(((years, amount, _)) => List.filled(5, (years, amount))))
+    figures = awkward.flat_map(((years, amount, _)) => List.filled(5, (years, amount)))
+    (members, address) = publish_editors([figures])
     for i, (_, _, label) in awkward {
       tab = members[5 * i].open_tab(address)
       for width in [320, 390, 1280] {
@@ -96,7 +87,7 @@ test "on a phone, ranges leave the dot and the labels in sight, and stay once pa
     (0, "$40K 0–1"), (5, "$50K 2–5"), (8, "$50K 2–5"), (14, "$60K 6–10"),
   ]
   play(() => {
-    (members, address) = publish(twenty_editors)
+    (members, address) = publish_editors([twenty_editors])
     outsider = member("bo").open_tab(address)
     outsider.resize(390, 1200)
     for (i, label) in viewers {
@@ -117,7 +108,7 @@ test "on a phone, ranges leave the dot and the labels in sight, and stay once pa
 
 test "a table with the longest range fits on a phone" with scenarios, test_tabs {
   play(() => {
-    (members, address) = publish(at_both_limits())
+    (members, address) = publish_editors([at_both_limits()])
     tab = members[0].open_tab(address)
     for width in [320, 390] {
       tab.resize(width, 800)

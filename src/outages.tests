@@ -10,8 +10,8 @@ import ../share/bands { Years }
 import ../share/pay { Pay }
 import ./entries { Entry }
 import ./helpers {
-  add_job, call_off_round, close_round, enter_all, invited, member, organizer, peers, start_round,
-  stop_for, summary_of,
+  add_job, call_off_round, close_round, enter_all, invited, member, organizer, peers, restart,
+  start_round, stop_for, summary_of,
 }
 import ./main { play }
 import ./results
@@ -25,7 +25,7 @@ const is_waiting = "The 2027 round has closed, and is waiting for an organizer."
 const is_frozen = "The 2027 round has closed, so its entries are frozen."
 
 // Opens the 2027 round for an hour, and five editors enter. Returns the first, and their entry.
-fn set_up() -> (TestClient, Entry) {
+fn five_editors_enter() -> (TestClient, Entry) {
   (everyone, job_id) = (peers(5), add_job("Editor"))
   start_round(2027)
   enter_all(everyone, 2027, job_id, five_editors)
@@ -51,14 +51,14 @@ fn count_mail(since: Checkpoint, words: Str) -> Int {
 test "a round that a backup brings back waits, frozen, and can be called off again"
     with scenarios, test_tabs {
   play(() => {
-    (admin, bo, (ann, entry)) = (organizer(), member("bo"), set_up())
+    (admin, bo, (ann, entry)) = (organizer(), member("bo"), five_editors_enter())
     (backup, closes_at) = (back_up(), summary_of(2027).closes_at)
     call_off_round(2027)
     wait(2h)
     since = checkpoint()
     restore(backup)
     for restarts in [false, true] {
-      if restarts { stop_for(0s) }
+      if restarts { restart() }
       wait(1h)
       expect ann.send(Server.results.archive()).rounds == []
       expect since.outgoing_calls("MAIL").is_empty()
@@ -89,7 +89,8 @@ test "an organizer publishes a round that waits, and nobody can then call it off
   advice = "If the server was restored from a backup, call this round off."
   set_time_limit(3m)
   play(() => {
-    ((olga, _), (ann, entry), since) = (invited("olga", :organizer), set_up(), checkpoint())
+    ((olga, _), (ann, entry), since) =
+      (invited("olga", :organizer), five_editors_enter(), checkpoint())
     stop_for(2h)
     round = summary_of(2027)
     expect ann.send(Server.rounds.close(Seen.of(round))) fails e and e.kind is :forbidden
@@ -129,7 +130,7 @@ test "an organizer publishes a round that waits, and nobody can then call it off
 
 test "an organizer calls off a round that waits, from their screen" with scenarios, test_tabs {
   play(() => {
-    _ = set_up()
+    _ = five_editors_enter()
     stop_for(2h)
     tab = organizer().open_tab("/organize/rounds")
     tab.click("Call off")
@@ -140,7 +141,7 @@ test "an organizer calls off a round that waits, from their screen" with scenari
 
 test "after a restart that's in time, a round publishes itself, once" with scenarios {
   play(() => {
-    ((ann, _), since) = (set_up(), checkpoint())
+    ((ann, _), since) = (five_editors_enter(), checkpoint())
     stop_for(50m)
     wait(10m)
     published = ann.send(Server.results.archive())
@@ -155,10 +156,10 @@ test "after a restart that's in time, a round publishes itself, once" with scena
 
 test "a round that waits isn't thawed or published by a clock that's set back" with scenarios {
   play(() => {
-    (ann, entry) = set_up()
+    (ann, entry) = five_editors_enter()
     stop_for(2h)
     move_clock(-90m)
-    stop_for(0s)
+    restart()
     expect ann.send(Server.entries.current()) is none
     expect ann.post_call(Server.entries.withdraw(2027, Seen.of(entry))).contains(is_frozen)
     wait(each(0s, 2h))
@@ -179,7 +180,7 @@ test "a crash or a failing disk at the start doesn't get an overdue round publis
       wait(5s)
     })
 
-    stop_for(0s)
+    restart()
     expect summary_of(2027).is_waiting
   })
 }
@@ -253,7 +254,7 @@ test "a round is published only by an organizer, or by a server that's running a
       match event {
         :run => wait(stretch)
         :outage => stop_for(stretch)
-        :restart => stop_for(0s)
+        :restart => restart()
         :back_up => backup = back_up()
         :restore => restore(backup)
         :publish | :call_off => for round in admin.send(Server.rounds.schedule()).rounds {

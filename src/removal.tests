@@ -4,15 +4,15 @@ import sim
 import tasks
 import test_tabs { BrowserTab, css }
 import server/scenarios {
-  Reply, TestClient, anonymous, becomes_true, checkpoint, count_files_containing, kill, set_peer,
-  start, stored_rows, wait,
+  Reply, TestClient, anonymous, becomes_true, checkpoint, count_files_containing, set_peer, start,
+  stored_rows, wait,
 }
 import ../share/samples { five_juniors, juniors_band }
 import ./account
 import ./entries { Entry }
 import ./helpers {
   add_job, call_off_round, close_round, disable_and_remove, enter_all, id_of, invited, joined,
-  mailed_code, member, organizer, peers, signed_in, start_round, stop_for,
+  mailed_code, member, organizer, peers, publish_round, restart, signed_in, start_round, stop_for,
 }
 import ./main { play }
 import ./people
@@ -73,8 +73,7 @@ test "a restart doesn't bring back the first organizer" with scenarios, test_tab
   play(() => {
     (first, (eve, _)) = (organizer(), invited("eve", :organizer))
     disable_and_remove(eve, id_of(eve, "admin"))
-    kill()
-    start([])
+    restart()
     expect names_listed(eve) == ["eve"] and is_like_a_stranger("admin")
 
     since = checkpoint()
@@ -132,9 +131,7 @@ test "a leaver's entries count, and stay once they're removed, and their next ac
     with scenarios {
   play(() => {
     (admin, everyone, editor) = (organizer(), peers(5), add_job("Editor"))
-    start_round(2026)
-    enter_all(everyone, 2026, editor, five_juniors)
-    close_round(2026)
+    publish_round(2026, everyone, [(editor, five_juniors)])
     start_round(2027)
     enter_all(everyone, 2027, editor, five_juniors)
     saved = stored_rows("entries")
@@ -269,17 +266,11 @@ fn ask_to_remove(staff: TestClient, name: Str) -> BrowserTab {
   office
 }
 
-fn join_as(name: Text, email_name: Str, password: Text) {
-  (email, since) = (Text("{email_name}@example.com"), checkpoint())
-  anonymous().send(Server.account.join(name, email, password, none))
-  anonymous().send(Server.account.join(name, email, password, mailed_code(email_name, since)))
-}
-
 fn names_shown(office: BrowserTab) -> List<Text> { office.texts(css("tbody tr > :first-child")) }
 
 test "someone who was turned away is removed, and can join afresh" with scenarios, test_tabs {
   play(() => {
-    join_as("Sam", "sam", "a-password")
+    _ = joined("sam", shown_as: "Sam")
     (office, since) = (organizer().open_tab("/organize/people"), checkpoint())
     office.click("Turn away sam@example.com")
     for answer in ["Cancel", "Remove them"] {
@@ -296,8 +287,7 @@ test "someone who was turned away is removed, and can join afresh" with scenario
     expect office.is_visible("Removed.")
     for restarts in [false, true] {
       if restarts {
-        kill()
-        start([])
+        restart()
         office.visit("/organize/people")
       }
 
@@ -311,7 +301,7 @@ test "someone who was turned away is removed, and can join afresh" with scenario
 
     expect since.outgoing_calls("MAIL").is_empty()
 
-    join_as("Samuel", "sam", "another-password")
+    _ = joined("sam", shown_as: "Samuel", password: "another-password")
     office.reload()
     expect office.has_text(css(".list"), "Samuel") and office.is_visible("Let in sam@example.com")
     expect names_shown(office) == ["Organizer"]

@@ -1,11 +1,11 @@
 import calls { Edit, Seen }
 import sim
 import tasks
-import server/scenarios { TestClient, anonymous, kill, start, wait }
+import server/scenarios { TestClient, anonymous, wait }
 import ../share/samples { editors, editors_bands, five_juniors, juniors_band, twenty_editors }
 import ./entries { Entry }
 import ./helpers {
-  add_job, close_round, enter_all, id_of, joined, member, organizer, peers, published_in,
+  add_job, close_round, enter_all, id_of, joined, member, organizer, peers, published_in, restart,
   start_round, summary_of,
 }
 import ./job_types { Wording }
@@ -32,8 +32,7 @@ test "results appear at the close, and outlast a restart and a new title" with s
         Edit.of(Wording { title: "Editor" }, Wording { title: "Chief" }),
       )
     )
-    kill()
-    start([])
+    restart()
     expected = [
       Band { from: 0, to: 3, people: 5, median: 44_000 },
       Band { from: 4, to: 60, people: 8, median: 68_000 },

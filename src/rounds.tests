@@ -7,8 +7,8 @@ import ../share/pay { Pay }
 import ../share/samples { editors, five_juniors, juniors_band }
 import ./entries { Entry }
 import ./helpers {
-  add_job, call_off_round, close_round, enter_all, id_of, member, organizer, peers, start_round,
-  summary_of,
+  add_job, call_off_round, close_round, enter_all, id_of, member, organizer, peers, publish_round,
+  restart, start_round, summary_of,
 }
 import ./main { play }
 import ./people
@@ -89,10 +89,7 @@ const false_figures: List<(Years, Pay)> = [(3, 1_000), (3, 1_000), (3, 10_000_00
 test "a round that false accounts have spoiled is called off, and stays gone" with scenarios {
   play(() => {
     (admin, ann, decoys, editor) = (organizer(), member("ann"), peers(4), add_job("Editor"))
-    start_round(2026)
-    enter_all([ann], 2026, editor, [(2, 58_000)])
-    enter_all(decoys, 2026, editor, editors[..4])
-    close_round(2026)
+    publish_round(2026, [ann] + decoys, [(editor, [(Years(2), Pay(58_000))] + editors[..4])])
     before = ann.send(Server.results.archive())
     expect before.rounds.map(round => round.own?.pay else 0) == [58_000]
 
@@ -105,11 +102,7 @@ test "a round that false accounts have spoiled is called off, and stays gone" wi
 
     call_off_round(2027)
 
-    if each(false, true) {
-      kill()
-      start([])
-    }
-
+    if each(false, true) { restart() }
     wait(each(0s, 2h))
     expect ann.send(Server.entries.current()) is none
     expect ann.send(Server.results.archive()) == before

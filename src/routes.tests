@@ -81,9 +81,10 @@ fn Model.answer(edit self, request: Request) -> Text {
   "saved"
 }
 
-data Association { clients: List<TestClient>, job_id: Text, round: RoundSummary }
+// This answers the same requests as the Model, by sending them.
+data RealServer { clients: List<TestClient>, job_id: Text, round: RoundSummary }
 
-fn Association.answer(self, request: Request) -> Text {
+fn RealServer.answer(self, request: Request) -> Text {
   client = @clients[request.caller]
   entry = Entry { job_id: @job_id, years: 4, pay: first_pay }
   raise = Edit.of(entry, Entry { ..entry, pay: changed_pay })
@@ -142,7 +143,7 @@ test "calls that overlap get the replies that they'd get one at a time" (_order:
     (members, job_id) = (peers(2 + earlier_entries), add_job("Editor"))
     start_round(2027)
     enter_all(members[2..], 2027, job_id, editors[..earlier_entries])
-    server = Association { clients: members[..2] + [organizer()], job_id, round: summary_of(2027) }
+    server = RealServer { clients: members[..2] + [organizer()], job_id, round: summary_of(2027) }
     pace = concurrency_check.Timing { gaps: [0s, 1ms, 3ms] }
 
     // The first member has two devices.

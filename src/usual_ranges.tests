@@ -1,26 +1,13 @@
 // These scenes read back what the page shows of usual ranges.
 import test_tabs { BrowserTab, css }
-import server/scenarios { TestClient, kill, start }
+import server/scenarios
 import ../share/bands { Years }
 import ../share/pay { Pay }
 import ../share/samples { at_both_limits, five_juniors, twenty_editors }
-import ./helpers { add_job, close_round, enter_all, organizer, peers, place, start_round }
+import ./helpers { add_job, organizer, peers, place, publish_editors, publish_round, restart }
 import ./main { play }
 
 const explanation = "At least half of this job type's entries are within their band's usual range. Ranges come from the spread of the whole job type."
-
-// Publishes a round for each list of figures, from 2026 on. Returns the members who entered them,
-// in that order, and the address of their chart.
-fn publish(by_year: [List<(Years, Pay)>]) -> (List<TestClient>, Text) {
-  (members, editor) = (peers(by_year.map(it => it.size).max() else 0), add_job("Editor"))
-  for i, figures in by_year {
-    start_round(2026 + i)
-    enter_all(members, 2026 + i, editor, figures)
-    close_round(2026 + i)
-  }
-
-  (members, "/results/{editor}")
-}
 
 fn rows(tab: BrowserTab, columns: Size) -> List<Text> {
   tab.texts(css("td")).chunks(columns).map(cells => cells.join(" | "))
@@ -37,10 +24,7 @@ test "the chart, its tooltips and the table give each range, or say why there's 
     with scenarios, test_tabs {
   play(() => {
     (members, editor, translator) = (peers(25), add_job("Editor"), add_job("Translator"))
-    start_round(2027)
-    enter_all(members, 2027, editor, twenty_editors)
-    enter_all(members[20..], 2027, translator, five_juniors)
-    close_round(2027)
+    publish_round(2027, members, [(editor, twenty_editors), (translator, five_juniors)])
     tab = members[20].open_tab("/results/{editor}")
     expect rows(tab, 4) == [
       "0–1 years | 5 | $40,000 | $34,000 to $45,000",
@@ -72,7 +56,7 @@ test "the chart has room for a range that's far above its median, or at both lim
   amounts: List<Pay> = [40_000, 40_000, 40_000, 500_000]
   top_heavy = amounts.flat_map(amount => List.filled(5, (Years(3), amount)))
   play(() => {
-    (_, address) = publish([top_heavy, at_both_limits()])
+    (_, address) = publish_editors([top_heavy, at_both_limits()])
     tab = organizer().open_tab(address)
     expect rows(tab, 4) == ["0+ years | 20 | $9,999,000 | $1,000 to $10,000,000"]
     expect tab.texts(css(".tick.pay")).last() == "$12M"
@@ -87,12 +71,9 @@ test "the chart has room for a range that's far above its median, or at both lim
 test "in a comparison, each table has its own ranges, and the chart only the shown round's"
     with scenarios, test_tabs {
   play(() => {
-    (_, address) = publish([twenty_editors, twenty_editors + [(20, 80_000)], twenty_editors[..19]])
-    if each(false, true) {
-      kill()
-      start([])
-    }
-
+    (_, address) =
+      publish_editors([twenty_editors, twenty_editors + [(20, 80_000)], twenty_editors[..19]])
+    if each(false, true) { restart() }
     tab = organizer().open_tab("{address}?year=2027&against=2026")
     expect tab.texts(css("td:nth-child(4)")) == [
       "$36,000 to $44,000", "$45,000 to $55,000", "$54,000 to $66,000", "$72,000 to $88,000",
@@ -121,7 +102,7 @@ test "a contributor reads the same standing on three screens, until they hide th
     ((10, 68_500), "$52,000 to $68,000", "$500 above the usual range"),
   ]
   play(() => {
-    (members, chart) = publish([twenty_editors])
+    (members, chart) = publish_editors([twenty_editors])
     for (figures, range, standing) in viewers {
       tab = members[twenty_editors.find(figures) else panic("nobody entered that")].open_tab(chart)
       expect tab.texts(css(".standing dd")).last() == standing
@@ -147,11 +128,8 @@ test "a member's history has each round's own range, and says nothing where ther
   set_time_limit(2m)
   play(() => {
     (members, chart) =
-      publish([twenty_editors, twenty_editors + [(20, 80_000)], twenty_editors[..19]])
-    if each(false, true) {
-      kill()
-      start([])
-    }
+      publish_editors([twenty_editors, twenty_editors + [(20, 80_000)], twenty_editors[..19]])
+    if each(false, true) { restart() }
 
     // Ann entered 56,000 with 5 years each time. The last round had 19 entries.
     ann = members[8].open_tab("/my-pay")
@@ -176,7 +154,7 @@ test "a member's history has each round's own range, and says nothing where ther
 
 test "the overview's figures can't pass for a usual range" with scenarios, test_tabs {
   play(() => {
-    _ = publish([twenty_editors, at_both_limits()])
+    _ = publish_editors([twenty_editors, at_both_limits()])
     tab = organizer().open_tab("/results?year=2026")
     expect tab.texts(css(".job-card .figure")) == ["Medians from $40,000 to $80,000"]
     tab.type("Round", "2027")
