@@ -90,36 +90,35 @@ test "editors can't be made translators until their round is over" with scenario
   })
 }
 
-test "a title is fixed until the close, even if it's new or retired" with scenarios {
+test "a title can't change at all while a round is open or waits, even if it's new or retired"
+    with scenarios {
+  (is_new, is_retired, waits) = (each(false, true), each(false, true), each(false, true))
   play(() => {
-    start_round(2027)
-    id = add_job("Therapist")
-    organizer().send(Server.job_types.set_retired(id, each(false, true)))
-    for title in ["Translator", "Therapists", "Thera pist"] {
-      expect reword_job(id, "Therapist", title) fails e and e.message == titles_are_fixed
-    }
-
-    close_round(2027)
-    reword_job(id, "Therapist", "Translator")
-  })
-}
-
-test "a title can't be changed at all while a round is open or waits" with scenarios {
-  play(() => {
-    id = add_job("Engineer IV")
-    start_round(2027)
-    if each(false, true) { stop_for(2h) }
-    for title in ["Engineer \u{202e}IV\u{202c}", "Engineer VI", "engineer IV", "Engineer  IV"] {
+    if is_new { start_round(2027) }
+    (admin, id) = (organizer(), add_job("Engineer IV"))
+    if not is_new { start_round(2027) }
+    admin.send(Server.job_types.set_retired(id, is_retired))
+    if waits { stop_for(2h) }
+    for title in [
+      "Translator",
+      "Engineer VI",
+      "Engineer IVs",
+      "Engi neer IV",
+      "Engineer  IV",
+      "engineer IV",
+      "Engineer \u{202e}IV\u{202c}",
+    ] {
       expect reword_job(id, "Engineer IV", title) fails e and e.message == titles_are_fixed
     }
 
     noted = Wording { title: "Engineer IV", note: "Leads a team" }
-    admin = organizer()
-    _ = admin.send(Server.job_types.reword(id, Edit.of(Wording { title: "Engineer IV" }, noted)))
+    reword_job(id, noted.title, noted.title, note: noted.note)
     close_round(2027)
     _ = admin.send(Server.job_types.reword(id, Edit.of(noted, Wording { title: "engineer IV" })))
     expect admin.send(Server.job_types.list())[0].wording.title == "engineer IV"
-    expect admin.send(Server.results.archive()).rounds[0].jobs[0].title == "Engineer IV"
+    reword_job(id, "engineer IV", "Translator")
+    published = admin.send(Server.results.archive()).rounds[0].jobs
+    expect published.map(job => copy job.title) == if is_retired { [] } else { ["Engineer IV"] }
   })
 }
 

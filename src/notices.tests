@@ -171,28 +171,18 @@ test "a call-off gets the same reply and mails every active member, however many
   })
 }
 
-test "news that a round has opened isn't sent for the next one, after a call-off" with scenarios {
-  play(() => {
-    _ = member("ann")
-    set_peer("smtp", :down)
-    start_round(2027)
-    call_off_round(2027)
-    start_round(2027)
-    wait(10s)
-    since = checkpoint()
-    set_peer("smtp", :ok)
-    wait(30m)
-    sent = since.outgoing_calls("MAIL ann@example.com")
-    expect sent.map(call => topic(call.body)).sorted() == ["off", "open"]
-  })
-}
-
-test "news of a call-off is sent even if the year has been opened again by then" with scenarios {
+test "if a year is opened again while mail is held up, the call-off and one opening are sent"
+    with scenarios {
+  was_first_opening_sent = each(false, true)
   play(() => {
     (_, since) = (member("ann"), checkpoint())
+    if not was_first_opening_sent { set_peer("smtp", :down) }
     start_round(2027)
-    expect topic(newest_mail("ann", since)) == "open"
-    set_peer("smtp", :down)
+    if was_first_opening_sent {
+      expect topic(newest_mail("ann", since)) == "open"
+      set_peer("smtp", :down)
+    }
+
     call_off_round(2027)
     start_round(2027)
     wait(10s)
