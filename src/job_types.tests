@@ -59,6 +59,23 @@ test "nothing that a reader can't see makes a title new, or makes a title" with 
   })
 }
 
+test "a title has up to 60 characters, and a note up to 200" with scenarios, test_tabs {
+  play(() => {
+    tab = organizer().open_tab("/organize/jobs")
+    tab.type("Title", "é".repeat(61))
+    tab.type("Who it's for (optional)", "é".repeat(201))
+    tab.click("Add job type")
+    expect tab.texts(css(".field-error"))
+      == ["Enter a title of up to 60 characters.", "Keep this to 200 characters."]
+
+    longest = Wording { title: "é".repeat(60), note: "é".repeat(200) }
+    tab.type("Title", longest.title)
+    tab.type("Who it's for (optional)", longest.note)
+    tab.click("Add job type")
+    expect organizer().send(Server.job_types.list()).map(job => copy job.wording) == [longest]
+  })
+}
+
 test "a member can't change the job types" with scenarios {
   play(() => {
     (ann, id, chief) = (member("ann"), add_job("Editor"), Wording { title: "Chief" })
@@ -136,5 +153,27 @@ test "during a round, a job type's note can be changed, and it can be retired an
     expect admin.send(Server.job_types.list())[0].wording
       == Wording { title, note: "Books and journals" }
     for is_retired in [true, false] { admin.send(Server.job_types.set_retired(id, is_retired)) }
+  })
+}
+
+test "job types are listed during a round, and one that's retired shows only in its entrant's history"
+    with scenarios, test_tabs {
+  set_time_limit(2m)
+  play(() => {
+    (admin, lee) = (organizer(), member("lee"))
+    start_round(2027)
+    tab = lee.open_tab("/")
+    expect tab.is_visible("You can enter as soon as an organizer has listed the job types.")
+
+    (editor, indexer) = (add_job("Editor"), add_job("Indexer"))
+    enter_all(peers(5), 2027, editor, five_juniors)
+    enter_all([lee], 2027, indexer, [(2, 33_300)])
+    admin.send(Server.job_types.set_retired(indexer, true))
+    close_round(2027)
+    reword_job(indexer, "Indexer", "Book indexer")
+    tab.visit("/results")
+    expect tab.texts(css(".job-card h2, .unpublished a")) == ["Editor"]
+    tab.click("My pay")
+    expect tab.texts(css("td"))[1..5] == ["Book indexer", "2 years", "$33,300", "Not published"]
   })
 }

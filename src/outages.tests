@@ -8,10 +8,11 @@ import server/scenarios {
 }
 import ../share/bands { Years }
 import ../share/pay { Pay }
+import ../share/samples { five_juniors }
 import ./entries { Entry }
 import ./helpers {
-  add_job, call_off_round, close_round, enter_all, invited, member, organizer, peers, restart,
-  start_round, stop_for, summary_of,
+  add_job, call_off_round, close_round, enter_all, invited, member, organizer, peers, publish_round,
+  restart, start_round, stop_for, summary_of,
 }
 import ./main { play }
 import ./results
@@ -125,6 +126,25 @@ test "an organizer publishes a round that waits, and nobody can then call it off
     for name in ["admin", "olga", "peer0", "peer1", "peer2", "peer3", "peer4"] {
       expect since.outgoing_calls("MAIL {name}@").count(it => it.body.contains("/results")) == 1
     }
+  })
+}
+
+test "while a round waits, a member still has the year before on every screen"
+    with scenarios, test_tabs {
+  set_time_limit(2m)
+  play(() => {
+    (juniors, editor) = (peers(5), add_job("Editor"))
+    publish_round(2026, juniors, [(editor, five_juniors)])
+    start_round(2027)
+    enter_all(juniors, 2027, editor, five_juniors)
+    stop_for(2h)
+    tab = juniors[2].open_tab("/")
+    expect tab.is_visible(is_waiting)
+    expect tab.is_visible("Where you stood in 2026") and tab.is_visible("Right at the median")
+    tab.click("Results")
+    expect tab.is_visible("Results for 2026") and not tab.screen().contains("waiting")
+    tab.click("My pay")
+    expect tab.texts(css("td")) == ["2026", "Editor", "3 years", "$44,000", "$44,000", "0.0%"]
   })
 }
 

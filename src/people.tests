@@ -75,6 +75,35 @@ test "an organizer invites another, demotes them, and disables them" with scenar
   })
 }
 
+test "an invited person's name has up to 100 characters" with scenarios, test_tabs {
+  play(() => {
+    office = organizer().open_tab("/organize/people")
+    office.type("Their email", "zoe@example.com")
+    office.type("Their name", "é".repeat(101))
+    office.click("Invite")
+    expect office.texts(css(".field-error")) == ["Enter a name of up to 100 characters."]
+    office.type("Their name", "é".repeat(100))
+    office.click("Invite")
+    expect organizer().send(Server.people.list()).any(person => person.name == "é".repeat(100))
+  })
+}
+
+test "withdrawing an invitation ends its link, and is refused once it's been accepted"
+    with scenarios {
+  play(() => {
+    (admin, since) = (organizer(), checkpoint())
+    admin.send(Server.people.invite("Flo", "flo@example.com", :member))
+    link = mailed_code("flo", since)
+    admin.send(Server.people.withdraw(id_of(admin, "flo")))
+    expect anonymous().send(Server.reset.set_password(link, "a-password")) fails e
+      and e.message == "This link has been used or has expired."
+
+    (_, id) = invited("flo")
+    expect admin.send(Server.people.withdraw(id)) fails e
+      and e.message == "That account may be in use, so it can't be withdrawn."
+  })
+}
+
 test "neither a newcomer nor a member can let anyone in" with scenarios {
   play(() => {
     callers = [joined("mal"), member("ann")]

@@ -207,6 +207,19 @@ test "an organizer opens a round, extends it and closes it" with scenarios, test
   })
 }
 
+test "the earliest year for a round is 2000" with scenarios, test_tabs {
+  play(() => {
+    tab = organizer().open_tab("/organize/rounds")
+    tab.type("Deadline", "2027-03-31T18:00")
+    tab.type("Year", "1999")
+    tab.click("Open the round")
+    expect tab.texts(css(".field-error")) == ["Enter a year, such as 2027."]
+    tab.type("Year", "2000")
+    tab.click("Open the round")
+    expect tab.is_visible("The 2000 round")
+  })
+}
+
 test "calling off a round goes the same way, however many have entered" with scenarios, test_tabs {
   count = each(0, 1, 12)
   play(() => {
