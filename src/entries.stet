@@ -7,8 +7,8 @@ import ../share/currency { Currency }
 import ../share/pay { Pay }
 import ./access
 import ./roles { Role }
-import ./rounds
 import ./state { State, Year }
+import ./which_round
 
 pub data Entry { job_id: Text, years: Years, pay: Pay }
 
@@ -78,6 +78,10 @@ export query turnout(user: User, db: State, now: Now) -> Int {
   db.entries.count_under(year) / min_people * min_people
 }
 
+// `add` and `change` give this only once they know that there's a new round to enter, and that they
+// have nothing more exact to say. which_round.stet has each request's refusals in order.
+const enter_afresh = "That round was called off. Enter afresh in the new one."
+
 // `currency` is the one that the form asked for. A first round that's called off can be opened
 // again in another.
 export mutation add(
@@ -99,12 +103,12 @@ export mutation add(
   claim if succeeds { is_saved(db, user, year, entry) }
 
   member = access.member(user)
-  _ = rounds.open_round(db, year, tx.now)
+  which_round.check_is_open(db, year, tx.now)
   if currency != db.currency {
     fail calls.invalid("This round is now in {db.currency.code}. Enter your pay in that.")
   }
 
-  check_is_same_round(db, call_offs)
+  which_round.check_not_called_off(db, year, call_offs, enter_afresh)
   if db.entries.has((year, member.id)) {
     fail calls.invalid("You already have an entry in this round. You can change that one.")
   }
@@ -137,11 +141,13 @@ export mutation change(
     }
   }
 
-  saved = changeable_entry(user, db, year, tx.now)
-  check_is_same_round(db, call_offs)
+  member = access.member(user)
+  which_round.check_is_open(db, year, tx.now)
+  saved = find_entry(member, db, year)
+  which_round.check_not_called_off(db, year, call_offs, enter_afresh)
   entry = edited.over(saved)
   if entry.job_id != saved.job_id { check_job_is_offered(db, entry.job_id) }
-  db.entries.put((year, user.id), entry.to_saved(user.id))
+  db.entries.put((year, member.id), entry.to_saved(member.id))
   entry
 }
 
@@ -160,23 +166,15 @@ export mutation withdraw(
       and is_saved(old db, user, year, seen.value))
   claim if succeeds { db.entries.row((year, user.id)) is none }
 
-  _ = access.member(user)
-  rounds.check_not_called_off(db, year, call_offs)
-  seen.check_unchanged(changeable_entry(user, db, year, tx.now))
-  db.entries.remove((year, user.id))
+  member = access.member(user)
+  which_round.check_request(db, year, call_offs, tx.now)
+  seen.check_unchanged(find_entry(member, db, year))
+  db.entries.remove((year, member.id))
 }
 
-fn changeable_entry(user: User, db: State, year: Year, now: Moment) -> Entry {
-  member = access.member(user)
-  _ = rounds.open_round(db, year, now)
+fn find_entry(member: access.Member, db: State, year: Year) -> Entry {
   member.own_entry(db, year).map(Entry.from_saved)
     else fail calls.not_found("You have no entry in this round.")
-}
-
-fn check_is_same_round(db: State, call_offs: Int) {
-  if call_offs != db.call_offs {
-    fail calls.invalid("That round was called off. Enter afresh in the new one.")
-  }
 }
 
 fn check_job_is_offered(db: State, id: Str) {

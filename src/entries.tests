@@ -7,6 +7,7 @@ import ./helpers {
 }
 import ./job_types
 import ./main { play }
+import ./rounds
 
 fn saved_entry(client: TestClient) -> Entry? { client.send(Server.entries.current())?.entry }
 

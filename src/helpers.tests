@@ -17,8 +17,9 @@ import ./people
 import ./reset
 import ./results
 import ./roles { Role }
-import ./rounds { RoundSummary }
+import ./rounds
 import ./state { JobNote, JobTitle, Year }
+import ./which_round { RoundSummary }
 
 // ## The server
 

@@ -16,7 +16,8 @@ import ./helpers {
 }
 import ./main { play }
 import ./results
-import ./rounds { RoundSummary }
+import ./rounds
+import ./which_round { RoundSummary }
 
 const five_editors: List<(Years, Pay)> = [
   (4, 40_000), (4, 45_000), (4, 50_000), (4, 60_000), (4, 70_000),

@@ -6,15 +6,7 @@ import ../share/currency { Currency }
 import ./notices
 import ./publishing
 import ./state { Round, State, Year }
-
-// `call_offs` keeps a late decision from ending a later round of the same year.
-pub data RoundSummary {
-  key year: Year,
-  closes_at: Moment,
-  is_published: Bool,
-  is_waiting: Bool = false,
-  call_offs: Int,
-}
+import ./which_round { RoundSummary, summarize }
 
 // The newest round comes first.
 pub data Schedule { currency: Currency, rounds: List<RoundSummary> }
@@ -70,8 +62,7 @@ export mutation move_deadline(
 ) -> Moment {
   claim if succeeds { old db.call_offs == call_offs }
 
-  check_not_called_off(db, year, call_offs)
-  round = open_round(db, year, tx.now)
+  round = which_round.check_request(db, year, call_offs, tx.now)
   closes_at = change.over(round.closes_at)
   check_is_ahead(closes_at, tx.now)
   db.rounds.put(year, Round { ..round, closes_at })
@@ -84,8 +75,7 @@ export mutation close(_: Staff, edit db: State, edit tx: Tx, seen: Seen<RoundSum
   claim if succeeds { db.rounds.row(seen.value.year)?.results is not none }
 
   year = seen.value.year
-  round = undecided_round(db, year, tx.now)
-  seen.check_unchanged(summarize(db, year, round))
+  round = which_round.check_can_end(db, seen, tx.now)
   if not round.is_waiting() { db.rounds.put(year, Round { ..round, closes_at: tx.now }) }
   publishing.publish(edit db, edit tx, year)
 }
@@ -112,44 +102,11 @@ export mutation call_off(_: Staff, edit db: State, edit tx: Tx, seen: Seen<Round
   }
 
   year = seen.value.year
-  seen.check_unchanged(summarize(db, year, undecided_round(db, year, tx.now)))
+  which_round.check_can_end(db, seen, tx.now)
   _ = db.entries.remove_range(:under(year))
   db.rounds.remove(year)
   db.call_offs += 1
   notices.tell_everyone(edit tx, :round_called_off(year))
-}
-
-// Refuses the call unless this round is still taking entries.
-pub fn open_round(db: State, year: Year, now: Moment) -> Round {
-  round = db.rounds.get(year) else fail calls.not_found("There's no round for {year}.")
-  if not round.takes_entries(now) {
-    fail calls.invalid("The {year} round has closed, so its entries are frozen.")
-  }
-
-  round
-}
-
-// Leaves a published round to `open_round`, since the count also rises for later years' call-offs.
-pub fn check_not_called_off(db: State, year: Year, call_offs: Int) {
-  if call_offs != db.call_offs and db.rounds.get(year)?.results is none {
-    fail calls.invalid("That round was called off.")
-  }
-}
-
-// Refuses the call unless this round is open or waiting.
-fn undecided_round(db: State, year: Year, now: Moment) -> Round {
-  if db.rounds.get(year) is some(round) and round.is_waiting() { return round }
-  open_round(db, year, now)
-}
-
-fn summarize(db: State, year: Year, round: Round) -> RoundSummary {
-  RoundSummary {
-    year,
-    closes_at: round.closes_at,
-    is_published: round.is_published(),
-    is_waiting: round.is_waiting(),
-    call_offs: db.call_offs,
-  }
 }
 
 fn check_is_ahead(deadline: Moment, now: Moment) {

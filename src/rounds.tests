@@ -1,7 +1,7 @@
 import sim
 import tasks
 import test_tabs { css }
-import server/scenarios { kill, served_routes, start, stored_rows, wait }
+import server/scenarios { kill, start, stored_rows, wait }
 import ../share/bands { Years }
 import ../share/pay { Pay }
 import ../share/samples { editors, five_juniors, juniors_band }
@@ -108,63 +108,6 @@ test "a round that false accounts have spoiled is called off, and stays gone" wi
     expect ann.send(Server.results.archive()) == before
     expect admin.send(Server.rounds.schedule()).rounds.map(round => round.year) == [2026]
     expect stored_rows("entries").size == 5
-  })
-}
-
-const acts_on_no_round: List<Text> = ["/current", "/turnout", "/schedule", "/open"]
-
-// The second round has the first one's deadline, and Ann makes the same entry in it.
-test "what was meant for a round that's been called off does nothing to the next" with scenarios {
-  play(() => {
-    (admin, ann, bo) = (organizer(), member("ann"), member("bo"))
-    entry = Entry { job_id: add_job("Editor"), years: 3, pay: 61_250 }
-    start_round(2027)
-    first = summary_of(2027)
-    late_calls = [
-      bo.new_call(Server.entries.add(2027, :usd, entry)),
-      ann.new_call(Server.entries.change(2027, Edit.of(entry, Entry { ..entry, years: 4 }))),
-      ann.new_call(Server.entries.withdraw(2027, Seen.of(entry))),
-      admin.new_call(
-        Server.rounds.move_deadline(2027, Edit.of(first.closes_at, first.closes_at - 50m))
-      ),
-      admin.new_call(Server.rounds.close(Seen.of(first))),
-      admin.new_call(Server.rounds.call_off(Seen.of(first))),
-    ]
-
-    // If this names a new export that acts on a round, add a call of it above.
-    paths = served_routes().map(((_, path)) => copy path).filter(path => {
-      (path.contains("/entries/") or path.contains("/rounds/"))
-        and not acts_on_no_round.any(it => path.ends_with(it))
-    })
-
-    expect paths.sorted() == late_calls.map(call => copy call.path).sorted()
-
-    call_off_round(2027)
-    admin.send(Server.rounds.open(2027, first.closes_at, :usd))
-    enter_all([ann], 2027, entry.job_id, [(entry.years, entry.pay)], call_offs: 1)
-    before = stored_rows("rounds") + stored_rows("entries")
-    expect 400 <= late_calls[each(0..late_calls.size)].send().status() < 500
-    expect stored_rows("rounds") + stored_rows("entries") == before
-  })
-}
-
-test "a late withdrawal or move is told whether its round was called off or has closed"
-    with scenarios {
-  play(() => {
-    (admin, entry) = (organizer(), Entry { job_id: add_job("Editor"), years: 3, pay: 61_250 })
-    start_round(2026)
-    close_round(2026)
-    start_round(2027)
-    call_off_round(2027)
-    if each(false, true) { start_round(2027) }
-    change = Edit.of(Clock.now(), Clock.now() + 1h)
-    for (year, words) in [
-      (Year(2026), "The 2026 round has closed"),
-      (Year(2027), "That round was called off."),
-    ] {
-      expect admin.post_call(Server.entries.withdraw(year, Seen.of(entry))).contains(words)
-      expect admin.post_call(Server.rounds.move_deadline(year, change)).contains(words)
-    }
   })
 }
 

@@ -8,7 +8,8 @@ import ../share/samples { editors }
 import ./entries { Entry }
 import ./helpers { add_job, enter_all, organizer, peers, start_round, summary_of }
 import ./main { play }
-import ./rounds { RoundSummary }
+import ./rounds
+import ./which_round { RoundSummary }
 
 type Step =
   | add

@@ -10,8 +10,9 @@ import ./job_types { Wording }
 import ./people
 import ./results
 import ./roles { Role }
-import ./rounds { RoundSummary }
+import ./rounds
 import ./state { State, Year }
+import ./which_round { RoundSummary }
 
 // What one person has entered in the second world. That can be anything at all, or nothing.
 pub data Secret { year: Year, user_id: Text, entry: Private<state.Entry>? }

@@ -82,8 +82,7 @@ pub type State {
   pub rounds: store.Table<Year, Round, store.InMemory, RoundIndexes> = store.Table(),
   pub currency: Currency = :usd,
 
-  // How many rounds have been called off. A year can then be run again with other titles, so a
-  // request says which round it's for by this count as well as by the year.
+  // How many rounds have been called off. This tells a year's rounds apart (which_round.stet).
   pub call_offs: Int = 0,
 
   // The key is the year and the user's id, so nobody has two entries in a round.

@@ -4,7 +4,8 @@ import editing { Draft }
 import locale
 import widgets/dialog
 import widgets/toasts
-import ../../src/rounds { RoundSummary }
+import ../../src/rounds
+import ../../src/which_round { RoundSummary }
 import ./wording
 
 pub view OpenRoundCard(round: RoundSummary, turnout: Int) {

@@ -4,7 +4,8 @@ import time
 import ../../share/currency { Currency }
 import ../../src/entries
 import ../../src/job_types
-import ../../src/rounds { RoundSummary, Schedule }
+import ../../src/rounds { Schedule }
+import ../../src/which_round { RoundSummary }
 import ./layout { Field }
 import ./open_round_card { OpenRoundCard }
 import ./organizer_layout { OrganizerLayout }

@@ -2,7 +2,8 @@
 import calls { Seen }
 import locale
 import widgets/dialog
-import ../../src/rounds { RoundSummary }
+import ../../src/rounds
+import ../../src/which_round { RoundSummary }
 import ./open_round_card { calling_off_warning }
 import ./wording
 
