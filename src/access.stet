@@ -36,8 +36,8 @@ pub fn Member.jobs(self, db: State) -> List<(Text, Job)> {
 // Returns each round and its year, oldest first.
 pub fn Member.rounds(self, db: State) -> List<(Year, Round)> { db.rounds.all().to_list() }
 
-pub fn Member.open_round(self, db: State, now: Moment) -> (Year, Round)? {
-  @rounds(db).first_where(((_, round)) => round.takes_entries(now))
+pub fn Member.find_open_round(self, db: State, now: Moment) -> (Year, Round)? {
+  @rounds(db).first_where(((_, round)) => round.is_open(now))
 }
 
 // This is the only way to see an entry, and an organizer has no other.

@@ -48,7 +48,7 @@ export query current(user: User, db: State, now: Now) -> OpenRound? {
   }
 
   member = access.member(user)
-  (year, round) = try member.open_round(db, now)
+  (year, round) = try member.find_open_round(db, now)
   OpenRound {
     year,
     deadline: round.closes_at,
@@ -74,7 +74,7 @@ export query turnout(user: User, db: State, now: Now) -> Int {
     }
   }
 
-  (year, _) = access.member(user).open_round(db, now) else return 0
+  (year, _) = access.member(user).find_open_round(db, now) else return 0
   db.entries.count_under(year) / min_people * min_people
 }
 
@@ -189,7 +189,7 @@ spec fn is_open(db: State, year: Year, now: Moment) -> Bool {
   db.rounds.row(year) is some(round)
     and now < round.closes_at
     and round.results is none
-    and not round.is_held
+    and not round.was_overdue_at_start
 }
 
 // Whether this is what the user has entered in that round, where none means nothing.

@@ -25,7 +25,7 @@ export mutation add(_: Staff, edit db: State, edit tx: Tx, wording: Wording) -> 
 export mutation reword(_: Staff, edit db: State, id: Text, change: Edit<Wording>) -> Wording {
   job = find(db, id)
   wording = change.over(wording_of(job))
-  if db.count_unpublished() > 0 and wording.title != job.title {
+  if db.is_during_round() and wording.title != job.title {
     fail calls.invalid(
       "Titles are fixed while a round is open. You can retire this job type and add another.",
       field: "title",

@@ -68,7 +68,7 @@ fn is_still_true(notice: Notice) -> Bool {
   (db, now) = (database.state(), Clock.now())
   match notice.news {
     :round_opened(year) => db.rounds.get(Year(year)) is some(round)
-      and round.takes_entries(now)
+      and round.is_open(now)
       and (notice.call_offs is none or notice.call_offs == db.call_offs)
     :let_in | :results_published(_) | :round_called_off(_) => true
   }

@@ -56,17 +56,17 @@ export query list(staff: Staff) -> List<Person> {
 export query count_newcomers(_: Staff) -> Int { database.members().list().items.count(is_newcomer) }
 
 export mutation let_in(staff: Staff, edit _db: State, edit tx: Tx, id: Text) {
-  check_is_waiting(tx, id)
+  check_is_newcomer(tx, id)
   decide(staff, edit tx, id, :give(:member))
 }
 
 export mutation turn_away(staff: Staff, edit _db: State, edit tx: Tx, id: Text) {
-  check_is_waiting(tx, id)
+  check_is_newcomer(tx, id)
   decide(staff, edit tx, id, :disable)
 }
 
 // Keeps a decision on a newcomer from undoing what another organizer has decided meanwhile.
-fn check_is_waiting(tx: Tx, id: Str) {
+fn check_is_newcomer(tx: Tx, id: Str) {
   if tx.members.get(id).map(is_newcomer) != true {
     fail calls.invalid("They're no longer waiting to be let in.")
   }
@@ -142,7 +142,7 @@ export mutation remove(staff: Staff, edit db: State, edit tx: Tx, id: Text) {
     fail calls.invalid("They aren't disabled, so they weren't removed.")
   }
 
-  if db.count_unpublished() > 0 {
+  if db.is_during_round() {
     fail calls.invalid("Nobody can be removed until this round is published or called off.")
   }
 

@@ -12,20 +12,21 @@ import ./state { database, Entry, Job, JobResult, Round, State, Year }
 
 // Call this as the server starts. It can't tell an outage from a restored backup, whose round may
 // since have been called off, or have had entries withdrawn.
-pub fn hold_overdue_rounds() {
+pub fn make_overdue_rounds_wait() {
   for year in database.state().rounds.all().keys() {
-    database.change(no_caller(), (db, tx) => hold_if_overdue(edit db, year, tx.now))
+    database.change(no_caller(), (db, tx) => make_wait_if_overdue(edit db, year, tx.now))
   }
 }
 
-fn hold_if_overdue(edit db: State, year: Year, now: Moment) {
+fn make_wait_if_overdue(edit db: State, year: Year, now: Moment) {
   claim if old db.rounds.row(year) is some(was) and was.results is none and was.closes_at <= now {
-    db.rounds.row(year)?.is_held == true
+    db.rounds.row(year)?.was_overdue_at_start == true
   }
 
   round = db.rounds.get(year) else return
-  if round.takes_entries(now) or round.is_published() or round.is_held { return }
-  db.rounds.put(year, Round { ..round, is_held: true })
+  if round.is_due(now) {
+    db.rounds.put(year, Round { ..round, was_overdue_at_start: true })
+  }
 }
 
 // Publishes each round at its deadline, until the server stops.
@@ -34,19 +35,24 @@ pub fn publish_when_due() {
     database,
     db => db.rounds.times(it => it.deadline),
     (db, tx, year) => {
-      if db.rounds.get(year)?.is_held == false { publish(edit db, edit tx, year) }
+      // The index gives only rounds that are due. But the store's rules are proved for any year,
+      // and they let only an organizer publish a round that waits.
+      if db.rounds.get(year) is some(round) and round.is_due(tx.now) {
+        publish(edit db, edit tx, year)
+      }
     },
   )
 }
 
 // Does nothing unless the round is frozen and has no results yet.
 pub fn publish(edit db: State, edit tx: Tx, year: Year) {
-  claim if old db.rounds.row(year) is some(was) and (was.closes_at <= tx.now or was.is_held) {
+  claim if old db.rounds.row(year) is some(was)
+      and (was.closes_at <= tx.now or was.was_overdue_at_start) {
     db.rounds.row(year)?.results is not none
   }
 
   round = db.rounds.get(year) else return
-  if round.takes_entries(tx.now) or round.is_published() { return }
+  if round.is_open(tx.now) or round.is_published() { return }
   db.rounds.put(year, Round { ..round, results: results_of(db, year, round.publishes_ranges) })
   notices.tell_everyone(edit tx, :results_published(year))
 }

@@ -1,6 +1,8 @@
 // Each account has one role, which is saved as its rank (`user.role`). An export that takes `Staff`
 // in place of `User` refuses everyone but organizers.
 
+// `waiting` is a newcomer's role, and has nothing to do with a round that waits. Open tabs know it
+// by that name.
 pub type Role = waiting | member | organizer
 
 // Whoever joins starts at 0. The gap is for later roles, since a saved rank can't change its

@@ -30,7 +30,7 @@ export mutation open(
     fail calls.invalid("The {waiting} round has closed, and is waiting for an organizer.")
   }
 
-  if db.count_unpublished() > 0 {
+  if db.is_during_round() {
     fail calls.invalid("Another round is still open. Close that one first.")
   }
 
@@ -71,7 +71,7 @@ export mutation move_deadline(
 
 // Publishes a round that's open, or one that's waiting, which keeps the deadline that froze it.
 export mutation close(_: Staff, edit db: State, edit tx: Tx, seen: Seen<RoundSummary>) {
-  claim succeeds == is_undecided_as_seen(old db, seen.value, tx.now)
+  claim succeeds == can_end_as_seen(old db, seen.value, tx.now)
   claim if succeeds { db.rounds.row(seen.value.year)?.results is not none }
 
   year = seen.value.year
@@ -82,7 +82,7 @@ export mutation close(_: Staff, edit db: State, edit tx: Tx, seen: Seen<RoundSum
 
 // Deletes a round that was spoiled, opened by mistake or restored, which frees its year.
 export mutation call_off(_: Staff, edit db: State, edit tx: Tx, seen: Seen<RoundSummary>) {
-  claim succeeds == is_undecided_as_seen(old db, seen.value, tx.now)
+  claim succeeds == can_end_as_seen(old db, seen.value, tx.now)
 
   // The round and all of its entries go, and every other round and entry stays as it was.
   claim every other: Year {
@@ -115,12 +115,12 @@ fn check_is_ahead(deadline: Moment, now: Moment) {
   }
 }
 
-spec fn is_undecided_as_seen(db: State, seen: RoundSummary, now: Moment) -> Bool {
+spec fn can_end_as_seen(db: State, seen: RoundSummary, now: Moment) -> Bool {
   round = db.rounds.row(seen.year) else return false
   round.closes_at == seen.closes_at
     and round.results is none
-    and (now < seen.closes_at or round.is_held)
-    and seen.is_waiting == round.is_held
+    and (now < seen.closes_at or round.was_overdue_at_start)
+    and seen.is_waiting == round.was_overdue_at_start
     and not seen.is_published
     and seen.call_offs == db.call_offs
 }

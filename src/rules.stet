@@ -21,7 +21,7 @@ pub fn jobs_are_kept(before: State, after: State) -> Bool {
 
 // This lasts past the deadline, since the results take their titles when they're published.
 pub fn titles_are_fixed(before: State, after: State) -> Bool {
-  before.count_unpublished() == 0 or after.jobs.all_changes(before.jobs, (_, old_job, new_job) => {
+  not before.is_during_round() or after.jobs.all_changes(before.jobs, (_, old_job, new_job) => {
     (some(was), some(now)) = (old_job, new_job) else return true
     was.title == now.title
   })
@@ -69,24 +69,28 @@ pub fn rounds_keep_their_promise(before: State, after: State) -> Bool {
 pub fn frozen_rounds_stay_frozen(before: State, after: State, tx: Tx) -> Bool {
   after.rounds.all_changes(before.rounds, (_, old_round, new_round) => {
     round = old_round else return true
-    changed = new_round else return round.takes_entries(tx.now) or round.is_waiting()
-    round.takes_entries(tx.now) or changed.closes_at == round.closes_at
+    changed = new_round else return round.is_open(tx.now) or round.is_waiting()
+    round.is_open(tx.now) or changed.closes_at == round.closes_at
   })
 }
 
-// A held round can be called off, so no caller may hold one.
-pub fn held_rounds_wait_for_organizer(before: State, after: State, tx: Tx) -> Bool {
+// A waiting round can be called off, so no caller may make one wait.
+pub fn waiting_rounds_need_organizer(before: State, after: State, tx: Tx) -> Bool {
   after.rounds.all_changes(before.rounds, (_, old_round, new_round) => {
-    if old_round?.is_held == true { return is_organizer(tx) and new_round?.is_held != false }
+    if old_round?.was_overdue_at_start == true {
+      return is_organizer(tx) and new_round?.was_overdue_at_start != false
+    }
+
     round = new_round else return true
-    not round.is_held or (tx.user_id == "" and round.closes_at <= tx.now and round.results is none)
+    not round.was_overdue_at_start
+      or (tx.user_id == "" and round.closes_at <= tx.now and round.results is none)
   })
 }
 
-pub fn results_wait_for_freeze(before: State, after: State, tx: Tx) -> Bool {
+pub fn results_follow_freeze(before: State, after: State, tx: Tx) -> Bool {
   after.rounds.all_changes(before.rounds, (_, _, new_round) => {
     round = new_round else return true
-    round.results is none or round.closes_at <= tx.now or round.is_held
+    round.results is none or round.closes_at <= tx.now or round.was_overdue_at_start
   })
 }
 
@@ -130,10 +134,10 @@ pub fn entries_name_offered_jobs(before: State, after: State, tx: Tx) -> Bool {
 }
 
 fn is_open(db: State, year: Year, tx: Tx) -> Bool {
-  db.rounds.get(year) is some(round) and round.takes_entries(tx.now)
+  db.rounds.get(year) is some(round) and round.is_open(tx.now)
 }
 
 fn is_called_off(before: State, after: State, year: Year, tx: Tx) -> Bool {
   round = before.rounds.get(year) else return false
-  (round.takes_entries(tx.now) or round.is_waiting()) and not after.rounds.has(year)
+  (round.is_open(tx.now) or round.is_waiting()) and not after.rounds.has(year)
 }

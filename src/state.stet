@@ -33,32 +33,45 @@ pub type Year = Int where 2000 <= it <= 9999, "Enter a year, such as 2027."
 // A job type as it was titled when the round closed. It has no bands if it had too few entries.
 pub data JobResult { key job_id: Text, title: JobTitle, bands: List<Band> }
 
-// Closing a round early brings `closes_at` forward to that moment.
+// A round is in one of four stages, unless it's called off, which deletes it:
+// - *open*: it takes entries. In every other stage it's *frozen*.
+// - *due*: its deadline has just passed, and the server is about to publish it.
+// - *waiting*: the server started after its deadline, perhaps on a backup, so only an organizer may
+//   publish it or call it off.
+// - *published*: it has results. In every other stage it's *unpublished*.
 pub data Round {
-  closes_at: Moment,
+  closes_at: Moment,  // Closing a round early brings this forward to that moment.
   results: List<JobResult>? = none,
 
   // A round that was saved before there were ranges promised its members medians only.
   publishes_ranges: Bool = false,
 
-  // The server started after its deadline, perhaps on a backup, so only an organizer may end it.
-  is_held: Bool = false,
+  // This makes a round wait. It stays true once that's published, so ask `is_waiting` for the
+  // stage.
+  was_overdue_at_start: Bool = false,
 }
+
+// Saved rounds have that field under its earlier name.
+pub Round is store.Row { was_overdue_at_start as "is_held" }
 
 pub fn Round.is_published(self) -> Bool { @results is not none }
 
 pub fn Round.is_waiting(self) -> Bool {
-  claim result == (@is_held and @results is none)
+  claim result == (@was_overdue_at_start and @results is none)
 
-  @is_held and not @is_published()
+  @was_overdue_at_start and not @is_published()
 }
 
-// A published or held round stays frozen even if the server's clock is set back.
-pub fn Round.takes_entries(self, now: Moment) -> Bool {
+// A published or waiting round stays frozen even if the server's clock is set back.
+pub fn Round.is_open(self, now: Moment) -> Bool {
   // The rules and the mutations both call this, so only this claim would notice a mistake in it.
-  claim result != (now >= @closes_at or @results is not none or @is_held)
+  claim result != (now >= @closes_at or @results is not none or @was_overdue_at_start)
 
-  now < @closes_at and not @is_published() and not @is_held
+  now < @closes_at and not @is_published() and not @was_overdue_at_start
+}
+
+pub fn Round.is_due(self, now: Moment) -> Bool {
+  not (@is_open(now) or @is_waiting() or @is_published())
 }
 
 pub data RoundIndexes { stage: store.Index<Text>, deadline: store.Due }
@@ -67,7 +80,7 @@ pub RoundIndexes is store.Indexes<Year, Round> {
   fn add_keys(edit self, _year: Year, round: Round) {
     if round.is_published() { return }
     @stage.add(unpublished)
-    if not round.is_held { @deadline.add(round.closes_at) }
+    if not round.is_waiting() { @deadline.add(round.closes_at) }
   }
 }
 
@@ -91,15 +104,25 @@ pub type State {
 
 pub State is store.Tables
 
+// "During a round" is from its opening until it's published or called off.
+pub fn State.is_during_round(self) -> Bool {
+  // The rules and the mutations both call this, so only this claim would notice a mistake in it.
+  claim every year: Year {
+    if @is_unpublished(year) { result }
+  }
+
+  @count_unpublished() > 0
+}
+
 pub fn State.count_unpublished(self) -> Int {
   // The rule that one round is open and the mutation that keeps it both rely on this count.
   claim every year: Year {
-    if @awaits_results(year) { result >= 1 }
+    if @is_unpublished(year) { result >= 1 }
   }
 
   claim every year: Year {
     every other: Year {
-      if year != other and @awaits_results(year) and @awaits_results(other) { result >= 2 }
+      if year != other and @is_unpublished(year) and @is_unpublished(other) { result >= 2 }
     }
   }
 
@@ -118,7 +141,7 @@ pub fn State.waiting_year(self) -> Year? {
   @rounds.all().to_list().first_where(((_, round)) => round.is_waiting())?.0
 }
 
-spec fn State.awaits_results(self, year: Year) -> Bool {
+spec fn State.is_unpublished(self, year: Year) -> Bool {
   @rounds.row(year) is some(round) and round.results is none
 }
 
@@ -208,17 +231,17 @@ pub State is saved_state.Stored {
     )
     proved require kept_frozen
 
-    kept_held = tx.keeps_rule(
-      "only the server holds a round, past its deadline, and then only an organizer ends it",
-      rules.held_rounds_wait_for_organizer(before, after, tx),
+    kept_overdue = tx.keeps_rule(
+      "only the server makes a round wait, past its deadline, and only an organizer then ends it",
+      rules.waiting_rounds_need_organizer(before, after, tx),
     )
-    proved require kept_held
+    proved require kept_overdue
 
-    kept_waiting = tx.keeps_rule(
+    kept_after_freeze = tx.keeps_rule(
       "there are no results until the entries are frozen",
-      rules.results_wait_for_freeze(before, after, tx),
+      rules.results_follow_freeze(before, after, tx),
     )
-    proved require kept_waiting
+    proved require kept_after_freeze
 
     kept_true = tx.keeps_rule(
       "a round's results come from its own entries",

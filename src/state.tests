@@ -5,7 +5,7 @@ import ../share/pay
 const deadline = Moment.epoch() + 100h
 const in_time = deadline - 1ms
 const open = Round { closes_at: deadline, publishes_ranges: true }
-const held = Round { ..open, is_held: true }
+const waiting = Round { ..open, was_overdue_at_start: true }
 const too_few = JobResult { job_id: "1", title: "Translator", bands: [] }
 const published = Round { ..open, results: some([too_few]) }
 
@@ -111,14 +111,14 @@ test "a round that's called off takes all of its entries with it, and no others"
 test "only an organizer calls off a round, and only before its deadline or while it waits" {
   (name, at, year) = (each("olga", "ann", "bo", ""), each(in_time, deadline), each(2026, 2027))
   var before = sample_state()
-  is_held = each(false, true)
-  if is_held { before.rounds.put(2027, held) }
+  is_waiting = each(false, true)
+  if is_waiting { before.rounds.put(2027, waiting) }
   is_accepted = is_allowed_in(before, name, at, db => {
     db.entries.remove((year, "ann"))
     remove_round(edit db, year)
   })
 
-  expect is_accepted == (name == "olga" and (at == in_time or is_held) and year == 2027)
+  expect is_accepted == (name == "olga" and (at == in_time or is_waiting) and year == 2027)
 }
 
 test "every call-off is counted" {
@@ -151,22 +151,25 @@ test "a round that has frozen never reopens" {
   }))
 }
 
-test "only the server holds a round, and only past its deadline" {
+test "only the server makes a round wait, and only past its deadline" {
   (name, at) = (each("olga", "ann", ""), each(in_time, deadline))
-  expect is_allowed(name, at, db => db.rounds.put(2027, held)) == (name == "" and at == deadline)
-  expect not is_allowed(name, at, db => db.rounds.put(2027, Round { ..published, is_held: true }))
+  expect is_allowed(name, at, db => db.rounds.put(2027, waiting)) == (name == "" and at == deadline)
+  expect not is_allowed(name, at, db => db.rounds.put(2027, Round {
+    ..published,
+    was_overdue_at_start: true,
+  }))
 }
 
-test "a round that's held stays frozen, and only an organizer publishes it" {
+test "a round that's waiting stays frozen, and only an organizer publishes it" {
   var before = sample_state()
-  before.rounds.put(2027, held)
+  before.rounds.put(2027, waiting)
   (name, at) = (each("olga", "ann", ""), each(in_time, deadline))
   expect is_allowed_in(before, name, at, db => db.rounds.put(2027, Round {
     ..published,
-    is_held: true,
+    was_overdue_at_start: true,
   })) == (name == "olga")
 
-  for changed in [open, Round { ..held, closes_at: deadline + 1h }] {
+  for changed in [open, Round { ..waiting, closes_at: deadline + 1h }] {
     expect not is_allowed_in(before, name, at, db => db.rounds.put(2027, changed))
   }
 

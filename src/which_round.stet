@@ -33,7 +33,7 @@ pub fn check_not_called_off(db: State, year: Year, call_offs: Int, refusal: Str)
 
 pub fn check_is_open(db: State, year: Year, now: Moment) -> ignorable Round {
   round = find(db, year)
-  if not round.takes_entries(now) {
+  if not round.is_open(now) {
     fail calls.invalid("The {year} round has closed, so its entries are frozen.")
   }
 

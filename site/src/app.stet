@@ -12,7 +12,7 @@ import ./people_screen
 import ./reset_screens
 import ./results_screen
 import ./rounds_screen
-import ./welcome { Waiting, Welcome }
+import ./welcome { NewcomerWelcome, Welcome }
 
 // The page's settings, which an ordinary app leaves as they are.
 const config = site.Config {}
@@ -24,7 +24,7 @@ view ErrorPage(error: CallError) at else in Layout {
   if error.kind is :signed_out and not Server.session_ended {
     <Welcome/>
   } else if error.code == "waiting" {
-    <Waiting/>
+    <NewcomerWelcome/>
   } else {
     <div class="empty">
       <h1>{error.message}</h1>

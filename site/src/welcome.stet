@@ -19,7 +19,7 @@ pub view Welcome() {
   </main>
 }
 
-pub view Waiting() {
+pub view NewcomerWelcome() {
   <div class="empty">
     <Icon name={icons.hourglass}/>
     <h1>"You're on the list"</h1>
