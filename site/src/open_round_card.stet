@@ -1,11 +1,10 @@
 // What an organizer can do with the round that's open.
-import calls
 import editing { Draft }
 import locale
-import widgets/dialog
 import widgets/toasts
 import ../../src/rounds
 import ../../src/which_round { RoundSummary }
+import ./round_ending { OpenRoundButtons }
 import ./wording
 
 pub view OpenRoundCard(round: RoundSummary, turnout: Int) {
@@ -25,7 +24,7 @@ pub view OpenRoundCard(round: RoundSummary, turnout: Int) {
     </dl>
     <DeadlineForm round={round}/>
     <hr/>
-    <EndingButtons round={round}/>
+    <OpenRoundButtons round={round}/>
   </div>
 }
 
@@ -44,39 +43,4 @@ view DeadlineForm(round: RoundSummary) {
     <label>"New deadline" <input type="datetime-local" value={edit @draft} required/></label>
     <button>"Move the deadline"</button>
   </form>
-}
-
-const closing_warning = "Entries freeze and the results are published at once. Job types with fewer than five entries stay unpublished. The round can't be reopened, and its year can't be run again."
-
-pub const calling_off_warning = "Any entries will be deleted for good, and nothing will be published. You can then open this year again."
-
-view EndingButtons(round: RoundSummary) {
-  live decision = calls.deciding_on(round)
-
-  fn close() {
-    if await dialog.confirm(
-      "Close the {round.year} round?",
-      detail: closing_warning,
-      accept: "Close and publish",
-      is_destructive: true,
-    ) {
-      await Server.rounds.close(@decision.seen)
-    }
-  }
-
-  fn call_off() {
-    if await dialog.confirm(
-      "Call off the {round.year} round?",
-      detail: calling_off_warning,
-      accept: "Call it off",
-      is_destructive: true,
-    ) {
-      await Server.rounds.call_off(@decision.seen)
-    }
-  }
-
-  <div class="row">
-    <button class="primary" on.click={await close()}>"Close now"</button>
-    <button class="ghost" on.click={await call_off()}>"Call off"</button>
-  </div>
 }

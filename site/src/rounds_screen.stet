@@ -9,7 +9,8 @@ import ../../src/which_round { RoundSummary }
 import ./layout { Field }
 import ./open_round_card { OpenRoundCard }
 import ./organizer_layout { OrganizerLayout }
-import ./waiting_round { Question, WaitingRoundCard, WaitingRoundDialog }
+import ./round_ending { Question, WaitingRoundDialog }
+import ./waiting_round_card { WaitingRoundCard }
 
 view RoundsScreen() at "/organize/rounds" in OrganizerLayout {
   live schedule = await Server.rounds.schedule()
