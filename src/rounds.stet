@@ -3,6 +3,7 @@ import calls { Edit, Seen }
 import time
 import server/backend { Staff, Tx }
 import ../share/currency { Currency }
+import ../share/waiting
 import ./notices
 import ./publishing
 import ./state { Round, State, Year }
@@ -26,9 +27,7 @@ export mutation open(
   closes_at: Moment,
   currency: Currency,
 ) {
-  if db.waiting_year() is some(waiting) {
-    fail calls.invalid("The {waiting} round has closed, and is waiting for an organizer.")
-  }
+  if db.waiting_year() is some(waiting_year) { fail calls.invalid(waiting.message(waiting_year)) }
 
   if db.is_during_round() {
     fail calls.invalid("Another round is still open. Close that one first.")

@@ -2,6 +2,7 @@
 import icons { Icon }
 import locale
 import widgets/relative_time { RelativeTime }
+import ../../share/waiting
 import ../../src/account
 import ../../src/entries { OpenRound }
 import ../../src/job_types
@@ -59,7 +60,7 @@ view RoundHeading(round: OpenRound, turnout: Int) {
 view WaitingRound(year: Int, is_organizer: Bool) {
   <div class="empty">
     <Icon name={icons.hourglass}/>
-    <p>{wording.waiting(year)}</p>
+    <p>{waiting.message(year)}</p>
     if is_organizer {
       <p>{wording.restore_advice}</p>
       <a class="button" href="/organize/rounds">"Publish it or call it off"</a>

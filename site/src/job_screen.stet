@@ -8,7 +8,7 @@ import ./band_table { BandTable }
 import ./discretion
 import ./job_round { JobRound }
 import ./layout { Shell }
-import ./result_parts { Standing, Unpublished, YearPicker }
+import ./result_parts { PayStanding, Unpublished, YearPicker }
 
 view JobScreen(
   job_id: Text,
@@ -51,7 +51,7 @@ view Published(round: JobRound, others: List<JobRound>, edit against: Int?, curr
 
   <div class="stack roomy">
     if round.own is some(own) and round.own_band() is some(band) {
-      <Standing own={own} band={band} currency={currency}/>
+      <PayStanding own={own} band={band} currency={currency}/>
     }
     <div class="card stack">
       <div class="row spread">

@@ -66,7 +66,7 @@ view MemberTable(people: List<Person>) {
     <data_table.Table table={@table} label="Members">
       view cell(person, field) {
         match field {
-          "role" => <Standing person={person}/>
+          "role" => <RoleAndBadges person={person}/>
           "actions" => if person.may_change { <PersonMenu person={person}/> }
           else => "{@table.cell_text(person, field)}"
         }
@@ -76,7 +76,7 @@ view MemberTable(people: List<Person>) {
   </div>
 }
 
-view Standing(person: Person) {
+view RoleAndBadges(person: Person) {
   match person.role {
     :waiting => "Turned away "
     :member => "Member "

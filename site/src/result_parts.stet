@@ -14,7 +14,7 @@ pub view YearPicker(years: List<Int>, chosen: Int, on.pick: Int) {
 }
 
 // How a member's pay compares with their band's median and usual range.
-pub view Standing(own: Figures, band: Band, currency: Currency) {
+pub view PayStanding(own: Figures, band: Band, currency: Currency) {
   <dl class="stats standing">
     <div>
       <dt>"Your pay"</dt>

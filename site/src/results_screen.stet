@@ -2,6 +2,7 @@
 import icons { Icon }
 import locale
 import ../../share/currency { Currency }
+import ../../share/waiting
 import ../../src/results { PublishedRound }
 import ./band_chart { Thumbnail }
 import ./discretion
@@ -37,8 +38,8 @@ view ResultsScreen(edit year: Int? = none) at "/results" in Shell {
     <h1>"Results"</h1>
     <div class="empty">
       <Icon name={icons.snowflake}/>
-      if @archive.waiting_year is some(waiting) {
-        <p>{wording.waiting(waiting)}</p>
+      if @archive.waiting_year is some(waiting_year) {
+        <p>{waiting.message(waiting_year)}</p>
       } else {
         <p>"Results appear here once a round has closed and its entries are frozen."</p>
       }

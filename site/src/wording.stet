@@ -85,8 +85,4 @@ pub fn gap(over_median: Int, currency: Currency) -> Text {
   "{money(over_median.abs(), currency)} {side} the median"
 }
 
-pub fn waiting(year: Int) -> Text {
-  "The {year} round has closed, and is waiting for an organizer."
-}
-
 pub const restore_advice = "If the server was restored from a backup, call this round off."
