@@ -9,9 +9,9 @@ import server/mail
 import server/members { Member }
 import ./mail_settings { Mailer }
 import ./roles { Role }
-import ./state { database, Year }
+import ./state { database, State, Year }
 
-pub type News = let_in | round_opened(Int) | results_published(Int) | round_called_off(Int)
+type News = let_in | round_opened(Int) | results_published(Int) | round_called_off(Int)
 
 // News of an opening has `call_offs`, to tell its round from a later one of the same year, unless
 // an earlier release queued it.
@@ -27,15 +27,33 @@ Notices is jobs.Queue {
   Value = Notice
 }
 
-pub fn tell(edit tx: Tx, member_id: Str, news: News, call_offs: Int? = none) {
-  Notices {}.add(edit tx, "association", Notice { member_id, news, call_offs })
+pub fn tell_let_in(edit tx: Tx, member_id: Str) {
+  enqueue(edit tx, Notice { member_id, news: :let_in })
 }
 
-pub fn tell_everyone(edit tx: Tx, news: News, call_offs: Int? = none) {
+pub fn announce_opening(edit tx: Tx, db: State, year: Year) {
+  tell_everyone(edit tx, member_id => Notice {
+    member_id,
+    news: :round_opened(year),
+    call_offs: db.call_offs,
+  })
+}
+
+pub fn announce_call_off(edit tx: Tx, year: Year) {
+  tell_everyone(edit tx, member_id => Notice { member_id, news: :round_called_off(year) })
+}
+
+pub fn announce_results(edit tx: Tx, year: Year) {
+  tell_everyone(edit tx, member_id => Notice { member_id, news: :results_published(year) })
+}
+
+fn tell_everyone(edit tx: Tx, notice_for: fn(Str) -> Notice) {
   for member in tx.members.list().items.filter(is_active) {
-    tell(edit tx, member.id, news, call_offs: call_offs)
+    enqueue(edit tx, notice_for(member.id))
   }
 }
+
+fn enqueue(edit tx: Tx, notice: Notice) { Notices {}.add(edit tx, "association", notice) }
 
 // Sends the notices until the server stops. account_mail logs what's wrong with the settings.
 pub fn send_queued() {

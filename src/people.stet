@@ -163,7 +163,7 @@ fn decide(staff: Staff, edit tx: Tx, id: Str, decision: Decision) {
     :enable => members.enable(edit tx, id, members.as_staff(staff), database)
   }
 
-  if is_in(tx, id) and not was_in { notices.tell(edit tx, id, :let_in) }
+  if is_in(tx, id) and not was_in { notices.tell_let_in(edit tx, id) }
 }
 
 fn is_in(tx: Tx, id: Str) -> Bool {

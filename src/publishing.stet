@@ -54,7 +54,7 @@ pub fn publish(edit db: State, edit tx: Tx, year: Year) {
   round = db.rounds.get(year) else return
   if round.is_open(tx.now) or round.is_published() { return }
   db.rounds.put(year, Round { ..round, results: results_of(db, year, round.publishes_ranges) })
-  notices.tell_everyone(edit tx, :results_published(year))
+  notices.announce_results(edit tx, year)
 }
 
 // This reads every entry in the round, and lets nothing out but bands.

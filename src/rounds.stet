@@ -48,7 +48,7 @@ export mutation open(
   check_is_ahead(closes_at, tx.now)
   db.currency = currency
   db.rounds.insert(year, Round { closes_at, publishes_ranges: true })
-  notices.tell_everyone(edit tx, :round_opened(year), call_offs: db.call_offs)
+  notices.announce_opening(edit tx, db, year)
 }
 
 export mutation move_deadline(
@@ -105,7 +105,7 @@ export mutation call_off(_: Staff, edit db: State, edit tx: Tx, seen: Seen<Round
   _ = db.entries.remove_range(:under(year))
   db.rounds.remove(year)
   db.call_offs += 1
-  notices.tell_everyone(edit tx, :round_called_off(year))
+  notices.announce_call_off(edit tx, year)
 }
 
 fn check_is_ahead(deadline: Moment, now: Moment) {
