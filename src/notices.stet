@@ -5,7 +5,6 @@ import json { Json }
 import smtp
 import server/backend { Tx }
 import server/jobs
-import server/mail
 import server/members { Member }
 import ./mail_settings { Mailer }
 import ./roles { Role }
@@ -57,28 +56,27 @@ fn enqueue(edit tx: Tx, notice: Notice) { Notices {}.add(edit tx, "association",
 
 // Sends the notices until the server stops. account_mail logs what's wrong with the settings.
 pub fn send_queued() {
-  (mailer, site_url) = (mail_settings.mailer(), mail_settings.site_url()) catch _ { return }
-  Notices {}.run_calls(database, :one_peer, job => send(mailer, site_url, job))
+  mailer = mail_settings.mailer() catch _ { return }
+  Notices {}.run_calls(database, :one_peer, job => send(mailer, job))
 }
 
 pub fn is_active(member: Member) -> Bool {
   member.role >= Role.member.rank() and not member.disabled and not member.invited
 }
 
-fn send(mailer: Mailer, site_url: Href, job: jobs.Job<Notice>) {
+fn send(mailer: Mailer, job: jobs.Job<Notice>) {
   member = database.members().get(job.value.member_id) else return  // They've been removed.
   if not is_active(member) or not is_still_true(job.value) { return }
   address =
     smtp.Address.parse_international(member.name) else fail jobs.give_up(error.other("bad address"))
-  (subject, text) = compose(job.value.news, site_url)
-  message = smtp.Mail {
-    sender: smtp.Mailbox { name: "Pay Ranges Among Peers", address: mailer.sender },
-    to: [smtp.Mailbox { name: "", address }],
+  (subject, text) = compose(job.value.news, mailer.site_url)
+  mailer.send(
+    address,
     subject,
     text,
-  }
-
-  jobs.require_sent(mail.try_send_smtp(mailer.relay, job.idempotency_key, message))
+    sender_name: "Pay Ranges Among Peers",
+    key: job.idempotency_key,
+  )
 }
 
 // A notice can wait for days if the relay is down.
