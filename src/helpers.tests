@@ -7,7 +7,6 @@ import server/scenarios {
   start, wait,
 }
 import ../share/bands { Years }
-import ../share/joining { anyone_may_join }
 import ../share/pay { Pay }
 import ../share/samples { describe }
 import ./account
@@ -51,7 +50,6 @@ pub fn invited(name: Str, role: Role = :member) -> (TestClient, Text) {
 
 // Returns a newcomer, who has joined and hasn't been let in.
 pub fn joined(name: Str, shown_as: Str? = none, password: Str = "a-password") -> TestClient {
-  if not anyone_may_join { return invited(name).0 }
   since = checkpoint()
   expect post_join(name, none, shown_as: shown_as, password: password).status() == 200
   code = mailed_code(name, since)
@@ -178,11 +176,6 @@ pub fn sign_in_by_form(tab: BrowserTab, name: Str, password: Str) {
 }
 
 pub fn join_by_form(tab: BrowserTab, name: Str) {
-  if not anyone_may_join {
-    _ = invited(name)
-    return sign_in_by_form(tab, name, "a-password")
-  }
-
   tab.click("Create an account")
   tab.type("Email", "{name}@example.com")
   tab.type("Name", name)

@@ -1,2 +1,0 @@
-// Whether people can create their own accounts. If not, an organizer has to invite each.
-pub const anyone_may_join = true
