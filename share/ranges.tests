@@ -48,7 +48,7 @@ test "a range stays within the limits of pay" {
   expect published(at_both_limits()) == ["0-60: 9999000, 1000 to 10000000"]
 }
 
-// The ticket's rules allow this, and README.md gives it as a limit.
+// The rules for ranges allow this, and README.md gives it as a limit.
 test "nineteen false entries can show one person's pay more closely than a median does" {
   decoys: List<(Years, Pay)> = List.filled(10, (Years(1), Pay(1_000)))
     + List.filled(4, (Years(1), Pay(10_000_000)))
@@ -56,8 +56,8 @@ test "nineteen false entries can show one person's pay more closely than a media
   expect published(decoys + [(1, 61_250)])[1] == "2-60: 100000, 100000 to 6125000"
 }
 
-// Follows the ticket word for word: it puts the exact percentages in order, and only then rounds.
-fn ranges_by_the_ticket(entries: [Figures]) -> List<(Int, Int)> {
+// Follows NOTES.md word for word: it puts the exact percentages in order, and only then rounds.
+fn ranges_by_the_notes(entries: [Figures]) -> List<(Int, Int)> {
   plain = bands.build(entries)
   var exact = List<(Int, Int)>()
   for band in plain {
@@ -80,7 +80,7 @@ fn ranges_by_the_ticket(entries: [Figures]) -> List<(Int, Int)> {
   })
 }
 
-test "the ranges are those that the ticket describes" (seed: u64, extra: u8) {
+test "the ranges are those that NOTES.md describes" (seed: u64, extra: u8) {
   // Coarse steps make ties and whole percentages common, and fine ones make them rare.
   (step, steps) = [(1, 9_999_001), (1, 4_000), (500, 200), (3_333_000, 4)][each(0..4)]
   var rng = random.new(seed)
@@ -91,5 +91,5 @@ test "the ranges are those that the ticket describes" (seed: u64, extra: u8) {
   })
 
   found = published_bands(entries, true).filter_map(band => band.range)
-  expect found.map(range => (Int(range.low), Int(range.high))) == ranges_by_the_ticket(entries)
+  expect found.map(range => (Int(range.low), Int(range.high))) == ranges_by_the_notes(entries)
 }

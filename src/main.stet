@@ -44,8 +44,7 @@ fn main() {
     people.add_first_organizer()
     publishing.make_overdue_rounds_wait()
 
-    // Up to four cores serve requests. They share what's provided above, and each has its own
-    // copy of anything that's created inside this call (stet doc SERVICE.cores).
+    // Up to four cores serve requests, and they share the store.
     cores.each(config.core_count(port), _ => {
       http.serve(
         host,

@@ -104,7 +104,7 @@ export mutation set_role(staff: Staff, edit _db: State, edit tx: Tx, id: Text, r
   decide(staff, edit tx, id, :give(role))
 }
 
-// For someone who has left. They're signed out and can't sign in, and their rows stay.
+// For someone who has left. They're signed out and can't sign in, and their entries stay.
 export mutation set_disabled(
   staff: Staff,
   edit _db: State,

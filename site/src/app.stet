@@ -14,7 +14,7 @@ import ./results_screen
 import ./rounds_screen
 import ./welcome { NewcomerWelcome, Welcome }
 
-// The page's settings, which an ordinary app leaves as they are.
+// Stet reads the page's settings from here.
 const config = site.Config {}
 
 // This takes a screen's place if there's no such address, or if a query that the screen awaits is
