@@ -57,8 +57,3 @@ None.
 - If two organizers answer the same newcomer, the first answer stands.
 - Each disabled person, including anyone who was turned away, has "Remove for good" in their menu. It asks first, with their name and address, and says that this can't be undone and that any entries stay. By how things stand when it's confirmed, the organizer is told the first of these that applies: "They've already been removed.", "They aren't disabled, so they weren't removed.", "Nobody can be removed until this round is published or called off." and "Removed."
 - Members are mailed when they're let in or enabled again, when a round opens, when it's called off and when its results are published. News of a call-off says that any entries were deleted, and that they must enter afresh if it's run again. News of an opening is dropped if the round ends before it can be sent, even if its year is open again. No mail has a figure in it, or depends on who has entered.
-
-### Limits
-- Four accounts that agree on what to enter can learn a fifth person's pay to the nearest 1,000, and nine can learn their exact years too. Nineteen can learn a twentieth's pay from a range's end, to within 1% of a median that they choose, which can be to within 10.
-- The median of an odd number is one person's pay, so a round salary isn't blurred, though nothing says whose it is.
-- Nothing names who has entered, but someone who knows who could have may tell from the turnout and each band's count. Whoever watches the turnout sees when each fifth entry arrives or is withdrawn. By adding and withdrawing their own, they can also tell when the total is one short of that.

@@ -103,7 +103,7 @@ test "the turnout only moves in fives" with scenarios {
   })
 }
 
-// NOTES.md owns up to this.
+// README.md gives this as a limit.
 test "a member who adds and withdraws can tell that the total is one short of five" with scenarios {
   play(() => {
     (ann, entry, others) = (member("ann"), open_for_editors(), each(3, 4))
