@@ -55,5 +55,5 @@ None.
 
 ### People and mail
 - If two organizers answer the same newcomer, the first answer stands.
-- Each disabled person, including anyone who was turned away, has "Remove for good" in their menu. It asks first, with their name and address, and says that this can't be undone and that any entries stay. By how things stand when it's confirmed, the organizer is told the first of these that applies: "They've already been removed.", "They aren't disabled, so they weren't removed.", "Nobody can be removed until this round is published or called off." and "Removed."
+- Each disabled person, including anyone who was turned away, has "Remove for good" in their menu. It asks first, with their name and address, and says that this can't be undone and that any entries stay. Neither that nor the reply depends on whether they've entered. By how things stand when it's confirmed, the organizer is told the first of these that applies: "They've already been removed.", "They aren't disabled, so they weren't removed.", "Nobody can be removed until this round is published or called off." and "Removed."
 - Members are mailed when they're let in or enabled again, when a round opens, when it's called off and when its results are published. News of a call-off says that any entries were deleted, and that they must enter afresh if it's run again. News of an opening is dropped if the round ends before it can be sent, even if its year is open again. No mail has a figure in it, or depends on who has entered.

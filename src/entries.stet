@@ -78,8 +78,8 @@ export query turnout(user: User, db: State, now: Now) -> Int {
   db.entries.count_under(year) / min_people * min_people
 }
 
-// `add` and `change` give this only once they know that there's a new round to enter, and that they
-// have nothing more exact to say. which_round.stet has each request's refusals in order.
+// This advice needs a new round that's open, so `add` and `change` look for a call-off later than
+// `withdraw` does. which_round.stet has each request's refusals in order.
 const enter_afresh = "That round was called off. Enter afresh in the new one."
 
 // `currency` is the one that the form asked for. A first round that's called off can be opened

@@ -3,15 +3,14 @@
 // was sent.
 //
 // A new mutation that acts on a round takes both, checks who is calling, and then calls
-// `check_request`. Two kinds of request are refused in an order of their own:
+// `check_request`. Once its caller has passed, each request gets the first of these that applies:
 //
-//     Request               Its refusals, after that of a caller who may not send it
-//     withdraw, move        called off, no such round, frozen              (`check_request`)
-//     add                   no such round, frozen, currency, called off    (its two halves)
-//     change                no such round, frozen, no entry, called off    (likewise)
-//     close, call off       no such round, frozen, changed or called off   (`check_can_end`)
+//     withdraw, move    called off, no such round, frozen              `check_request`
+//     add               no such round, frozen, currency, called off    its two checks, one by one
+//     change            no such round, frozen, no entry, called off    likewise
+//     close, call off   no such round, frozen, changed or called off   `check_can_end`
 //
-// An export's `call_offs` defaults to 0 because a tab from before it had that parameter sends none.
+// `call_offs` defaults to 0 in the exports because a tab from an earlier release may send none.
 // That's right until the first call-off, and after it such a tab is refused until it's reloaded.
 // A new export has no such tabs, so it shouldn't have the default.
 import calls { Seen }
